@@ -1,0 +1,33 @@
+import ./samples { ann, ann_with_other, bare_ann, words }
+
+test "each fact is read from the field of its name, and from no other" {
+  fact = each(Fact.all)
+  changed = ann_with_other([fact.name])
+  expect Fact.all.filter(other => ann().conflicts(changed, other)) == [fact]
+  expect Fact.all.filter(other => not ann().agrees(changed, other)) == [fact]
+}
+
+test "a blank neither agrees nor conflicts" {
+  other = each(ann(), bare_ann())
+  expect not bare_ann().agrees(other, :passport) and not bare_ann().conflicts(other, :passport)
+  expect not other.agrees(bare_ann(), :passport) and not other.conflicts(bare_ann(), :passport)
+}
+
+test "the same number from another issuer is another document" {
+  other = Facts { ..ann(), passport: Document { issuer: words("BR"), number: "P1" } }
+  expect ann().conflicts(other, :passport)
+}
+
+test "case and spacing don't change a name, but an accent does" {
+  expect words(" JOSÉ  Lee").key == words("Jose\u{301} Lee").key
+  expect words("José Lee").key != words("Jose Lee").key
+  expect "{words("JOSÉ  Lee")}" == "JOSÉ  Lee"
+}
+
+test "blank, unprintable and misspelled values are refused" {
+  for text in ["", " \u{a0}", "a\nb", "a\u{0}"] { expect Words.read(text) is none }
+  expect Words.read("é".repeat(200)) is not none and Words.read("é".repeat(201)) is none
+  expect is_number("AA11BB") and not is_number("aa-11-bb") and not is_number("")
+  expect is_phone("+351910000001") and not is_phone("910000001") and not is_phone("+351 910000")
+  expect is_code("north-end") and not is_code("Lisbon")
+}

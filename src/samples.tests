@@ -1,0 +1,58 @@
+// Applicants for tests.
+import json
+import time { Date }
+import ./facts { Document, Facts, Vehicle, Words }
+
+pub fn words(text: Str) -> Words { Words.read(text) else panic("those aren't words") }
+
+pub fn date(text: Str) -> Date { Date.read(text) else panic("that isn't a date") }
+
+pub fn document(number: Str) -> Document { Document { issuer: words("PT"), number } }
+
+// Ann, with only the facts that an application has to have.
+pub fn bare_ann() -> Facts {
+  Facts { name: words("Ann Lee"), birth_date: date("1990-05-17"), city: "lisbon" }
+}
+
+pub fn ann() -> Facts {
+  Facts {
+    ..bare_ann(),
+    phone: "+351910000001",
+    address: words("1 Rua Nova"),
+    vehicle: Vehicle { kind: :car, number: "AA11BB" },
+    passport: document("P1"),
+    national_id: document("N1"),
+    driving_license: document("D1"),
+    work_permit: document("W1"),
+    registration: document("R1"),
+    insurance: document("I1"),
+  }
+}
+
+// Differs from Ann in every fact.
+pub fn bo() -> Facts {
+  Facts {
+    name: words("Bo Dias"),
+    birth_date: date("1985-01-02"),
+    city: "porto",
+    phone: "+351910000002",
+    address: words("2 Rua Velha"),
+    vehicle: Vehicle { kind: :van, number: "CC22DD" },
+    passport: document("P2"),
+    national_id: document("N2"),
+    driving_license: document("D2"),
+    work_permit: document("W2"),
+    registration: document("R2"),
+    insurance: document("I2"),
+  }
+}
+
+// Ann, with Bo's values in the fields that are named.
+pub fn ann_with_other(fields: [Str]) -> Facts {
+  var mixed = json.decode<Map<Text, json.RawJson>>(json.encode(ann()))
+  for field, value in json.decode<Map<Text, json.RawJson>>(json.encode(bo())) {
+    if fields.has(field) { mixed[field] = value }
+  }
+
+  json.decode<Facts>(json.encode(mixed))
+}
