@@ -1,6 +1,8 @@
 // Applicants for tests.
 import json
 import time { Date }
+import ./application { Application, Approval, Rejection }
+import ./checks { Check }
 import ./facts { Document, Facts, Vehicle, Words }
 
 pub fn words(text: Str) -> Words { Words.read(text) else panic("those aren't words") }
@@ -55,4 +57,15 @@ pub fn ann_with_other(fields: [Str]) -> Facts {
   }
 
   json.decode<Facts>(json.encode(mixed))
+}
+
+pub fn applying(
+  known: Facts,
+  passed: [Check] = [],
+  rejected: [Check] = [],
+  on: Str = "2027-01-10",
+) -> Application {
+  approvals = passed.map(check => Approval { id: Int(check), check, seen: known })
+  rejections = rejected.map(check => Rejection { id: Int(check), check, reason: "Forged" })
+  Application(known, date(on), approvals, rejections)
 }

@@ -1,0 +1,81 @@
+// Which of an application's checks count. Only this module can make or change an Application.
+import time { Date }
+import ./checks { Check }
+import ./facts { Facts }
+
+// `seen` is the application's facts as they were when the reviewer approved it.
+pub data Approval { id: Int, check: Check, seen: Facts }
+
+pub data Rejection { id: Int, check: Check, reason: Text }
+
+pub type Application {
+  pub readonly facts: Facts,
+  pub readonly applied_on: Date,
+  pub readonly approvals: List<Approval>,    // those that count
+  pub readonly rejections: List<Rejection>,  // those that are unresolved
+}
+  // A check counts only while every fact that it relied on is unchanged.
+  claim every approval in @approvals { is_unchanged(approval, @facts) }
+
+  // No approval stands in for a rejection, even one from another center.
+  claim every approval in @approvals { not is_rejected(approval.check, @rejections) }
+
+pub spec fn is_unchanged(approval: Approval, now: Facts) -> Bool {
+  every fact in approval.check.relies_on {
+    now.value(fact) is not none and now.value(fact) == approval.seen.value(fact)
+  }
+}
+
+pub spec fn is_rejected(check: Check, rejections: [Rejection]) -> Bool {
+  any rejection in rejections { rejection.check == check }
+}
+
+// Keeps the approvals that count, and leaves out the rest.
+pub fn Application.new(
+  take now: Facts,
+  applied_on: Date,
+  approvals: [Approval],
+  take rejections: List<Rejection>,
+) -> Application {
+  claim result.facts == now and result.applied_on == applied_on and result.rejections == rejections
+  claim every approval in result.approvals { approvals.has(approval) }
+  claim every approval in approvals {
+    if is_unchanged(approval, now) and not is_rejected(approval.check, rejections) {
+      result.approvals.has(approval)
+    }
+  }
+
+  counting = approvals.filter(approval => approval.counts(now, rejections))
+  Application { facts: now, applied_on, approvals: counting, rejections }
+}
+
+fn Approval.counts(self, now: Facts, rejections: [Rejection]) -> Bool {
+  claim result == (is_unchanged(self, now) and not is_rejected(@check, rejections))
+
+  @check.relies_on.all(fact => now.agrees(@seen, fact))
+    and not rejections.any(rejection => rejection.check == @check)
+}
+
+pub fn Application.with_facts(self, take now: Facts) -> Application {
+  claim result.facts == now and result.applied_on == @applied_on
+  claim result.rejections == @rejections
+
+  // Nobody repeats a check whose facts still match, and nobody gains one.
+  claim every approval in @approvals {
+    if is_unchanged(approval, now) { result.approvals.has(approval) }
+  }
+
+  claim every approval in result.approvals { @approvals.has(approval) }
+
+  Application(now, @applied_on, @approvals, @rejections)
+}
+
+pub fn Application.has_passed(self, check: Check) -> Bool {
+  @approvals.any(approval => approval.check == check)
+}
+
+pub fn Application.has_rejection(self, check: Check) -> Bool {
+  @rejections.any(rejection => rejection.check == check)
+}
+
+pub fn Application.passed(self) -> List<Check> { Check.all.filter(check => @has_passed(check)) }
