@@ -1,0 +1,97 @@
+// What an applicant still has to do under a city's requirements.
+import json { Json }
+import ./api { Label }
+import ./application { Application, Rejection, is_unchanged }
+import ./checks { Check }
+import ./facts { Fact, Facts, VehicleKind }
+import ./shortest
+
+pub type Alternatives = List<Check> where 1 <= it.size <= Check.all.size, "must list its checks"
+
+// It applies to couriers with one of these `vehicles`, or to everyone if there are none.
+pub data Requirement { name: Label, any_of: Alternatives, vehicles: List<VehicleKind> = [] }
+pub Requirement is Json
+
+pub type Status = incomplete | rejected | ready
+
+// `missing` is what a clerk has to record before the check can be approved.
+pub data Step { check: Check, missing: List<Fact> }
+
+pub data Checklist {
+  status: Status,
+  needs_vehicle: Bool,  // Until one is recorded, the list only has what's asked of everyone.
+  remaining: List<Step>,
+  unmet: List<Requirement>,  // These show the alternatives to `remaining`.
+  passed: List<Check>,
+  rejections: List<Rejection>,
+}
+
+pub Checklist is Json
+
+pub fn Checklist.new(applied: Application, requirements: [Requirement]) -> Checklist {
+  // The list is enough, and no shorter one is.
+  claim is_enough(result.remaining.map(step => step.check), applied, requirements)
+  claim every other: List<Check> {
+    if is_enough(other, applied, requirements) { result.remaining.size <= other.size }
+  }
+
+  // Every rejection is shown, whether or not the city asks for its check.
+  claim result.rejections == applied.rejections
+  claim (result.status == :rejected) == (applied.rejections.size > 0)
+
+  // Nobody is called ready on a stale check, and nobody who has finished is kept waiting.
+  claim (result.status == :ready)
+    == (applied.rejections.is_empty()
+      and applied.facts.vehicle is not none
+      and is_enough([], applied, requirements))
+
+  unmet = requirements.filter(requirement => requirement.is_unmet(applied))
+  needs: List<shortest.Need> = unmet.map(requirement => requirement.any_of)
+  chosen = shortest.checks_for(needs, applied.facts)
+  remaining = chosen.map(check => Step { check, missing: check.missing_from(applied.facts) })
+
+  needs_vehicle = applied.facts.vehicle is none
+  status: Status = if not applied.rejections.is_empty() {
+    :rejected
+  } else if needs_vehicle or not unmet.is_empty() {
+    :incomplete
+  } else {
+    :ready
+  }
+
+  Checklist {
+    status,
+    needs_vehicle,
+    remaining,
+    unmet,
+    passed: applied.passed(),
+    rejections: applied.rejections,
+  }
+}
+
+fn Requirement.is_unmet(self, applied: Application) -> Bool {
+  @applies_to(applied.facts) and not @any_of.any(check => applied.has_passed(check))
+}
+
+fn Requirement.applies_to(self, known: Facts) -> Bool {
+  @vehicles.is_empty() or (known.vehicle is some(vehicle) and @vehicles.has(vehicle.kind))
+}
+
+// Whether passing `more` checks would meet every requirement for this applicant's vehicle.
+spec fn is_enough(more: [Check], applied: Application, requirements: [Requirement]) -> Bool {
+  every requirement in requirements {
+    is_exempt(applied.facts, requirement)
+      or any check in requirement.any_of { more.has(check) or is_approved(check, applied) }
+  }
+}
+
+spec fn is_exempt(known: Facts, requirement: Requirement) -> Bool {
+  requirement.vehicles.size > 0
+    and every kind in requirement.vehicles { known.vehicle?.kind != some(kind) }
+}
+
+spec fn is_approved(check: Check, applied: Application) -> Bool {
+  any approval in applied.approvals {
+    approval.check == check and is_unchanged(approval, applied.facts)
+  }
+}
