@@ -44,3 +44,17 @@ Accounts is tables.Shared {
 }
 
 pub fn accounts(_: Admin) -> sql.Writable<Accounts, sql.Everyone> { Accounts.rows() }
+
+pub type Centers {}
+Centers is tables.Shared { name = "center" }
+
+pub fn centers() -> sql.Rows<Centers> { Centers.rows().read_only() }
+
+pub fn centers_to_change(_: Admin) -> sql.Writable<Centers, sql.Everyone> { Centers.rows() }
+
+pub type Cities {}
+Cities is tables.Shared { name = "city" }
+
+pub fn cities() -> sql.Rows<Cities> { Cities.rows().read_only() }
+
+pub fn cities_to_change(_: Admin) -> sql.Writable<Cities, sql.Everyone> { Cities.rows() }

@@ -19,5 +19,12 @@ pub Migrations is db.Schema {
           token_hash bytea unique)
         """,
     ),
+    db.step(
+      "create_places",
+      """
+        create table center (code text primary key, name text not null);
+        create table city (code text primary key, name text not null, requirements jsonb not null)
+        """,
+    ),
   ]
 }

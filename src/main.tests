@@ -3,7 +3,7 @@
 import server/db { Schema }
 import server/scenarios { anonymous }
 import server/test_db
-import ./scenes { admin, hire }
+import ./scenes { add_places, admin, hire, put_city }
 
 with scenarios
 with Keys, KeyChecks = scenes.server_keys()
@@ -25,5 +25,23 @@ test "only the admin hands out tokens, and a replaced or revoked one stops worki
     expect clerk.get("/accounts").status() == 401
     expect admin().delete("/accounts/2/token").status() == 204
     expect reviewer.get("/accounts").status() == 401
+  })
+}
+
+// ## Places
+
+test "the admin sets a city's requirements, and others read them" {
+  with_server(() => {
+    add_places()
+    clerk = hire("clerk")
+    expect clerk.get("/centers").int_at("items.size") == 2
+    expect clerk.get("/cities").text_at("items.0.requirements.2.vehicles.1") == "van"
+    expect clerk.get("/checks").json_at("4") == `{"check":"phone","relies_on":["phone"]}`
+    expect clerk.put("/cities/porto", `{"name":"Porto","requirements":[]}`).status() == 403
+
+    expect put_city("porto", [`{"name":"Reachable","any_of":["phone"]}`]).status() == 204
+    expect put_city("porto", [`{"name":"Impossible","any_of":[]}`]).status() == 400
+    expect put_city("porto", [`{"name":"Unknown","any_of":["horoscope"]}`]).status() == 400
+    expect clerk.get("/cities").text_at("items.1.requirements.0.name") == "Reachable"
   })
 }

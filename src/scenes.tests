@@ -1,7 +1,7 @@
 // Steps for the tests that run the real server beside an empty database.
 import json
 import keys { FakeKeys }
-import server/scenarios { TestClient, as_user }
+import server/scenarios { Reply, TestClient, as_user }
 
 const admin_token: Str = "the admin's token for tests"
 
@@ -20,4 +20,20 @@ pub fn hire(role: Str) -> TestClient {
   body = json.object().put("name", "A {role}").put("role", role).finish()
   id = admin().post("/accounts", body).int_at("id")
   with_token(role, admin().post("/accounts/{id}/token", "").text_at("token"))
+}
+
+pub fn put_city(code: Str, requirements: [Str]) -> Reply {
+  admin().put("/cities/{code}", `{"name":"A city","requirements":[` + requirements.join(",") + "]}")
+}
+
+pub fn add_places() {
+  for code in ["north", "south"] {
+    expect admin().put("/centers/{code}", `{"name":"A center"}`).status() == 204
+  }
+
+  identity = `{"name":"Identity","any_of":["passport","national_id"]}`
+  record = `{"name":"Record","any_of":["background"]}`
+  safe = `{"name":"Safe vehicle","any_of":["vehicle_inspection"],"vehicles":["car","van"]}`
+  expect put_city("lisbon", [identity, record, safe]).status() == 204
+  expect put_city("porto", [identity, record]).status() == 204
 }
