@@ -1,11 +1,13 @@
 // Who is calling, and which rows they may reach. A statement takes each table from one of these
 // functions, so a handler can only write what its kind of caller may.
+import error
 import json { Json }
 import keys
 import sql { Row }
 import server/auth
-import server/http
+import server/http { SignedIn }
 import server/tables
+import server/verbs { NoDatabase }
 
 // ## Callers
 
@@ -15,6 +17,30 @@ pub Role is Json
 pub Role is Row
 
 pub type Admin = http.Staff<Text>
+
+// Anyone who works here, and so may read every center's applications.
+pub check Employee {}
+
+pub Employee is verbs.Caller<Text> {
+  checks = ["employee"]
+  role = Int(Role.clerk)
+  fn admit(take _by: SignedIn<Text>, _given: (), edit _tx: NoDatabase) -> Employee { Employee {} }
+}
+
+// Recording facts and approving them are separate jobs, so no role includes another.
+pub check Clerk { pub id: Int, pub employee: Employee }
+
+pub Clerk is verbs.Caller<Text> {
+  checks = ["clerk"]
+  fn admit(take by: SignedIn<Text>, _given: (), edit _tx: NoDatabase) -> Clerk {
+    Clerk { id: account_in_role(by, :clerk), employee: Employee {} }
+  }
+}
+
+fn account_in_role(caller: SignedIn<Text>, role: Role) -> Int {
+  if caller.role != Int(role) { fail error.forbidden() }
+  caller.id.to_int() else panic("everyone but the admin has an account")
+}
 
 data TokenOwner is Row { id: Int, role: Role }
 
@@ -58,3 +84,16 @@ Cities is tables.Shared { name = "city" }
 pub fn cities() -> sql.Rows<Cities> { Cities.rows().read_only() }
 
 pub fn cities_to_change(_: Admin) -> sql.Writable<Cities, sql.Everyone> { Cities.rows() }
+
+pub type Applications {}
+
+Applications is tables.Shared {
+  name = "application"
+  fixed = ["center", "recorded_by"]
+}
+
+pub fn applications(_: Employee) -> sql.Rows<Applications> { Applications.rows().read_only() }
+
+pub fn applications_to_change(_: Clerk) -> sql.Writable<Applications, sql.Everyone> {
+  Applications.rows()
+}

@@ -26,5 +26,20 @@ pub Migrations is db.Schema {
         create table city (code text primary key, name text not null, requirements jsonb not null)
         """,
     ),
+    db.step(
+      "create_application",
+      """
+        create table application (
+          id bigserial primary key,
+          center text not null references center,
+          recorded_by bigint not null references account,
+          applied_on date not null,
+          version bigint not null default 1,
+          facts jsonb not null,
+          city text not null generated always as (facts ->> 'city') stored references city);
+        create index application_by_center on application (center, id);
+        create index application_by_city on application (city, id)
+        """,
+    ),
   ]
 }

@@ -1,9 +1,12 @@
 // These tests run the real server beside an empty database, on a simulated network and clock,
 // which starts on 2027-03-01.
+import json
 import server/db { Schema }
 import server/scenarios { anonymous }
 import server/test_db
-import ./scenes { add_places, admin, hire, put_city }
+import ./facts { Facts }
+import ./samples { ann, bare_ann, bo, date }
+import ./scenes { add_places, admin, form, hire, open_office, put_city }
 
 with scenarios
 with Keys, KeyChecks = scenes.server_keys()
@@ -43,5 +46,51 @@ test "the admin sets a city's requirements, and others read them" {
     expect put_city("porto", [`{"name":"Impossible","any_of":[]}`]).status() == 400
     expect put_city("porto", [`{"name":"Unknown","any_of":["horoscope"]}`]).status() == 400
     expect clerk.get("/cities").text_at("items.1.requirements.0.name") == "Reachable"
+  })
+}
+
+// ## Applications
+
+test "a clerk records an application, and changes its facts" {
+  with_server(() => {
+    office = open_office()
+    (id, other) = (office.record(ann()), office.record(bo(), "south"))
+    expect json.decode<Facts>(office.show(id).json_at("facts")) == ann()
+    expect office.show(id).int_at("checklist.remaining.size") == 3
+
+    for filter in ["center=south", "city=porto"] {
+      listed = office.clerk.get("/applications?{filter}")
+      expect listed.int_at("items.size") == 1 and listed.int_at("items.0.id") == other
+    }
+
+    expect office.change(id, `{"city":"porto","phone":null}`).int_at("version") == 2
+    expect office.change(id, `{"city":"porto"}`).int_at("version") == 2
+    shown = office.show(id)
+    expect json.decode<Facts>(shown.json_at("facts"))
+      == Facts { ..ann(), city: "porto", phone: none }
+    expect shown.int_at("checklist.remaining.size") == 2
+  })
+}
+
+test "an application needs a known place and possible dates" {
+  with_server(() => {
+    office = open_office()
+    for (body, code) in [
+      (form(ann(), "west"), "unknown_center"),
+      (form(Facts { ..ann(), city: "faro" }), "unknown_city"),
+      (form(ann(), on: "2027-03-02"), "bad_date"),
+      (form(ann(), on: "1990-05-17"), "bad_date"),
+      (form(Facts { ..ann(), birth_date: date("0990-05-17") }), "bad_date"),
+    ] {
+      expect office.clerk.post("/applications", body).text_at("code") == code
+    }
+
+    undated = json.object().put("center", "north").put("facts", bare_ann()).finish()
+    id = office.clerk.post("/applications", undated).int_at("id")
+    expect office.show(id).text_at("applied_on") == "2027-03-01"
+    expect office.change(id, `{"city":"faro"}`).text_at("code") == "unknown_city"
+    expect office.change(id, `{"name":null}`).status() == 400
+    expect office.change(id, `{"phone":"91 000"}`).text_at("field") == "phone"
+    expect office.change(id + 1, `{}`).status() == 404
   })
 }

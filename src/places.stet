@@ -4,10 +4,12 @@ import json { Json }
 import sql { Row }
 import server/db { Page, Tx }
 import server/http { SignedIn }
+import server/row
 import server/verbs { Verbs }
 import ./access { Admin }
 import ./api { Label, Paging }
-import ./checklist { Requirement }
+import ./application { Application }
+import ./checklist { Checklist, Requirement }
 import ./checks { Check }
 import ./facts { Code, Fact }
 
@@ -61,6 +63,13 @@ fn put_city(admin: Admin, edit tx: Tx, code: Code, new: NewCity) {
 pub fn check_city(edit tx: Tx, code: Code) {
   found = tx.one<Text>("select code from {access.cities()} where code = {code}")
   error.check(found is not none, "there's no such city", code: "unknown_city")
+}
+
+// Under the requirements of the city that the applicant has chosen.
+pub fn checklist_for(edit tx: Tx, applied: Application) -> Checklist {
+  code = applied.facts.city
+  city = row.required(tx.one<City>("select * from {access.cities()} where code = {code}"))
+  Checklist(applied, city.requirements.value)
 }
 
 data CheckView is Json { check: Check, relies_on: List<Fact> }

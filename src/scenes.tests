@@ -2,6 +2,7 @@
 import json
 import keys { FakeKeys }
 import server/scenarios { Reply, TestClient, as_user }
+import ./facts { Facts }
 
 const admin_token: Str = "the admin's token for tests"
 
@@ -36,4 +37,25 @@ pub fn add_places() {
   safe = `{"name":"Safe vehicle","any_of":["vehicle_inspection"],"vehicles":["car","van"]}`
   expect put_city("lisbon", [identity, record, safe]).status() == 204
   expect put_city("porto", [identity, record]).status() == 204
+}
+
+pub data Office { clerk: TestClient, reviewer: TestClient }
+
+pub fn open_office() -> Office {
+  add_places()
+  Office { clerk: hire("clerk"), reviewer: hire("reviewer") }
+}
+
+pub fn form(known: Facts, center: Str = "north", on: Str = "2027-01-10") -> Text {
+  json.object().put("center", center).put("applied_on", on).put("facts", known).finish()
+}
+
+pub fn Office.record(self, known: Facts, center: Str = "north", on: Str = "2027-01-10") -> Int {
+  @clerk.post("/applications", form(known, center, on)).int_at("id")
+}
+
+pub fn Office.show(self, id: Int) -> Reply { @reviewer.get("/applications/{id}") }
+
+pub fn Office.change(self, id: Int, patch: Str) -> Reply {
+  @clerk.patch("/applications/{id}/facts", patch)
 }

@@ -1,0 +1,82 @@
+// Clerks record applications and change their facts, and any employee may read them.
+import error
+import json { Json }
+import sql { Row }
+import time { Date }
+import server/db { Page, Tx }
+import server/http { Created }
+import server/verbs { Verbs }
+import ./access { Clerk, Employee }
+import ./api { Added, Paging }
+import ./checklist { Checklist }
+import ./dossiers
+import ./facts { Code, Facts }
+import ./places
+
+pub fn add_routes(edit router: http.Router<Text>) {
+  router.change("POST /applications", add_application)
+  router.read("GET /applications", list_applications)
+  router.query("GET /applications/:id", show_application)
+  router.change("PATCH /applications/:id/facts", change_facts)
+}
+
+// `applied_on` is for a form that's typed in later. It's today in UTC if it's left out.
+data NewApplication is Json { center: Code, applied_on: Date?, facts: Facts }
+
+fn add_application(clerk: Clerk, edit tx: Tx, new: NewApplication) -> Created<Added> {
+  now = Clock.now()
+  applied_on = new.applied_on else time.date(now)
+
+  // A center's own date may be up to 14 hours ahead of UTC.
+  error.check(applied_on <= time.date(now + 14h), "applied_on is in the future", code: "bad_date")
+  places.check_center(edit tx, new.center)
+  check_facts(edit tx, new.facts, applied_on)
+  Created(Added { id: dossiers.add(edit tx, clerk, new.center, applied_on, new.facts) })
+}
+
+fn check_facts(edit tx: Tx, known: Facts, applied_on: Date) {
+  places.check_city(edit tx, known.city)
+  error.check(
+    known.birth_date.year >= 1900 and known.birth_date < applied_on,
+    "birth_date must be from 1900 on, and before applied_on",
+    code: "bad_date",
+  )
+}
+
+data Filter { center: Code?, city: Code? }
+Filter is http.Query
+
+data Summary is Json, Row { id: Int, center: Text, applied_on: Date, facts: json.AsText<Facts> }
+
+fn list_applications(employee: Employee, filter: Filter, paging: Paging) -> Page<Summary> {
+  var rows = access.applications(employee)
+  if filter.center is some(center) { rows = rows.where("center = {center}") }
+  if filter.city is some(city) { rows = rows.where("city = {city}") }
+  db.page<Summary>(rows, "id", paging.page())
+}
+
+data View is Json { id: Int, version: Int, applied_on: Date, facts: Facts, checklist: Checklist }
+
+fn show_application(employee: Employee, edit tx: Tx, id: Int) -> View {
+  dossier = dossiers.load(edit tx, employee, id)
+  applied = dossier.application
+  View {
+    id: dossier.id,
+    version: dossier.version,
+    applied_on: applied.applied_on,
+    facts: applied.facts,
+    checklist: places.checklist_for(edit tx, applied),
+  }
+}
+
+data Outcome is Json { id: Int, version: Int }
+
+fn change_facts(clerk: Clerk, edit tx: Tx, id: Int, patch: http.Patch<Facts>) -> Outcome {
+  dossier = dossiers.load(edit tx, clerk.employee, id)
+  before = dossier.application
+  changed = patch.applied_to(before.facts)
+  if changed == before.facts { return Outcome { id, version: dossier.version } }
+
+  check_facts(edit tx, changed, before.applied_on)
+  Outcome { id, version: dossier.save(edit tx, clerk, before.with_facts(changed)) }
+}
