@@ -5,6 +5,7 @@ import json { Json }
 import keys
 import sql { Row }
 import server/auth
+import server/db { Tx }
 import server/http { SignedIn }
 import server/tables
 import server/verbs { NoDatabase }
@@ -34,6 +35,15 @@ pub Clerk is verbs.Caller<Text> {
   checks = ["clerk"]
   fn admit(take by: SignedIn<Text>, _given: (), edit _tx: NoDatabase) -> Clerk {
     Clerk { id: account_in_role(by, :clerk), employee: Employee {} }
+  }
+}
+
+pub check Reviewer { pub id: Int, pub employee: Employee }
+
+pub Reviewer is verbs.Caller<Text> {
+  checks = ["reviewer"]
+  fn admit(take by: SignedIn<Text>, _given: (), edit _tx: NoDatabase) -> Reviewer {
+    Reviewer { id: account_in_role(by, :reviewer), employee: Employee {} }
   }
 }
 
@@ -96,4 +106,21 @@ pub fn applications(_: Employee) -> sql.Rows<Applications> { Applications.rows()
 
 pub fn applications_to_change(_: Clerk) -> sql.Writable<Applications, sql.Everyone> {
   Applications.rows()
+}
+
+pub type Approvals {}
+
+Approvals is tables.Shared {
+  name = "approval"
+  fixed = ["application_id", "kind", "seen"]
+}
+
+pub fn approvals(_: Employee) -> sql.Rows<Approvals> { Approvals.rows().read_only() }
+
+pub fn approvals_to_add(_: Reviewer) -> sql.Writable<Approvals, sql.Everyone> { Approvals.rows() }
+
+// This is all that a clerk's change can do to an approval.
+pub fn reopen_approvals(edit tx: Tx, _: Employee, ids: [Int]) {
+  if ids.is_empty() { return }
+  tx.execute("update {Approvals.rows()} set reopened_at = now() where id = any({ids})")
 }

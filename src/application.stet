@@ -79,3 +79,7 @@ pub fn Application.has_rejection(self, check: Check) -> Bool {
 }
 
 pub fn Application.passed(self) -> List<Check> { Check.all.filter(check => @has_passed(check)) }
+
+pub fn Application.reopened_since(self, earlier: [Application]) -> List<Check> {
+  Check.all.filter(check => not @has_passed(check) and earlier.any(each => each.has_passed(check)))
+}

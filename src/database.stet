@@ -1,5 +1,6 @@
 // The tables, and the rules that the database keeps whichever route writes to it.
 import server/db
+import server/db_rules
 import server/idempotency_sql
 
 pub type Migrations {}
@@ -41,5 +42,20 @@ pub Migrations is db.Schema {
         create index application_by_city on application (city, id)
         """,
     ),
+    db.step(
+      "create_approval",
+      """
+        create table approval (
+          id bigserial primary key,
+          application_id bigint not null references application,
+          kind text not null,
+          seen jsonb not null,
+          approved_by bigint not null references account,
+          approved_at timestamptz not null default now(),
+          reopened_at timestamptz);
+        create index approval_by_application on approval (application_id, id)
+        """,
+    ),
+    db_rules.on_update("reopened_for_good", "approval", "old.reopened_at is null"),
   ]
 }

@@ -1,12 +1,13 @@
 // Loads and saves applications.
 import error
-import json
+import json { Json }
 import sql { Row }
 import time { Date }
 import server/db { Tx }
 import server/row
 import ./access { Clerk, Employee }
-import ./application { Application }
+import ./application { Application, Approval }
+import ./checks { Check }
 import ./facts { Code, Facts }
 
 // An application as it's stored. `version` rises whenever its facts change.
@@ -16,8 +17,26 @@ data Stored is Row { id: Int, version: Int, applied_on: Date, facts: json.AsText
 
 pub fn load(edit tx: Tx, employee: Employee, id: Int) -> Dossier {
   stored = error.found(tx.find<Stored>(access.applications(employee), id))
-  applied = Application(stored.facts.value, stored.applied_on, [], [])
+  approvals = load_approvals(edit tx, employee, id)
+  applied = Application(stored.facts.value, stored.applied_on, approvals, [])
   Dossier { id: stored.id, version: stored.version, application: applied }
+}
+
+data StoredApproval is Row { id: Int, kind: Check, seen: json.AsText<Facts> }
+
+fn load_approvals(edit tx: Tx, employee: Employee, id: Int) -> List<Approval> {
+  rows = tx.all<StoredApproval>("""
+    select * from {access.approvals(employee)}
+    where application_id = {id} and reopened_at is null order by id
+    """)
+  rows.map(stored => Approval { id: stored.id, check: stored.kind, seen: stored.seen.value })
+}
+
+// Refuses a decision that was made about facts that have since changed.
+pub fn Dossier.check_version(self, seen: Int) {
+  if seen != @version {
+    fail error.conflict("the application has changed since it was read", code: "stale_version")
+  }
 }
 
 // Returns the new application's id.
@@ -29,13 +48,24 @@ pub fn add(edit tx: Tx, clerk: Clerk, center: Code, applied_on: Date, known: Fac
     """))
 }
 
-// Replaces the dossier's application with `next`, and returns its new version.
-pub fn Dossier.save(self, edit tx: Tx, clerk: Clerk, next: Application) -> Int {
-  version = @version + 1
+// What a clerk's change did to the checks that counted before it.
+pub data Outcome { id: Int, version: Int, kept: List<Check>, reopened: List<Check> }
+pub Outcome is Json
+
+// Replaces the dossier's application with `next`.
+pub fn Dossier.save(self, edit tx: Tx, clerk: Clerk, next: Application) -> Outcome {
+  version = if next == @application { @version } else { @version + 1 }
   tx.must_change("""
     update {access.applications_to_change(clerk)}
     set version = {version}, applied_on = {next.applied_on}, facts = {json.AsText(next.facts)}
     where id = {@id}
     """)
-  version
+  @reopen_all_but(edit tx, clerk.employee, next)
+  Outcome { id: @id, version, kept: next.passed(), reopened: next.reopened_since([@application]) }
+}
+
+// Records which approvals `next` has dropped, so that they never count again.
+pub fn Dossier.reopen_all_but(self, edit tx: Tx, employee: Employee, next: Application) {
+  dropped = @application.approvals.filter(approval => not next.approvals.has(approval))
+  access.reopen_approvals(edit tx, employee, dropped.map(approval => approval.id))
 }

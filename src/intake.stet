@@ -9,7 +9,7 @@ import server/verbs { Verbs }
 import ./access { Clerk, Employee }
 import ./api { Added, Paging }
 import ./checklist { Checklist }
-import ./dossiers
+import ./dossiers { Outcome }
 import ./facts { Code, Facts }
 import ./places
 
@@ -69,14 +69,10 @@ fn show_application(employee: Employee, edit tx: Tx, id: Int) -> View {
   }
 }
 
-data Outcome is Json { id: Int, version: Int }
-
 fn change_facts(clerk: Clerk, edit tx: Tx, id: Int, patch: http.Patch<Facts>) -> Outcome {
   dossier = dossiers.load(edit tx, clerk.employee, id)
   before = dossier.application
   changed = patch.applied_to(before.facts)
-  if changed == before.facts { return Outcome { id, version: dossier.version } }
-
   check_facts(edit tx, changed, before.applied_on)
-  Outcome { id, version: dossier.save(edit tx, clerk, before.with_facts(changed)) }
+  dossier.save(edit tx, clerk, before.with_facts(changed))
 }

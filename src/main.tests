@@ -1,6 +1,7 @@
 // These tests run the real server beside an empty database, on a simulated network and clock,
 // which starts on 2027-03-01.
 import json
+import tasks
 import server/db { Schema }
 import server/scenarios { anonymous }
 import server/test_db
@@ -92,5 +93,63 @@ test "an application needs a known place and possible dates" {
     expect office.change(id, `{"name":null}`).status() == 400
     expect office.change(id, `{"phone":"91 000"}`).text_at("field") == "phone"
     expect office.change(id + 1, `{}`).status() == 404
+  })
+}
+
+// ## Reviews
+
+test "a new vehicle reopens its inspection for good, and the other checks are kept" {
+  with_server(() => {
+    office = open_office()
+    id = office.record(ann())
+    office.pass(id, ["passport", "background", "vehicle_inspection"])
+    expect office.status(id) == "ready"
+
+    changed = office.change(id, `{"vehicle":{"kind":"van","number":"ZZ99"}}`)
+    expect changed.json_at("kept") == `["passport","background"]`
+    expect changed.json_at("reopened") == `["vehicle_inspection"]`
+    expect office.show(id).json_at("checklist.remaining")
+      == `[{"check":"vehicle_inspection","missing":[]}]`
+
+    expect office.change(id, `{"vehicle":{"kind":"car","number":"AA11BB"}}`).status() == 200
+    expect office.status(id) == "incomplete"
+    office.pass(id, ["vehicle_inspection"])
+    expect office.status(id) == "ready"
+
+    history = office.clerk.get("/applications/{id}/approvals")
+    expect history.int_at("items.size") == 4 and history.body.count("reopened_at") == 1
+    expect history.text_at("items.2.reopened_at").starts_with("2027-03-01")
+  })
+}
+
+test "a reviewer approves only facts that are recorded, and that they've seen" {
+  with_server(() => {
+    office = open_office()
+    id = office.record(bare_ann())
+    expect office.approve(id, "passport", 1).text_at("code") == "missing_facts"
+    expect office.change(id, `{"name":"Ann Dias"}`).status() == 200
+    expect office.approve(id, "background", 1).text_at("code") == "stale_version"
+    expect office.approve(id, "background", 2).status() == 201
+    expect office.approve(id, "background", 2).text_at("code") == "already_approved"
+  })
+}
+
+test "an approval that races a change of name is refused or reopened" {
+  with_server(() => {
+    office = open_office()
+    id = office.record(ann())
+    approver = each(0, 1)
+    replies = tasks.map_index(2, i => {
+      if i == approver {
+        office.approve(id, "passport", 1)
+      } else {
+        office.change(id, `{"name":"Al"}`)
+      }
+    })
+
+    (approval, change) = (replies[approver], replies[1 - approver])
+    expect (approval.status(), change.int_at("reopened.size")) is (201, 1) | (409, 0)
+    expect office.change(id, `{"name":"Ann Lee"}`).status() == 200
+    expect office.passed(id) == "[]"
   })
 }

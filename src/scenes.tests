@@ -59,3 +59,17 @@ pub fn Office.show(self, id: Int) -> Reply { @reviewer.get("/applications/{id}")
 pub fn Office.change(self, id: Int, patch: Str) -> Reply {
   @clerk.patch("/applications/{id}/facts", patch)
 }
+
+pub fn Office.passed(self, id: Int) -> Text { @show(id).json_at("checklist.passed") }
+
+pub fn Office.status(self, id: Int) -> Text { @show(id).text_at("checklist.status") }
+
+pub fn Office.approve(self, id: Int, check: Str, version: Int) -> Reply {
+  body = json.object().put("check", check).put("version", version).finish()
+  @reviewer.post("/applications/{id}/approvals", body)
+}
+
+pub fn Office.pass(self, id: Int, checks: [Str]) {
+  version = @show(id).int_at("version")
+  for check in checks { expect @approve(id, check, version).status() == 201 }
+}
