@@ -124,3 +124,16 @@ pub fn reopen_approvals(edit tx: Tx, _: Employee, ids: [Int]) {
   if ids.is_empty() { return }
   tx.execute("update {Approvals.rows()} set reopened_at = now() where id = any({ids})")
 }
+
+pub type Rejections {}
+
+Rejections is tables.Shared {
+  name = "rejection"
+  fixed = ["application_id", "kind", "reason"]
+}
+
+pub fn rejections(_: Employee) -> sql.Rows<Rejections> { Rejections.rows().read_only() }
+
+pub fn rejections_to_change(_: Reviewer) -> sql.Writable<Rejections, sql.Everyone> {
+  Rejections.rows()
+}

@@ -1,4 +1,5 @@
 // Which of an application's checks count. Only this module can make or change an Application.
+import sql { Row }
 import time { Date }
 import ./checks { Check }
 import ./facts { Facts }
@@ -7,6 +8,7 @@ import ./facts { Facts }
 pub data Approval { id: Int, check: Check, seen: Facts }
 
 pub data Rejection { id: Int, check: Check, reason: Text }
+pub Rejection is Row { check as "kind" }
 
 pub type Application {
   pub readonly facts: Facts,
@@ -68,6 +70,15 @@ pub fn Application.with_facts(self, take now: Facts) -> Application {
   claim every approval in result.approvals { @approvals.has(approval) }
 
   Application(now, @applied_on, @approvals, @rejections)
+}
+
+pub fn Application.with_rejection(self, take rejection: Rejection) -> Application {
+  claim result.rejections == @rejections + [rejection]
+  claim every approval in @approvals {
+    if approval.check != rejection.check { result.approvals.has(approval) }
+  }
+
+  Application(@facts, @applied_on, @approvals, @rejections + [rejection])
 }
 
 pub fn Application.has_passed(self, check: Check) -> Bool {

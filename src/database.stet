@@ -57,5 +57,24 @@ pub Migrations is db.Schema {
         """,
     ),
     db_rules.on_update("reopened_for_good", "approval", "old.reopened_at is null"),
+    db.step(
+      "create_rejection",
+      """
+        create table rejection (
+          id bigserial primary key,
+          application_id bigint not null references application,
+          kind text not null,
+          reason text not null,
+          rejected_by bigint not null references account,
+          rejected_at timestamptz not null default now(),
+          resolution text,
+          resolved_by bigint references account,
+          resolved_at timestamptz,
+          check (num_nulls(resolution, resolved_by, resolved_at) in (0, 3)));
+        create index rejection_by_application on rejection (application_id, id)
+        """,
+    ),
+    db_rules.on_update("resolved_for_good", "rejection", "old.resolved_at is null"),
+    db_rules.on_delete("rejection_is_kept", "rejection", "false"),
   ]
 }

@@ -6,7 +6,7 @@ import time { Date }
 import server/db { Tx }
 import server/row
 import ./access { Clerk, Employee }
-import ./application { Application, Approval }
+import ./application { Application, Approval, Rejection }
 import ./checks { Check }
 import ./facts { Code, Facts }
 
@@ -18,7 +18,8 @@ data Stored is Row { id: Int, version: Int, applied_on: Date, facts: json.AsText
 pub fn load(edit tx: Tx, employee: Employee, id: Int) -> Dossier {
   stored = error.found(tx.find<Stored>(access.applications(employee), id))
   approvals = load_approvals(edit tx, employee, id)
-  applied = Application(stored.facts.value, stored.applied_on, approvals, [])
+  rejections = load_rejections(edit tx, employee, id)
+  applied = Application(stored.facts.value, stored.applied_on, approvals, rejections)
   Dossier { id: stored.id, version: stored.version, application: applied }
 }
 
@@ -30,6 +31,13 @@ fn load_approvals(edit tx: Tx, employee: Employee, id: Int) -> List<Approval> {
     where application_id = {id} and reopened_at is null order by id
     """)
   rows.map(stored => Approval { id: stored.id, check: stored.kind, seen: stored.seen.value })
+}
+
+fn load_rejections(edit tx: Tx, employee: Employee, id: Int) -> List<Rejection> {
+  tx.all<Rejection>("""
+    select * from {access.rejections(employee)}
+    where application_id = {id} and resolved_at is null order by id
+    """)
 }
 
 // Refuses a decision that was made about facts that have since changed.

@@ -153,3 +153,34 @@ test "an approval that races a change of name is refused or reopened" {
     expect office.passed(id) == "[]"
   })
 }
+
+test "a rejection lasts until a reviewer resolves it, and then its check is done again" {
+  with_server(() => {
+    office = open_office()
+    id = office.record(bo())
+    office.pass(id, ["passport", "national_id", "background"])
+    rejection = office.reject(id, "passport").int_at("id")
+    expect office.status(id) == "rejected" and office.passed(id) == `["national_id","background"]`
+    expect office.approve(id, "passport", 1).text_at("code") == "rejected"
+    expect office.reject(id, "passport").text_at("code") == "rejected"
+
+    expect office.resolve(rejection).status() == 204
+    expect office.resolve(rejection).text_at("code") == "already_resolved"
+    expect office.status(id) == "ready" and office.passed(id) == `["national_id","background"]`
+    office.pass(id, ["passport"])
+
+    history = office.clerk.get("/applications/{id}/rejections")
+    expect history.text_at("items.0.reason") == "It looks forged"
+    expect history.text_at("items.0.resolution") == "It's genuine"
+  })
+}
+
+test "changing or removing facts doesn't clear a rejection" {
+  with_server(() => {
+    office = open_office()
+    id = office.record(ann())
+    rejection = office.reject(id, "passport").int_at("id")
+    expect office.change(id, `{"name":"Al","city":"porto","passport":null}`).status() == 200
+    expect office.show(id).int_at("checklist.rejections.0.id") == rejection
+  })
+}

@@ -2,12 +2,14 @@
 import error
 import json { Json }
 import sql { Row }
+import unicode
 import server/db { Page, Tx }
 import server/http { Created }
 import server/row
 import server/verbs { Verbs }
 import ./access { Employee, Reviewer }
 import ./api { Added, Paging }
+import ./application { Rejection }
 import ./checks { Check }
 import ./dossiers
 import ./facts { Facts }
@@ -15,6 +17,9 @@ import ./facts { Facts }
 pub fn add_routes(edit router: http.Router<Text>) {
   router.change("POST /applications/:id/approvals", approve)
   router.query("GET /applications/:id/approvals", list_approvals)
+  router.change("POST /applications/:id/rejections", reject)
+  router.query("GET /applications/:id/rejections", list_rejections)
+  router.change("POST /rejections/:id/resolution", resolve)
 }
 
 // `version` is the one that the reviewer looked at.
@@ -24,6 +29,10 @@ fn approve(reviewer: Reviewer, edit tx: Tx, id: Int, new: NewApproval) -> Create
   dossier = dossiers.load(edit tx, reviewer.employee, id)
   dossier.check_version(new.version)
   applied = dossier.application
+  if applied.has_rejection(new.check) {
+    fail error.conflict("that check's rejection has to be resolved first", code: "rejected")
+  }
+
   if applied.has_passed(new.check) {
     fail error.conflict("that check already counts", code: "already_approved")
   }
@@ -55,4 +64,67 @@ fn list_approvals(employee: Employee, edit tx: Tx, id: Int, paging: Paging) -> P
   dossier = dossiers.load(edit tx, employee, id)
   rows = access.approvals(employee).where("application_id = {dossier.id}")
   tx.page<PastApproval>(rows, "id", paging.page())
+}
+
+type Explanation = Text
+  where it.char_count() <= 1000 and not unicode.trim(it).is_empty(),
+    "must have 1 to 1000 characters"
+
+data NewRejection is Json { check: Check, reason: Explanation }
+
+// This takes no version, so that changing a fact can't head off a rejection.
+fn reject(reviewer: Reviewer, edit tx: Tx, id: Int, new: NewRejection) -> Created<Added> {
+  dossier = dossiers.load(edit tx, reviewer.employee, id)
+  if dossier.application.has_rejection(new.check) {
+    fail error.conflict("that check has an unresolved rejection already", code: "rejected")
+  }
+
+  rejection = row.required(tx.execute_one<Rejection>("""
+    insert into {access.rejections_to_change(reviewer)} (application_id, kind, reason, rejected_by)
+    values ({dossier.id}, {new.check}, {new.reason}, {reviewer.id})
+    returning *
+    """))
+  dossier.reopen_all_but(edit tx, reviewer.employee, dossier.application.with_rejection(rejection))
+  Created(Added { id: rejection.id })
+}
+
+data PastRejection is Json {
+  id: Int,
+  application_id: Int,
+  check: Check,
+  reason: Text,
+  rejected_by: Int,
+  rejected_at: Moment,
+  resolution: Text?,
+  resolved_by: Int?,
+  resolved_at: Moment?,
+}
+
+PastRejection is Row { check as "kind" }
+
+fn list_rejections(
+  employee: Employee,
+  edit tx: Tx,
+  id: Int,
+  paging: Paging,
+) -> Page<PastRejection> {
+  dossier = dossiers.load(edit tx, employee, id)
+  rows = access.rejections(employee).where("application_id = {dossier.id}")
+  tx.page<PastRejection>(rows, "id", paging.page())
+}
+
+data Resolution is Json { resolution: Explanation }
+
+// This only lets the check be tried again. It doesn't approve it.
+fn resolve(reviewer: Reviewer, edit tx: Tx, id: Int, new: Resolution) {
+  rejections = access.rejections_to_change(reviewer)
+  if error.found(tx.find<PastRejection>(rejections, id)).resolved_at is not none {
+    fail error.conflict("that rejection has been resolved already", code: "already_resolved")
+  }
+
+  tx.must_change("""
+    update {rejections}
+    set resolution = {new.resolution}, resolved_by = {reviewer.id}, resolved_at = now()
+    where id = {id}
+    """)
 }

@@ -73,3 +73,12 @@ pub fn Office.pass(self, id: Int, checks: [Str]) {
   version = @show(id).int_at("version")
   for check in checks { expect @approve(id, check, version).status() == 201 }
 }
+
+pub fn Office.reject(self, id: Int, check: Str) -> Reply {
+  body = json.object().put("check", check).put("reason", "It looks forged").finish()
+  @reviewer.post("/applications/{id}/rejections", body)
+}
+
+pub fn Office.resolve(self, rejection_id: Int) -> Reply {
+  @reviewer.post("/rejections/{rejection_id}/resolution", `{"resolution":"It's genuine"}`)
+}
