@@ -1,0 +1,96 @@
+// Combines two of one person's applications.
+import ./application { Application, is_rejected, is_unchanged }
+import ./facts { Fact, Facts }
+import ./identity { is_same_person }
+
+// Which application is right about each fact that they disagree on. A clerk has to say, since a
+// wrong guess would reopen checks for good.
+pub data Choices { from_this: List<Fact> = [], from_other: List<Fact> = [] }
+
+pub type Refusal = not_same_person | undecided(List<Fact>)
+
+pub fn merge(this: Application, other: Application, choices: Choices) -> Application {
+  claim succeeds
+    == (is_same_person(this.facts, other.facts) and every fact: Fact {
+      if this.facts.conflicts(other.facts, fact) {
+        choices.from_this.has(fact) != choices.from_other.has(fact)
+      }
+    })
+
+  // Nobody loses their place in line.
+  claim if succeeds {
+    result.applied_on <= this.applied_on
+      and result.applied_on <= other.applied_on
+      and (result.applied_on == this.applied_on or result.applied_on == other.applied_on)
+  }
+
+  // No unresolved rejection is lost.
+  claim if succeeds { result.rejections == this.rejections + other.rejections }
+
+  // A check from either is kept if its facts still match and neither has rejected it.
+  claim if succeeds {
+    every approval in this.approvals + other.approvals {
+      result.approvals.has(approval)
+        == (is_unchanged(approval, result.facts)
+          and not is_rejected(approval.check, result.rejections))
+    }
+  }
+
+  claim if succeeds {
+    every approval in result.approvals {
+      this.approvals.has(approval) or other.approvals.has(approval)
+    }
+  }
+
+  if not is_same_person(this.facts, other.facts) { fail Refusal.not_same_person }
+  undecided = conflicts(this.facts, other.facts).filter(fact => not choices.decides(fact))
+  if not undecided.is_empty() { fail Refusal.undecided(undecided) }
+
+  Application(
+    combine(this.facts, other.facts, choices.from_other),
+    min(this.applied_on, other.applied_on),
+    this.approvals + other.approvals,
+    this.rejections + other.rejections,
+  )
+}
+
+pub fn conflicts(this: Facts, other: Facts) -> List<Fact> {
+  Fact.all.filter(fact => this.conflicts(other, fact))
+}
+
+fn Choices.decides(self, fact: Fact) -> Bool { @from_this.has(fact) != @from_other.has(fact) }
+
+fn combine(this: Facts, other: Facts, from_other: [Fact]) -> Facts {
+  // Each fact is the chosen one, and one that only one of them has is never lost.
+  claim every fact: Fact {
+    result.value(fact)
+      == if other.has(fact) and (from_other.has(fact) or not this.has(fact)) {
+        other.value(fact)
+      } else {
+        this.value(fact)
+      }
+  }
+
+  Facts {
+    name: if from_other.has(:name) { other.name } else { this.name },
+    birth_date: if from_other.has(:birth_date) { other.birth_date } else { this.birth_date },
+    city: if from_other.has(:city) { other.city } else { this.city },
+    phone: pick(this.phone, other.phone, from_other.has(:phone)),
+    address: pick(this.address, other.address, from_other.has(:address)),
+    vehicle: pick(this.vehicle, other.vehicle, from_other.has(:vehicle)),
+    passport: pick(this.passport, other.passport, from_other.has(:passport)),
+    national_id: pick(this.national_id, other.national_id, from_other.has(:national_id)),
+    driving_license: pick(
+      this.driving_license,
+      other.driving_license,
+      from_other.has(:driving_license),
+    ),
+    work_permit: pick(this.work_permit, other.work_permit, from_other.has(:work_permit)),
+    registration: pick(this.registration, other.registration, from_other.has(:registration)),
+    insurance: pick(this.insurance, other.insurance, from_other.has(:insurance)),
+  }
+}
+
+fn pick<T: Copy>(this: T?, other: T?, prefers_other: Bool) -> T? {
+  if this is none or (prefers_other and other is not none) { other } else { this }
+}

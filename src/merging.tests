@@ -1,0 +1,44 @@
+import ./samples { ann, ann_with_other, applying, bare_ann, bo, date }
+
+test "the earlier date is kept, whichever way they're merged" {
+  (early, late) = (applying(ann(), on: "2026-12-31"), applying(ann(), on: "2027-01-01"))
+  expect merge(early, late, Choices {}).applied_on == date("2026-12-31")
+  expect merge(late, early, Choices {}).applied_on == date("2026-12-31")
+  expect merge(late, late, Choices {}).applied_on == date("2027-01-01")
+}
+
+test "each fills the other's blanks, and brings its checks" {
+  with_phone = applying(Facts { ..ann(), vehicle: none }, [:phone])
+  with_car = applying(Facts { ..ann(), phone: none }, [:vehicle_inspection])
+  merged = merge(with_phone, with_car, Choices {})
+  expect merged.facts == ann() and merged.passed() == [:phone, :vehicle_inspection]
+}
+
+test "a check that relied on a fact that wasn't chosen is reopened" {
+  this = applying(ann(), [:background, :vehicle_inspection, :city_permit])
+  other = applying(ann_with_other(["city", "vehicle"]), [:passport, :insurance, :city_permit])
+  merged = merge(this, other, Choices { from_this: [:city], from_other: [:vehicle] })
+  expect merged.facts == ann_with_other(["vehicle"])
+  expect merged.passed() == [:passport, :background, :insurance]
+
+  // One permit had the city, and one the vehicle, but neither had both.
+  expect merged.reopened_since([this, other]) == [:vehicle_inspection, :city_permit]
+}
+
+test "a conflict has to be decided one way" {
+  (this, other) = (applying(ann()), applying(ann_with_other(["city"])))
+  choices = each(Choices {}, Choices { from_this: [:city], from_other: [:city] })
+  expect merge(this, other, choices) fails :undecided([:city])
+}
+
+test "an approval at one center doesn't hide a rejection at another" {
+  (approved, rejected) = (applying(ann(), [:passport]), applying(ann(), rejected: [:passport]))
+  for merged in [merge(approved, rejected, Choices {}), merge(rejected, approved, Choices {})] {
+    expect merged.has_rejection(:passport) and not merged.has_passed(:passport)
+  }
+}
+
+test "people who only share a phone aren't merged" {
+  housemate = applying(Facts { ..bare_ann(), phone: bo().phone })
+  expect merge(housemate, applying(bo()), Choices { from_this: Fact.all }) fails :not_same_person
+}
