@@ -76,5 +76,29 @@ pub Migrations is db.Schema {
     ),
     db_rules.on_update("resolved_for_good", "rejection", "old.resolved_at is null"),
     db_rules.on_delete("rejection_is_kept", "rejection", "false"),
+    // Approvals and rejections stay with the application that they were made on, so a merge has
+    // none to move or to lose.
+    db.step(
+      "add_merges",
+      """
+        alter table application
+          add merged_into bigint references application,
+          add merged_by bigint references account,
+          add merged_at timestamptz,
+          add check (num_nulls(merged_into, merged_by, merged_at) in (0, 3));
+        create index application_by_merge on application (merged_into) where merged_into is not null
+        """,
+    ),
+    db_rules.on_update("date_never_slips", "application", "new.applied_on <= old.applied_on"),
+    db_rules.always(
+      "merged_into_earliest_unmerged",
+      "application",
+      """
+        merged_into is null or exists (
+          select 1 from application target
+          where target.id = application.merged_into
+            and target.merged_into is null and target.applied_on <= application.applied_on)
+        """,
+    ),
   ]
 }

@@ -10,33 +10,59 @@ import ./application { Application, Approval, Rejection }
 import ./checks { Check }
 import ./facts { Code, Facts }
 
-// An application as it's stored. `version` rises whenever its facts change.
-pub data Dossier { id: Int, version: Int, application: Application }
+// A stored application, with all that have been merged into it. `sources` includes its own, and
+// `version` rises whenever a clerk changes it.
+pub data Dossier { id: Int, version: Int, sources: List<Source>, application: Application }
+
+pub data Source { id: Int, center: Text, recorded_by: Int, merged_by: Int?, merged_at: Moment? }
+pub Source is Row
 
 data Stored is Row { id: Int, version: Int, applied_on: Date, facts: json.AsText<Facts> }
 
+// If the application has been merged, this loads the one that it's now part of.
 pub fn load(edit tx: Tx, employee: Employee, id: Int) -> Dossier {
-  stored = error.found(tx.find<Stored>(access.applications(employee), id))
-  approvals = load_approvals(edit tx, employee, id)
-  rejections = load_rejections(edit tx, employee, id)
+  applications = access.applications(employee)
+  stored = error.found(tx.one<Stored>("""
+    select * from {applications}
+    where id = (select coalesce(asked.merged_into, asked.id) from {applications} asked where asked.id = {id})
+    """))
+  sources = tx.all<Source>(
+    "select * from {applications} where id = {stored.id} or merged_into = {stored.id} order by id"
+  )
+
+  ids = sources.map(source => source.id)
+  approvals = load_approvals(edit tx, employee, ids)
+  rejections = load_rejections(edit tx, employee, ids)
   applied = Application(stored.facts.value, stored.applied_on, approvals, rejections)
-  Dossier { id: stored.id, version: stored.version, application: applied }
+  Dossier { id: stored.id, version: stored.version, sources, application: applied }
 }
+
+// For a change that rests on this application's own facts, which a merge would have replaced.
+pub fn load_unmerged(edit tx: Tx, employee: Employee, id: Int) -> Dossier {
+  dossier = load(edit tx, employee, id)
+  if dossier.id != id {
+    fail error.conflict("the application has been merged into another", code: "merged")
+  }
+
+  dossier
+}
+
+pub fn Dossier.source_ids(self) -> List<Int> { @sources.map(source => source.id) }
 
 data StoredApproval is Row { id: Int, kind: Check, seen: json.AsText<Facts> }
 
-fn load_approvals(edit tx: Tx, employee: Employee, id: Int) -> List<Approval> {
+fn load_approvals(edit tx: Tx, employee: Employee, ids: [Int]) -> List<Approval> {
   rows = tx.all<StoredApproval>("""
     select * from {access.approvals(employee)}
-    where application_id = {id} and reopened_at is null order by id
+    where application_id = any({ids}) and reopened_at is null order by id
     """)
   rows.map(stored => Approval { id: stored.id, check: stored.kind, seen: stored.seen.value })
 }
 
-fn load_rejections(edit tx: Tx, employee: Employee, id: Int) -> List<Rejection> {
+fn load_rejections(edit tx: Tx, employee: Employee, ids: [Int]) -> List<Rejection> {
   tx.all<Rejection>("""
     select * from {access.rejections(employee)}
-    where application_id = {id} and resolved_at is null order by id
+    where application_id = any({ids}) and resolved_at is null order by id
     """)
 }
 
@@ -70,6 +96,25 @@ pub fn Dossier.save(self, edit tx: Tx, clerk: Clerk, next: Application) -> Outco
     """)
   @reopen_all_but(edit tx, clerk.employee, next)
   Outcome { id: @id, version, kept: next.passed(), reopened: next.reopened_since([@application]) }
+}
+
+// Replaces both applications with `merged`, which takes this one's id.
+pub fn Dossier.absorb(
+  self,
+  edit tx: Tx,
+  clerk: Clerk,
+  other: Dossier,
+  merged: Application,
+) -> Outcome {
+  outcome = @save(edit tx, clerk, merged)
+  other.reopen_all_but(edit tx, clerk.employee, merged)
+  tx.must_change("""
+    update {access.applications_to_change(clerk)}
+    set merged_into = {@id},
+      merged_by = coalesce(merged_by, {clerk.id}), merged_at = coalesce(merged_at, now())
+    where id = any({other.source_ids()})
+    """)
+  Outcome { ..outcome, reopened: merged.reopened_since([@application, other.application]) }
 }
 
 // Records which approvals `next` has dropped, so that they never count again.

@@ -9,7 +9,7 @@ import server/verbs { Verbs }
 import ./access { Clerk, Employee }
 import ./api { Added, Paging }
 import ./checklist { Checklist }
-import ./dossiers { Outcome }
+import ./dossiers { Outcome, Source }
 import ./facts { Code, Facts }
 import ./places
 
@@ -48,14 +48,30 @@ Filter is http.Query
 
 data Summary is Json, Row { id: Int, center: Text, applied_on: Date, facts: json.AsText<Facts> }
 
+// A combined application is listed once, and is found by any center where it was begun.
 fn list_applications(employee: Employee, filter: Filter, paging: Paging) -> Page<Summary> {
-  var rows = access.applications(employee)
-  if filter.center is some(center) { rows = rows.where("center = {center}") }
+  applications = access.applications(employee)
+  var rows = applications.where("merged_into is null")
+  if filter.center is some(center) {
+    rows = rows.where("""
+      id in (
+        select coalesce(source.merged_into, source.id) from {applications} source
+        where source.center = {center})
+      """)
+  }
+
   if filter.city is some(city) { rows = rows.where("city = {city}") }
   db.page<Summary>(rows, "id", paging.page())
 }
 
-data View is Json { id: Int, version: Int, applied_on: Date, facts: Facts, checklist: Checklist }
+data View is Json {
+  id: Int,
+  version: Int,
+  applied_on: Date,
+  sources: List<Source>,
+  facts: Facts,
+  checklist: Checklist,
+}
 
 fn show_application(employee: Employee, edit tx: Tx, id: Int) -> View {
   dossier = dossiers.load(edit tx, employee, id)
@@ -64,13 +80,14 @@ fn show_application(employee: Employee, edit tx: Tx, id: Int) -> View {
     id: dossier.id,
     version: dossier.version,
     applied_on: applied.applied_on,
+    sources: dossier.sources,
     facts: applied.facts,
     checklist: places.checklist_for(edit tx, applied),
   }
 }
 
 fn change_facts(clerk: Clerk, edit tx: Tx, id: Int, patch: http.Patch<Facts>) -> Outcome {
-  dossier = dossiers.load(edit tx, clerk.employee, id)
+  dossier = dossiers.load_unmerged(edit tx, clerk.employee, id)
   before = dossier.application
   changed = patch.applied_to(before.facts)
   check_facts(edit tx, changed, before.applied_on)

@@ -11,6 +11,7 @@ import server/http
 import ./access { Role }
 import ./accounts
 import ./database
+import ./duplicates
 import ./intake
 import ./places
 import ./reviews
@@ -20,6 +21,7 @@ fn add_routes(edit router: http.Router<Text>) {
   places.add_routes(edit router)
   intake.add_routes(edit router)
   reviews.add_routes(edit router)
+  duplicates.add_routes(edit router)
   router.health("/healthz", () => true)
 }
 

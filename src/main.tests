@@ -5,8 +5,8 @@ import tasks
 import server/db { Schema }
 import server/scenarios { anonymous }
 import server/test_db
-import ./facts { Facts }
-import ./samples { ann, bare_ann, bo, date }
+import ./facts { Fact, Facts }
+import ./samples { ann, ann_with_other, bare_ann, bo, date }
 import ./scenes { add_places, admin, form, hire, open_office, put_city }
 
 with scenarios
@@ -182,5 +182,89 @@ test "changing or removing facts doesn't clear a rejection" {
     rejection = office.reject(id, "passport").int_at("id")
     expect office.change(id, `{"name":"Al","city":"porto","passport":null}`).status() == 200
     expect office.show(id).int_at("checklist.rejections.0.id") == rejection
+  })
+}
+
+// ## Merges
+
+test "a merge keeps the earliest date, and the checks whose facts still match" {
+  with_server(() => {
+    office = open_office()
+    first = office.record(ann(), "north", "2026-11-05")
+    second = office.record(ann_with_other(["city"]), "south", "2027-02-01")
+    office.pass(first, ["passport", "background"])
+    office.pass(second, ["phone"])
+
+    refused = office.merge(second, first)
+    expect refused.text_at("code") == "undecided" and refused.text_at("field") == "city"
+    merged = office.merge(second, first, from_this: [:city])
+    expect merged.json_at("kept") == `["passport","phone"]`
+    expect merged.json_at("reopened") == `["background"]`
+
+    shown = office.show(first)
+    expect shown.body == office.show(second).body and shown.int_at("id") == second
+    expect shown.text_at("applied_on") == "2026-11-05" and shown.int_at("sources.size") == 2
+    for filter in ["", "center=north", "center=south"] {
+      listed = office.clerk.get("/applications?{filter}")
+      expect listed.int_at("items.size") == 1 and listed.int_at("items.0.id") == second
+    }
+
+    expect office.change(second, `{"city":"lisbon"}`).json_at("kept") == `["passport","phone"]`
+    expect office.passed(second) == `["passport","phone"]`
+    expect office.clerk.get("/applications/{second}/approvals").int_at("items.size") == 3
+  })
+}
+
+test "a rejection follows its application through a chain of merges" {
+  with_server(() => {
+    office = open_office()
+    (first, second, third) = (office.record(bo()), office.record(bo()), office.record(bo()))
+    rejection = office.reject(first, "background").int_at("id")
+    office.pass(third, ["passport", "background"])
+    expect office.merge(second, first).status() == 200
+    expect office.merge(third, second).json_at("reopened") == `["background"]`
+
+    for id in [first, second, third] {
+      expect office.status(id) == "rejected"
+      expect office.clerk.get("/applications/{id}/rejections").int_at("items.0.id") == rejection
+    }
+
+    expect office.resolve(rejection).status() == 204
+    expect office.status(third) == "incomplete"
+  })
+}
+
+test "a merged application takes no change but a rejection, which goes to the combined one" {
+  with_server(() => {
+    office = open_office()
+    (kept, gone) = (office.record(ann()), office.record(ann()))
+    expect office.merge(kept, kept).text_at("code") == "same_application"
+    expect office.merge(kept, gone).status() == 200
+    for reply in [
+      office.merge(kept, gone),
+      office.merge(gone, kept),
+      office.change(gone, `{}`),
+      office.approve(gone, "phone", 1),
+    ] {
+      expect reply.text_at("code") == "merged"
+    }
+
+    expect office.reject(gone, "phone").status() == 201 and office.status(kept) == "rejected"
+  })
+}
+
+test "a merge is refused on a shared phone alone, or if either side has changed" {
+  with_server(() => {
+    office = open_office()
+    (id, again) = (office.record(ann()), office.record(ann()))
+    housemate = office.record(Facts { ..bo(), phone: ann().phone })
+    expect office.merge(id, housemate, from_this: Fact.all).text_at("code") == "not_same_person"
+
+    for changed in [id, again] {
+      request = office.merge_request(id, again)
+      expect office.change(changed, `{"address":null}`).status() == 200
+      expect office.clerk.post("/applications/{id}/merge", request).text_at("code")
+        == "stale_version"
+    }
   })
 }

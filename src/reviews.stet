@@ -26,7 +26,7 @@ pub fn add_routes(edit router: http.Router<Text>) {
 data NewApproval is Json { check: Check, version: Int }
 
 fn approve(reviewer: Reviewer, edit tx: Tx, id: Int, new: NewApproval) -> Created<Added> {
-  dossier = dossiers.load(edit tx, reviewer.employee, id)
+  dossier = dossiers.load_unmerged(edit tx, reviewer.employee, id)
   dossier.check_version(new.version)
   applied = dossier.application
   if applied.has_rejection(new.check) {
@@ -62,7 +62,7 @@ PastApproval is Row { check as "kind" }
 
 fn list_approvals(employee: Employee, edit tx: Tx, id: Int, paging: Paging) -> Page<PastApproval> {
   dossier = dossiers.load(edit tx, employee, id)
-  rows = access.approvals(employee).where("application_id = {dossier.id}")
+  rows = access.approvals(employee).where("application_id = any({dossier.source_ids()})")
   tx.page<PastApproval>(rows, "id", paging.page())
 }
 
@@ -72,7 +72,7 @@ type Explanation = Text
 
 data NewRejection is Json { check: Check, reason: Explanation }
 
-// This takes no version, so that changing a fact can't head off a rejection.
+// This takes no version, and follows a merge, so that no clerk's change can head off a rejection.
 fn reject(reviewer: Reviewer, edit tx: Tx, id: Int, new: NewRejection) -> Created<Added> {
   dossier = dossiers.load(edit tx, reviewer.employee, id)
   if dossier.application.has_rejection(new.check) {
@@ -109,7 +109,7 @@ fn list_rejections(
   paging: Paging,
 ) -> Page<PastRejection> {
   dossier = dossiers.load(edit tx, employee, id)
-  rows = access.rejections(employee).where("application_id = {dossier.id}")
+  rows = access.rejections(employee).where("application_id = any({dossier.source_ids()})")
   tx.page<PastRejection>(rows, "id", paging.page())
 }
 

@@ -2,7 +2,7 @@
 import json
 import keys { FakeKeys }
 import server/scenarios { Reply, TestClient, as_user }
-import ./facts { Facts }
+import ./facts { Fact, Facts }
 
 const admin_token: Str = "the admin's token for tests"
 
@@ -81,4 +81,30 @@ pub fn Office.reject(self, id: Int, check: Str) -> Reply {
 
 pub fn Office.resolve(self, rejection_id: Int) -> Reply {
   @reviewer.post("/rejections/{rejection_id}/resolution", `{"resolution":"It's genuine"}`)
+}
+
+pub fn Office.merge_request(
+  self,
+  id: Int,
+  other: Int,
+  from_this: [Fact] = [],
+  from_other: [Fact] = [],
+) -> Text {
+  json.object()
+    .put("version", @show(id).int_at("version"))
+    .put("other", other)
+    .put("other_version", @show(other).int_at("version"))
+    .put("from_this", from_this)
+    .put("from_other", from_other)
+    .finish()
+}
+
+pub fn Office.merge(
+  self,
+  id: Int,
+  other: Int,
+  from_this: [Fact] = [],
+  from_other: [Fact] = [],
+) -> Reply {
+  @clerk.post("/applications/{id}/merge", @merge_request(id, other, from_this, from_other))
 }
