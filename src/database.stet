@@ -100,5 +100,12 @@ pub Migrations is db.Schema {
             and target.merged_into is null and target.applied_on <= application.applied_on)
         """,
     ),
+    db.step(
+      "add_clues",
+      """
+        alter table application add clues text[] not null;
+        create index application_by_clue on application using gin (clues) with (fastupdate = off)
+        """,
+    ),
   ]
 }

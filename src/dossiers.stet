@@ -9,6 +9,7 @@ import ./access { Clerk, Employee }
 import ./application { Application, Approval, Rejection }
 import ./checks { Check }
 import ./facts { Code, Facts }
+import ./identity
 
 // A stored application, with all that have been merged into it. `sources` includes its own, and
 // `version` rises whenever a clerk changes it.
@@ -24,7 +25,8 @@ pub fn load(edit tx: Tx, employee: Employee, id: Int) -> Dossier {
   applications = access.applications(employee)
   stored = error.found(tx.one<Stored>("""
     select * from {applications}
-    where id = (select coalesce(asked.merged_into, asked.id) from {applications} asked where asked.id = {id})
+    where id = (
+      select coalesce(asked.merged_into, asked.id) from {applications} asked where asked.id = {id})
     """))
   sources = tx.all<Source>(
     "select * from {applications} where id = {stored.id} or merged_into = {stored.id} order by id"
@@ -76,8 +78,10 @@ pub fn Dossier.check_version(self, seen: Int) {
 // Returns the new application's id.
 pub fn add(edit tx: Tx, clerk: Clerk, center: Code, applied_on: Date, known: Facts) -> Int {
   row.required(tx.execute_one<Int>("""
-    insert into {access.applications_to_change(clerk)} (center, recorded_by, applied_on, facts)
-    values ({center}, {clerk.id}, {applied_on}, {json.AsText(known)})
+    insert into {access.applications_to_change(clerk)}
+      (center, recorded_by, applied_on, facts, clues)
+    values
+      ({center}, {clerk.id}, {applied_on}, {json.AsText(known)}, {identity.clues(known)}::text[])
     returning id
     """))
 }
@@ -91,7 +95,8 @@ pub fn Dossier.save(self, edit tx: Tx, clerk: Clerk, next: Application) -> Outco
   version = if next == @application { @version } else { @version + 1 }
   tx.must_change("""
     update {access.applications_to_change(clerk)}
-    set version = {version}, applied_on = {next.applied_on}, facts = {json.AsText(next.facts)}
+    set version = {version}, applied_on = {next.applied_on}, facts = {json.AsText(next.facts)},
+      clues = {identity.clues(next.facts)}::text[]
     where id = {@id}
     """)
   @reopen_all_but(edit tx, clerk.employee, next)

@@ -1,16 +1,60 @@
-// Clerks merge one person's applications.
+// Finds the applications that may be one person's, and lets clerks merge them.
 import error
 import json { Json }
-import server/db { Tx }
+import sql { Row }
+import server/db { Page, Tx }
 import server/http
 import server/verbs { Verbs }
-import ./access { Clerk }
+import ./access { Clerk, Employee }
+import ./api { Paging }
 import ./dossiers { Outcome }
-import ./facts { Fact }
+import ./facts { Fact, Facts }
+import ./identity
 import ./merging { Choices }
 
 pub fn add_routes(edit router: http.Router<Text>) {
+  router.query("GET /applications/:id/duplicates", list_duplicates)
   router.change("POST /applications/:id/merge", merge)
+}
+
+data Candidate is Row { id: Int, version: Int, facts: json.AsText<Facts>, has_rejection: Bool }
+
+data Duplicate is Json {
+  id: Int,
+  version: Int,
+  is_same_person: Bool,
+  agrees: List<Fact>,
+  conflicts: List<Fact>,
+  has_rejection: Bool,
+}
+
+fn list_duplicates(employee: Employee, edit tx: Tx, id: Int, paging: Paging) -> Page<Duplicate> {
+  this = dossiers.load(edit tx, employee, id)
+  known = this.application.facts
+  applications = access.applications(employee)
+  candidates: sql.Rows<Candidate> = """
+    select other.id, other.version, other.facts, exists (
+      select 1 from {applications} source
+      join {access.rejections(employee)} rejected on rejected.application_id = source.id
+      where (source.id = other.id or source.merged_into = other.id) and rejected.resolved_at is null
+    ) as has_rejection
+    from {applications} other
+    where other.clues && {identity.clues(known)}::text[]
+      and other.merged_into is null and other.id <> {this.id}
+    """
+  found = tx.page<Candidate>(candidates, "id", paging.page())
+  Page { items: found.items.map(candidate => candidate.compared_with(known)), next: found.next }
+}
+
+fn Candidate.compared_with(self, known: Facts) -> Duplicate {
+  Duplicate {
+    id: @id,
+    version: @version,
+    is_same_person: identity.is_same_person(known, @facts.value),
+    agrees: Fact.all.filter(fact => known.agrees(@facts.value, fact)),
+    conflicts: merging.conflicts(known, @facts.value),
+    has_rejection: @has_rejection,
+  }
 }
 
 // This bounds how many approvals and rejections one request has to load.

@@ -23,6 +23,19 @@ pub fn is_same_person(a: Facts, b: Facts) -> Bool {
     and not identity_documents.any(document => a.conflicts(b, document))
 }
 
+// Applications that share one of these are worth comparing. That's all that it shows.
+pub fn clues(known: Facts) -> List<Text> {
+  var found: List<Text> = ["born {known.birth_date} {known.name.key}"]
+  if known.phone is some(phone) { found.push("phone {phone}") }
+  for document in identity_documents {
+    if known.value(document) is some(:document(issuer, number)) {
+      found.push("{document.name} {number} {issuer}")
+    }
+  }
+
+  found
+}
+
 spec fn has_shared_document(a: Facts, b: Facts) -> Bool {
   is_same(a.passport, b.passport) == some(true)
     or is_same(a.national_id, b.national_id) == some(true)

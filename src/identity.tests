@@ -25,3 +25,8 @@ test "a shared home, car and insurance policy say nothing of who someone is" {
   partner = ann_with_other(["name", "passport", "national_id", "driving_license"])
   expect not is_same_person(ann(), partner)
 }
+
+test "any two that may be merged share a clue" (same: List<Fact>) {
+  other = ann_with_other(Fact.all.filter(fact => not same.has(fact)).map(fact => fact.name))
+  if is_same_person(ann(), other) { expect clues(ann()).any(clue => clues(other).has(clue)) }
+}

@@ -268,3 +268,26 @@ test "a merge is refused on a shared phone alone, or if either side has changed"
     }
   })
 }
+
+test "duplicates are listed with what they share, and whether that's enough" {
+  with_server(() => {
+    office = open_office()
+    (id, moved) = (office.record(ann()), office.record(ann_with_other(["city", "phone"])))
+    (housemate, earlier) = (office.record(bo()), office.record(ann_with_other(["city", "phone"])))
+    expect office.reject(earlier, "passport").status() == 201
+    expect office.merge(moved, earlier).status() == 200
+
+    path = "/applications/{id}/duplicates"
+    listed = office.clerk.get(path)
+    expect listed.int_at("items.size") == 1 and listed.int_at("items.0.id") == moved
+    expect listed.json_at("items.0.is_same_person") == "true"
+    expect listed.json_at("items.0.conflicts") == `["city","phone"]`
+    expect listed.json_at("items.0.has_rejection") == "true"
+
+    expect office.change(housemate, `{"phone":"+351910000001"}`).status() == 200
+    next = office.clerk.get("{path}?after={office.clerk.get("{path}?limit=1").text_at("next")}")
+    expect next.int_at("items.0.id") == housemate and next.json_at("items.0.agrees") == `["phone"]`
+    expect next.json_at("items.0.is_same_person") == "false"
+    expect next.json_at("items.0.has_rejection") == "false"
+  })
+}
