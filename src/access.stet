@@ -13,37 +13,42 @@ import server/verbs { NoDatabase }
 // ## Callers
 
 // The library knows a role by its position here, and lets only the last use the admin's routes.
-pub type Role = clerk | reviewer | admin
+pub type Role = applicant | clerk | reviewer | admin
 pub Role is Json
 pub Role is Row
 
 pub type Admin = http.Staff<Text>
 
+// Permission to read every application, or `only` one and those that it's combined with.
+pub check Reader { only: Int? }
+
 // Anyone who works here, and so may read every center's applications.
-pub check Employee {}
+pub check Employee { pub reader: Reader }
 
 pub Employee is verbs.Caller<Text> {
   checks = ["employee"]
   role = Int(Role.clerk)
-  fn admit(take _by: SignedIn<Text>, _given: (), edit _tx: NoDatabase) -> Employee { Employee {} }
+  fn admit(take _by: SignedIn<Text>, _given: (), edit _tx: NoDatabase) -> Employee {
+    Employee { reader: Reader { only: none } }
+  }
 }
 
 // Recording facts and approving them are separate jobs, so no role includes another.
-pub check Clerk { pub id: Int, pub employee: Employee }
+pub check Clerk { pub id: Int, pub reader: Reader }
 
 pub Clerk is verbs.Caller<Text> {
   checks = ["clerk"]
   fn admit(take by: SignedIn<Text>, _given: (), edit _tx: NoDatabase) -> Clerk {
-    Clerk { id: account_in_role(by, :clerk), employee: Employee {} }
+    Clerk { id: account_in_role(by, :clerk), reader: Reader { only: none } }
   }
 }
 
-pub check Reviewer { pub id: Int, pub employee: Employee }
+pub check Reviewer { pub id: Int, pub reader: Reader }
 
 pub Reviewer is verbs.Caller<Text> {
   checks = ["reviewer"]
   fn admit(take by: SignedIn<Text>, _given: (), edit _tx: NoDatabase) -> Reviewer {
-    Reviewer { id: account_in_role(by, :reviewer), employee: Employee {} }
+    Reviewer { id: account_in_role(by, :reviewer), reader: Reader { only: none } }
   }
 }
 
@@ -52,7 +57,24 @@ fn account_in_role(caller: SignedIn<Text>, role: Role) -> Int {
   caller.id.to_int() else panic("everyone but the admin has an account")
 }
 
-data TokenOwner is Row { id: Int, role: Role }
+pub check Applicant { pub application_id: Int, pub reader: Reader }
+
+// This keeps applicants' ids apart from accounts'.
+const applicant_prefix: Str = "applicant:"
+
+pub Applicant is verbs.Caller<Text> {
+  checks = ["applicant"]
+  may_write = false
+
+  fn admit(take by: SignedIn<Text>, _given: (), edit _tx: NoDatabase) -> Applicant {
+    digits = by.id.strip_prefix(applicant_prefix) else fail error.forbidden()
+    application_id = digits.to_int() else panic("sign_in puts an id after the prefix")
+    Applicant { application_id, reader: Reader { only: application_id } }
+  }
+}
+
+data TokenAccount is Row { id: Int, role: Role }
+data TokenApplication is Row { id: Int }
 
 // The admin's token is a setting. Every other is stored, as its hash.
 pub fn sign_in(request: http.SignInRequest, admin_token: keys.Key) -> auth.SignIn<Text> {
@@ -65,8 +87,13 @@ pub fn sign_in(request: http.SignInRequest, admin_token: keys.Key) -> auth.SignI
   }
 
   auth.by_hash(request.bearer(), hash => {
-    owner = Accounts.whole().find_by_token<TokenOwner>("token_hash", hash) else return :unknown
-    :found("{owner.id}", Int(owner.role))
+    if Accounts.whole().find_by_token<TokenAccount>("token_hash", hash) is some(account) {
+      return :found("{account.id}", Int(account.role))
+    }
+
+    own = Applications.whole().find_by_token<TokenApplication>("token_hash", hash)
+      else return :unknown
+    :found("{applicant_prefix}{own.id}", Int(Role.applicant))
   })
 }
 
@@ -102,7 +129,14 @@ Applications is tables.Shared {
   fixed = ["center", "recorded_by"]
 }
 
-pub fn applications(_: Employee) -> sql.Rows<Applications> { Applications.rows().read_only() }
+pub fn applications(reader: Reader) -> sql.Rows<Applications> {
+  rows = Applications.rows().read_only()
+  id = reader.only else return rows
+  rows.where("""
+    coalesce(merged_into, id) =
+      (select coalesce(own.merged_into, own.id) from {rows} own where own.id = {id})
+    """)
+}
 
 pub fn applications_to_change(_: Clerk) -> sql.Writable<Applications, sql.Everyone> {
   Applications.rows()
@@ -115,12 +149,16 @@ Approvals is tables.Shared {
   fixed = ["application_id", "kind", "seen"]
 }
 
-pub fn approvals(_: Employee) -> sql.Rows<Approvals> { Approvals.rows().read_only() }
+pub fn approvals(reader: Reader) -> sql.Rows<Approvals> {
+  rows = Approvals.rows().read_only()
+  if reader.only is none { return rows }
+  rows.where("application_id in (select source.id from {applications(reader)} source)")
+}
 
 pub fn approvals_to_add(_: Reviewer) -> sql.Writable<Approvals, sql.Everyone> { Approvals.rows() }
 
 // This is all that a clerk's change can do to an approval.
-pub fn reopen_approvals(edit tx: Tx, _: Employee, ids: [Int]) {
+pub fn reopen_approvals(edit tx: Tx, _: Reader, ids: [Int]) {
   if ids.is_empty() { return }
   tx.execute("update {Approvals.rows()} set reopened_at = now() where id = any({ids})")
 }
@@ -132,7 +170,11 @@ Rejections is tables.Shared {
   fixed = ["application_id", "kind", "reason"]
 }
 
-pub fn rejections(_: Employee) -> sql.Rows<Rejections> { Rejections.rows().read_only() }
+pub fn rejections(reader: Reader) -> sql.Rows<Rejections> {
+  rows = Rejections.rows().read_only()
+  if reader.only is none { return rows }
+  rows.where("application_id in (select source.id from {applications(reader)} source)")
+}
 
 pub fn rejections_to_change(_: Reviewer) -> sql.Writable<Rejections, sql.Everyone> {
   Rejections.rows()

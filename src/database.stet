@@ -107,5 +107,6 @@ pub Migrations is db.Schema {
         create index application_by_clue on application using gin (clues) with (fastupdate = off)
         """,
     ),
+    db.step("add_applicant_token", "alter table application add token_hash bytea unique"),
   ]
 }

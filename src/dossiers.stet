@@ -5,7 +5,7 @@ import sql { Row }
 import time { Date }
 import server/db { Tx }
 import server/row
-import ./access { Clerk, Employee }
+import ./access { Clerk, Reader }
 import ./application { Application, Approval, Rejection }
 import ./checks { Check }
 import ./facts { Code, Facts }
@@ -21,8 +21,8 @@ pub Source is Row
 data Stored is Row { id: Int, version: Int, applied_on: Date, facts: json.AsText<Facts> }
 
 // If the application has been merged, this loads the one that it's now part of.
-pub fn load(edit tx: Tx, employee: Employee, id: Int) -> Dossier {
-  applications = access.applications(employee)
+pub fn load(edit tx: Tx, reader: Reader, id: Int) -> Dossier {
+  applications = access.applications(reader)
   stored = error.found(tx.one<Stored>("""
     select * from {applications}
     where id = (
@@ -33,15 +33,15 @@ pub fn load(edit tx: Tx, employee: Employee, id: Int) -> Dossier {
   )
 
   ids = sources.map(source => source.id)
-  approvals = load_approvals(edit tx, employee, ids)
-  rejections = load_rejections(edit tx, employee, ids)
+  approvals = load_approvals(edit tx, reader, ids)
+  rejections = load_rejections(edit tx, reader, ids)
   applied = Application(stored.facts.value, stored.applied_on, approvals, rejections)
   Dossier { id: stored.id, version: stored.version, sources, application: applied }
 }
 
 // For a change that rests on this application's own facts, which a merge would have replaced.
-pub fn load_unmerged(edit tx: Tx, employee: Employee, id: Int) -> Dossier {
-  dossier = load(edit tx, employee, id)
+pub fn load_unmerged(edit tx: Tx, reader: Reader, id: Int) -> Dossier {
+  dossier = load(edit tx, reader, id)
   if dossier.id != id {
     fail error.conflict("the application has been merged into another", code: "merged")
   }
@@ -53,17 +53,17 @@ pub fn Dossier.source_ids(self) -> List<Int> { @sources.map(source => source.id)
 
 data StoredApproval is Row { id: Int, kind: Check, seen: json.AsText<Facts> }
 
-fn load_approvals(edit tx: Tx, employee: Employee, ids: [Int]) -> List<Approval> {
+fn load_approvals(edit tx: Tx, reader: Reader, ids: [Int]) -> List<Approval> {
   rows = tx.all<StoredApproval>("""
-    select * from {access.approvals(employee)}
+    select * from {access.approvals(reader)}
     where application_id = any({ids}) and reopened_at is null order by id
     """)
   rows.map(stored => Approval { id: stored.id, check: stored.kind, seen: stored.seen.value })
 }
 
-fn load_rejections(edit tx: Tx, employee: Employee, ids: [Int]) -> List<Rejection> {
+fn load_rejections(edit tx: Tx, reader: Reader, ids: [Int]) -> List<Rejection> {
   tx.all<Rejection>("""
-    select * from {access.rejections(employee)}
+    select * from {access.rejections(reader)}
     where application_id = any({ids}) and resolved_at is null order by id
     """)
 }
@@ -99,7 +99,7 @@ pub fn Dossier.save(self, edit tx: Tx, clerk: Clerk, next: Application) -> Outco
       clues = {identity.clues(next.facts)}::text[]
     where id = {@id}
     """)
-  @reopen_all_but(edit tx, clerk.employee, next)
+  @reopen_all_but(edit tx, clerk.reader, next)
   Outcome { id: @id, version, kept: next.passed(), reopened: next.reopened_since([@application]) }
 }
 
@@ -112,7 +112,7 @@ pub fn Dossier.absorb(
   merged: Application,
 ) -> Outcome {
   outcome = @save(edit tx, clerk, merged)
-  other.reopen_all_but(edit tx, clerk.employee, merged)
+  other.reopen_all_but(edit tx, clerk.reader, merged)
   tx.must_change("""
     update {access.applications_to_change(clerk)}
     set merged_into = {@id},
@@ -123,7 +123,7 @@ pub fn Dossier.absorb(
 }
 
 // Records which approvals `next` has dropped, so that they never count again.
-pub fn Dossier.reopen_all_but(self, edit tx: Tx, employee: Employee, next: Application) {
+pub fn Dossier.reopen_all_but(self, edit tx: Tx, reader: Reader, next: Application) {
   dropped = @application.approvals.filter(approval => not next.approvals.has(approval))
-  access.reopen_approvals(edit tx, employee, dropped.map(approval => approval.id))
+  access.reopen_approvals(edit tx, reader, dropped.map(approval => approval.id))
 }

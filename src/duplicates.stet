@@ -29,13 +29,13 @@ data Duplicate is Json {
 }
 
 fn list_duplicates(employee: Employee, edit tx: Tx, id: Int, paging: Paging) -> Page<Duplicate> {
-  this = dossiers.load(edit tx, employee, id)
+  this = dossiers.load(edit tx, employee.reader, id)
   known = this.application.facts
-  applications = access.applications(employee)
+  applications = access.applications(employee.reader)
   candidates: sql.Rows<Candidate> = """
     select other.id, other.version, other.facts, exists (
       select 1 from {applications} source
-      join {access.rejections(employee)} rejected on rejected.application_id = source.id
+      join {access.rejections(employee.reader)} rejected on rejected.application_id = source.id
       where (source.id = other.id or source.merged_into = other.id) and rejected.resolved_at is null
     ) as has_rejection
     from {applications} other
@@ -71,8 +71,8 @@ data MergeRequest is Json {
 
 fn merge(clerk: Clerk, edit tx: Tx, id: Int, request: MergeRequest) -> Outcome {
   error.check(id != request.other, "it can't be merged with itself", code: "same_application")
-  this = dossiers.load_unmerged(edit tx, clerk.employee, id)
-  other = dossiers.load_unmerged(edit tx, clerk.employee, request.other)
+  this = dossiers.load_unmerged(edit tx, clerk.reader, id)
+  other = dossiers.load_unmerged(edit tx, clerk.reader, request.other)
   this.check_version(request.version)
   other.check_version(request.other_version)
   if this.sources.size + other.sources.size > max_sources {

@@ -50,7 +50,7 @@ data Summary is Json, Row { id: Int, center: Text, applied_on: Date, facts: json
 
 // A combined application is listed once, and is found by any center where it was begun.
 fn list_applications(employee: Employee, filter: Filter, paging: Paging) -> Page<Summary> {
-  applications = access.applications(employee)
+  applications = access.applications(employee.reader)
   var rows = applications.where("merged_into is null")
   if filter.center is some(center) {
     rows = rows.where("""
@@ -74,7 +74,7 @@ data View is Json {
 }
 
 fn show_application(employee: Employee, edit tx: Tx, id: Int) -> View {
-  dossier = dossiers.load(edit tx, employee, id)
+  dossier = dossiers.load(edit tx, employee.reader, id)
   applied = dossier.application
   View {
     id: dossier.id,
@@ -87,7 +87,7 @@ fn show_application(employee: Employee, edit tx: Tx, id: Int) -> View {
 }
 
 fn change_facts(clerk: Clerk, edit tx: Tx, id: Int, patch: http.Patch<Facts>) -> Outcome {
-  dossier = dossiers.load_unmerged(edit tx, clerk.employee, id)
+  dossier = dossiers.load_unmerged(edit tx, clerk.reader, id)
   before = dossier.application
   changed = patch.applied_to(before.facts)
   check_facts(edit tx, changed, before.applied_on)

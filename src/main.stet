@@ -10,6 +10,7 @@ import server/db { Db, Tx }
 import server/http
 import ./access { Role }
 import ./accounts
+import ./applicants
 import ./database
 import ./duplicates
 import ./intake
@@ -22,6 +23,7 @@ fn add_routes(edit router: http.Router<Text>) {
   intake.add_routes(edit router)
   reviews.add_routes(edit router)
   duplicates.add_routes(edit router)
+  applicants.add_routes(edit router)
   router.health("/healthz", () => true)
 }
 

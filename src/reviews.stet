@@ -26,7 +26,7 @@ pub fn add_routes(edit router: http.Router<Text>) {
 data NewApproval is Json { check: Check, version: Int }
 
 fn approve(reviewer: Reviewer, edit tx: Tx, id: Int, new: NewApproval) -> Created<Added> {
-  dossier = dossiers.load_unmerged(edit tx, reviewer.employee, id)
+  dossier = dossiers.load_unmerged(edit tx, reviewer.reader, id)
   dossier.check_version(new.version)
   applied = dossier.application
   if applied.has_rejection(new.check) {
@@ -61,8 +61,8 @@ data PastApproval is Json {
 PastApproval is Row { check as "kind" }
 
 fn list_approvals(employee: Employee, edit tx: Tx, id: Int, paging: Paging) -> Page<PastApproval> {
-  dossier = dossiers.load(edit tx, employee, id)
-  rows = access.approvals(employee).where("application_id = any({dossier.source_ids()})")
+  dossier = dossiers.load(edit tx, employee.reader, id)
+  rows = access.approvals(employee.reader).where("application_id = any({dossier.source_ids()})")
   tx.page<PastApproval>(rows, "id", paging.page())
 }
 
@@ -74,7 +74,7 @@ data NewRejection is Json { check: Check, reason: Explanation }
 
 // This takes no version, and follows a merge, so that no clerk's change can head off a rejection.
 fn reject(reviewer: Reviewer, edit tx: Tx, id: Int, new: NewRejection) -> Created<Added> {
-  dossier = dossiers.load(edit tx, reviewer.employee, id)
+  dossier = dossiers.load(edit tx, reviewer.reader, id)
   if dossier.application.has_rejection(new.check) {
     fail error.conflict("that check has an unresolved rejection already", code: "rejected")
   }
@@ -84,7 +84,7 @@ fn reject(reviewer: Reviewer, edit tx: Tx, id: Int, new: NewRejection) -> Create
     values ({dossier.id}, {new.check}, {new.reason}, {reviewer.id})
     returning *
     """))
-  dossier.reopen_all_but(edit tx, reviewer.employee, dossier.application.with_rejection(rejection))
+  dossier.reopen_all_but(edit tx, reviewer.reader, dossier.application.with_rejection(rejection))
   Created(Added { id: rejection.id })
 }
 
@@ -108,8 +108,8 @@ fn list_rejections(
   id: Int,
   paging: Paging,
 ) -> Page<PastRejection> {
-  dossier = dossiers.load(edit tx, employee, id)
-  rows = access.rejections(employee).where("application_id = any({dossier.source_ids()})")
+  dossier = dossiers.load(edit tx, employee.reader, id)
+  rows = access.rejections(employee.reader).where("application_id = any({dossier.source_ids()})")
   tx.page<PastRejection>(rows, "id", paging.page())
 }
 

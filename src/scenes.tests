@@ -108,3 +108,7 @@ pub fn Office.merge(
 ) -> Reply {
   @clerk.post("/applications/{id}/merge", @merge_request(id, other, from_this, from_other))
 }
+
+pub fn Office.applicant(self, id: Int) -> TestClient {
+  with_token("applicant {id}", @clerk.post("/applications/{id}/token", "").text_at("token"))
+}

@@ -1,0 +1,42 @@
+// A clerk gives an applicant a token, with which they read their own checklist.
+import json { Json }
+import time { Date }
+import server/auth
+import server/db { Tx }
+import server/http
+import server/verbs { Verbs }
+import ./access { Applicant, Clerk }
+import ./checklist { Checklist }
+import ./dossiers
+import ./places
+
+pub fn add_routes(edit router: http.Router<Text>) {
+  router.change("POST /applications/:id/token", replace_token, key: :ignored)
+  router.query("GET /checklist", show_checklist)
+}
+
+// The applicant's earlier tokens stop working, including those from applications that were merged.
+fn replace_token(clerk: Clerk, edit tx: Tx, id: Int) -> http.Response {
+  dossier = dossiers.load(edit tx, clerk.reader, id)
+  applications = access.applications_to_change(clerk)
+  token = auth.new_token()
+  tx.must_change(
+    "update {applications} set token_hash = null where id = any({dossier.source_ids()})"
+  )
+  tx.must_change("update {applications} set token_hash = {token.hash} where id = {dossier.id}")
+  http.json_with_token(201, "token", token)
+}
+
+// This leaves out their personal details, in case the token is lost.
+data OwnChecklist is Json { id: Int, applied_on: Date, city: Text, checklist: Checklist }
+
+fn show_checklist(applicant: Applicant, edit tx: Tx) -> OwnChecklist {
+  dossier = dossiers.load(edit tx, applicant.reader, applicant.application_id)
+  applied = dossier.application
+  OwnChecklist {
+    id: dossier.id,
+    applied_on: applied.applied_on,
+    city: applied.facts.city,
+    checklist: places.checklist_for(edit tx, applied),
+  }
+}
