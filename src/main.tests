@@ -2,6 +2,7 @@
 // which starts on 2027-03-01.
 import json
 import tasks
+import server/access_test { Customer }
 import server/db { Schema }
 import server/scenarios { anonymous }
 import server/test_db
@@ -329,5 +330,68 @@ test "a checklist follows its city's new requirements" {
     expect applicant.get("/checklist").text_at("checklist.status") == "ready"
     expect put_city("porto", [`{"name":"Trained","any_of":["safety_training"]}`]).status() == 204
     expect applicant.get("/checklist").text_at("checklist.remaining.0.check") == "safety_training"
+  })
+}
+
+// ## Access
+
+// One courier, who has been through every route.
+fn set_up_courier(name: Str) -> Customer {
+  office = open_office()
+  known = Facts { ..ann(), name: samples.words(name) }
+  (id, again, _) = (office.record(known), office.record(known), office.record(known))
+  (applicant, clerk, reviewer) = (office.applicant(id), office.clerk, office.reviewer)
+  office.pass(id, ["background"])
+  expect office.resolve(office.reject(id, "phone").int_at("id")).status() == 204
+  rejection = json.object().put("check", "passport").put("reason", "It isn't {name}'s").finish()
+  expect reviewer.post("/applications/{again}/rejections", rejection).status() == 201
+  expect office.merge(id, again).status() == 200
+  expect office.change(id, `{"address":"1 Rua Nova"}`).status() == 200
+
+  Customer {
+    people: [applicant],
+    staff: [admin(), clerk, reviewer],
+    staff_only: ["/accounts/*", "/applications/*", "/rejections/*", "PUT /*"],
+    never_changes: [
+      ([clerk, admin()], "select id from approval"),
+      ([clerk, admin()], "select * from rejection"),
+      ([reviewer, admin()], "select application::text from application"),
+      ([clerk, reviewer], "select * from city"),
+      ([clerk, reviewer], "select account::text from account"),
+    ],
+  }
+}
+
+// This finds each route by itself, including any that's added later.
+test "each route keeps applicants apart, and each role to its job" {
+  set_time_limit(5m)
+  access_test.run(
+    with_server,
+    set_up_courier,
+    [:shared("/centers"), :shared("/cities"), :shared("/checks")],
+    read_rows: test_db.rows,
+  )
+}
+
+test "nobody does another role's job, not even the admin" {
+  with_server(() => {
+    office = open_office()
+    id = office.record(ann())
+    rejection = office.reject(id, "phone").int_at("id")
+    callers = [office.applicant(id), office.clerk, office.reviewer, admin()]
+    for (role, method, path) in [
+      ("clerk", "POST", "/applications"),
+      ("clerk", "PATCH", "/applications/{id}/facts"),
+      ("clerk", "POST", "/applications/{id}/merge"),
+      ("clerk", "POST", "/applications/{id}/token"),
+      ("reviewer", "POST", "/applications/{id}/approvals"),
+      ("reviewer", "POST", "/applications/{id}/rejections"),
+      ("reviewer", "POST", "/rejections/{rejection}/resolution"),
+      ("applicant", "GET", "/checklist"),
+    ] {
+      for caller in callers.filter(caller => not caller.name.starts_with(role)) {
+        expect caller.call(method, path, "").status() == 403
+      }
+    }
   })
 }
