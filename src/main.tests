@@ -7,6 +7,7 @@ import server/db { Schema }
 import server/scenarios { anonymous }
 import server/test_db
 import ./facts { Fact, Facts }
+import ./model { Action, Model }
 import ./samples { ann, ann_with_other, bare_ann, bo, date }
 import ./scenes { add_places, admin, form, hire, open_office, put_city }
 
@@ -392,6 +393,23 @@ test "nobody does another role's job, not even the admin" {
       for caller in callers.filter(caller => not caller.name.starts_with(role)) {
         expect caller.call(method, path, "").status() == 403
       }
+    }
+  })
+}
+
+// ## Whole histories
+
+type Actions = List<Action> where it.size <= 12
+
+test "the server agrees with a plain model" (actions: Actions) {
+  set_time_limit(5m)
+  with_server(() => {
+    office = open_office()
+    var plain = Model(office)
+    plain.apply(office, :approve_all(0))
+    for action in actions {
+      plain.apply(office, action)
+      plain.compare(office)
     }
   })
 }
