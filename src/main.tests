@@ -1,10 +1,11 @@
 // These tests run the real server beside an empty database, on a simulated network and clock,
 // which starts on 2027-03-01.
+import error
 import json
 import tasks
 import server/access_test { Customer }
 import server/db { Schema }
-import server/scenarios { anonymous }
+import server/scenarios { Reply, anonymous, kill, start }
 import server/test_db
 import ./facts { Fact, Facts }
 import ./model { Action, Model }
@@ -410,6 +411,96 @@ test "the server agrees with a plain model" (actions: Actions) {
     for action in actions {
       plain.apply(office, action)
       plain.compare(office)
+    }
+  })
+}
+
+// ## Races and failures
+
+// Sends both at once. The test runs twice, so that each gets to start first.
+fn at_once(one: fn() -> Reply, other: fn() -> Reply) -> (Int, Int) {
+  first = each(0, 1)
+  statuses = tasks.map_index(2, i => if i == first { one().status() } else { other().status() })
+  (statuses[first], statuses[1 - first])
+}
+
+test "when two clerks merge a pair in opposite directions, one of them wins" {
+  with_server(() => {
+    (office, rival) = (open_office(), hire("clerk"))
+    (a, b) = (office.record(ann()), office.record(ann(), on: "2026-11-05"))
+    (into_a, into_b) = (office.merge_request(a, b), office.merge_request(b, a))
+    statuses = at_once(
+      () => office.clerk.post("/applications/{a}/merge", into_a),
+      () => rival.post("/applications/{b}/merge", into_b),
+    )
+
+    expect statuses is (200, 409) | (409, 200)
+    expect office.show(a).body == office.show(b).body
+    expect office.show(a).text_at("applied_on") == "2026-11-05"
+  })
+}
+
+test "a rejection that races a merge isn't hidden, and ends the other's approval" {
+  with_server(() => {
+    office = open_office()
+    (kept, gone) = (office.record(ann()), office.record(ann()))
+    office.pass(kept, ["passport"])
+    request = office.merge_request(kept, gone)
+    statuses = at_once(
+      () => office.clerk.post("/applications/{kept}/merge", request),
+      () => office.reject(gone, "passport"),
+    )
+
+    expect statuses == (200, 201) and office.status(kept) == "rejected"
+    expect office.resolve(office.show(kept).int_at("checklist.rejections.0.id")).status() == 204
+    expect office.passed(kept) == "[]"
+  })
+}
+
+test "a merge that's retried after a lost reply happens once, and outlasts a restart" {
+  set_time_limit(5m)
+  with_server(() => {
+    office = open_office()
+    (kept, gone) = (office.record(ann()), office.record(ann(), on: "2026-11-05"))
+    office.pass(kept, ["passport"])
+    expect office.reject(gone, "passport").status() == 201
+    (path, request) = ("/applications/{kept}/merge", office.merge_request(kept, gone))
+    clerk = office.clerk.with_header("idempotency-key", "k")
+
+    _ = simulate(only: [:lost_reply], () => clerk.post(path, request))
+    expect clerk.post(path, request).json_at("reopened") == `["passport"]`
+
+    kill()
+    start([])
+    shown = office.show(gone)
+    expect shown.int_at("version") == 2 and shown.text_at("applied_on") == "2026-11-05"
+    expect shown.int_at("checklist.rejections.size") == 1
+  })
+}
+
+test "the database refuses a write that would break a rule" {
+  with_server(() => {
+    office = open_office()
+    (kept, gone, _) = (office.record(ann()), office.record(ann()), office.record(ann()))
+    office.pass(kept, ["passport"])
+    expect office.resolve(office.reject(kept, "passport").int_at("id")).status() == 204
+    expect office.merge(kept, gone).status() == 200
+
+    with db.Pool = db.new_pool(), Db = test_db.of_scene() {
+      db.transaction(
+        tx => tx.execute("update application set applied_on = '2027-01-09' where id = 3")
+      )
+      attempt = each(0..6)
+      expect db.transaction(tx => match attempt {
+        0 => tx.execute("update application set applied_on = '2027-02-01' where id = 3")
+        1 => tx.execute("update application set applied_on = '2026-01-01' where id = 2")
+        2 => tx.execute(
+          "update application set merged_into = 3, merged_by = 1, merged_at = now() where id = 1"
+        )
+        3 => tx.execute("update approval set reopened_at = null")
+        4 => tx.execute("update rejection set resolution = 'Rewritten'")
+        else => tx.execute("delete from rejection")
+      }) fails error.Error { code: "23R01", .. }
     }
   })
 }
