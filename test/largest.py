@@ -1,0 +1,138 @@
+#!/usr/bin/env python3
+"""Runs the built server on the largest inputs that its limits allow, with four callers at once."""
+import json
+import os
+import random
+import secrets
+import subprocess
+import time
+import urllib.error
+import urllib.request
+from concurrent.futures import ThreadPoolExecutor
+
+ADMIN = secrets.token_hex(16)
+DOCUMENTS = "passport national_id driving_license work_permit registration insurance".split()
+rng = random.Random(1)
+
+
+def call(token, method, path, body=None, status=200):
+    request = urllib.request.Request(
+        os.environ["URL"] + path,
+        method=method,
+        data=None if body is None else json.dumps(body, ensure_ascii=False).encode(),
+        headers={"authorization": f"Bearer {token}", "content-type": "application/json"},
+    )
+    try:
+        reply = urllib.request.urlopen(request, timeout=60)
+    except urllib.error.HTTPError as refusal:
+        reply = refusal
+    text = reply.read()
+    assert reply.status == status, (method, path, reply.status, text[:300])
+    return json.loads(text) if text else None
+
+
+def wait_until_up():
+    for _ in range(600):
+        try:
+            return call(ADMIN, "GET", "/checks")
+        except urllib.error.URLError:
+            time.sleep(0.1)
+    raise AssertionError("the server didn't start")
+
+
+def longest(characters):
+    """Four bytes for each character, and too random to compress."""
+    return "".join(chr(rng.randrange(0x20000, 0x2A000)) for _ in range(characters))
+
+
+def hire(role):
+    account = call(ADMIN, "POST", "/accounts", {"name": longest(100), "role": role}, 201)
+    return call(ADMIN, "POST", f"/accounts/{account['id']}/token", status=201)["token"]
+
+
+def add_cities(checks):
+    # Every pair of checks is a requirement, so it takes all the checks but one to meet them.
+    pairs = [[a, b] for a in checks for b in checks if a < b]
+    needs = pairs + [checks] * (100 - len(pairs))
+    city = {
+        "name": longest(100),
+        "requirements": [{"name": longest(100), "any_of": need} for need in needs],
+    }
+    for number in range(100):
+        call(ADMIN, "PUT", f"/cities/city-{number}", city, 204)
+    assert len(call(ADMIN, "GET", "/cities")["items"]) == 100
+
+
+def run():
+    clerk, reviewer = hire("clerk"), hire("reviewer")
+    checks = [each["check"] for each in call(clerk, "GET", "/checks")]
+    call(ADMIN, "PUT", "/centers/north", {"name": longest(100)}, 204)
+    add_cities(checks)
+
+    facts = {
+        "name": longest(200),
+        "birth_date": "1990-05-17",
+        "city": "city-0",
+        "phone": "+" + "9" * 15,
+        "address": longest(200),
+        "vehicle": {"kind": "van", "number": "V" * 40},
+        **{document: {"issuer": longest(200), "number": "N" * 40} for document in DOCUMENTS},
+    }
+
+    def apply(number):
+        form = {"center": "north", "applied_on": f"{2020 - number % 7}-01-01", "facts": facts}
+        id = call(clerk, "POST", "/applications", form, 201)["id"]
+        for check in checks:
+            if number % 2:
+                approval = {"check": check, "version": 1}
+                call(reviewer, "POST", f"/applications/{id}/approvals", approval, 201)
+            else:
+                rejection = {"check": check, "reason": longest(1000)}
+                call(reviewer, "POST", f"/applications/{id}/rejections", rejection, 201)
+        return id
+
+    with ThreadPoolExecutor(4) as pool:
+        *ids, spare = pool.map(apply, range(201))
+
+    def merge(id, other, status=200):
+        request = {"version": 1, "other": other["id"], "other_version": other["version"]}
+        return call(clerk, "POST", f"/applications/{id}/merge", request, status)
+
+    def checklist_after_merging(sources):
+        # Each merge moves all the earlier applications into the next.
+        combined = {"id": sources[0], "version": 1}
+        for id in sources[1:]:
+            combined = merge(id, combined)
+        assert merge(spare, combined, 409)["code"] == "too_many_sources"
+
+        path = f"/applications/{combined['id']}"
+        call(clerk, "PATCH", f"{path}/facts", {"city": "city-1"})
+        assert len(call(clerk, "GET", path)["sources"]) == 100
+        assert call(clerk, "GET", f"{path}/duplicates")["items"][0]["is_same_person"]
+        history = [call(clerk, "GET", f"{path}/{kind}") for kind in ["approvals", "rejections"]]
+        assert sum(len(page["items"]) for page in history) == 100
+
+        seen = call(call(clerk, "POST", f"{path}/token", status=201)["token"], "GET", "/checklist")
+        assert seen["applied_on"] == "2014-01-01"
+        return seen["checklist"]
+
+    rejected = checklist_after_merging(ids[0::2])
+    assert len(rejected["rejections"]) == 100 * len(checks)
+    assert len(rejected["remaining"]) == len(checks) - 1
+
+    approved = checklist_after_merging(ids[1::2])
+    assert [step["check"] for step in approved["remaining"]] == ["background"]
+
+
+with open("server.log", "w") as log:
+    settings = {**os.environ, "ADMIN_TOKEN": ADMIN}
+    server = subprocess.Popen([os.environ["PROGRAM"]], env=settings, stderr=log)
+    try:
+        wait_until_up()
+        run()
+    except Exception:
+        print(open("server.log").read()[-2000:])
+        raise
+    finally:
+        server.terminate()
+        server.wait()
