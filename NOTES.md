@@ -23,3 +23,27 @@
 5. A shared phone number alone never makes two applicants one.
 6. The checklist is enough for the city's requirements, and no shorter one is.
 7. Only a reviewer decides a check, and an applicant sees nobody's checklist but their own.
+
+## Other rules that a user would notice
+
+- A rejection reopens any approval of the same check, even one that a merge brings in. Until it's
+  resolved, that check can't be approved or rejected again. Resolving it approves nothing.
+- A rejection holds an applicant back even if their city doesn't ask for that check.
+- A check can't be approved while it counts, or before all of its facts are recorded.
+- Nobody is ready until a vehicle is recorded. Till then the checklist says `needs_vehicle`, and only
+  has what's asked of everyone. An application has one vehicle, and one document of each kind.
+- Of equally short checklists, the one with the fewest checks that are waiting for a fact is shown.
+- New requirements apply at once to everyone in that city, including those who were ready.
+- Names, addresses and issuers are compared without regard to case or spacing. Accents count.
+- A phone is a + and 7 to 15 digits. A document's or a vehicle's number is capital letters and digits.
+  Other spellings are refused.
+- An application date may be in the past, and is today in UTC by default. It can't be a day that
+  hasn't begun anywhere. A birth date is from 1900 on, and before the application date.
+- A merge keeps a fact that only one of the two has.
+- A merged application's id and token show the combined one, and a rejection or a new token for that
+  id goes to the combined one. Other writes to it get 409.
+- A new token for an applicant ends all of their earlier ones.
+- Clerks and reviewers work across all centers. Nothing is ever deleted.
+- The limits are 100 applications in one, 100 requirements for a city, and 64 KiB for a request. Codes
+  and numbers have up to 40 characters, an applicant's name, address or issuer 200, other names 100,
+  and reasons and resolutions 1,000.

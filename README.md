@@ -2,3 +2,124 @@
 
 An HTTP service on Postgres that unites a courier's applications from different sign-up centers, and
 decides which completed checks still count after details change.
+
+## Run it
+
+Build it with `stet build`. It needs Postgres 14 or later, and creates its own tables.
+
+    export ADMIN_TOKEN=$(openssl rand -hex 16)
+    DATABASE_URL=postgres://USER:PASSWORD@localhost/couriers tmp/main &
+
+It listens on `HOST` and `PORT`, which default to 127.0.0.1 and 8080. In this example, Ann applies at
+two centers, and for another city the second time. She keeps her passport check and her first date,
+and has only the background check to repeat.
+
+```sh
+api() { curl -sS -H "Authorization: Bearer $1" -X "$2" "127.0.0.1:8080$3" ${4:+--json} ${4:+"$4"}; echo; }
+token() { api "$1" POST "$2/token" | cut -d '"' -f 4; }
+
+for center in north south; do api $ADMIN_TOKEN PUT /centers/$center '{"name": "'$center'"}'; done
+for city in lisbon porto; do
+  api $ADMIN_TOKEN PUT /cities/$city '{"name": "'$city'", "requirements": [
+    {"name": "Identity", "any_of": ["passport", "national_id"]},
+    {"name": "Record", "any_of": ["background"]},
+    {"name": "May drive", "any_of": ["driving_license"], "vehicles": ["car", "van"]}]}'
+done
+api $ADMIN_TOKEN POST /accounts '{"name": "Cleo", "role": "clerk"}'
+api $ADMIN_TOKEN POST /accounts '{"name": "Rui", "role": "reviewer"}'
+clerk=$(token $ADMIN_TOKEN /accounts/1) reviewer=$(token $ADMIN_TOKEN /accounts/2)
+
+api $clerk POST /applications '{"center": "north", "applied_on": "2026-11-05", "facts": {
+  "name": "Ann Lee", "birth_date": "1990-05-17", "city": "lisbon",
+  "passport": {"issuer": "PT", "number": "CA123456"}}}'
+api $reviewer POST /applications/1/approvals '{"check": "passport", "version": 1}'
+api $reviewer POST /applications/1/approvals '{"check": "background", "version": 1}'
+
+api $clerk POST /applications '{"center": "south", "facts": {
+  "name": "ANN LEE", "birth_date": "1990-05-17", "city": "porto",
+  "passport": {"issuer": "PT", "number": "CA123456"}, "vehicle": {"kind": "bicycle", "number": "F77"}}}'
+api $clerk GET /applications/2/duplicates
+api $clerk POST /applications/2/merge '{"version": 1, "other": 1, "other_version": 1, "from_this": ["city"]}'
+# {"id":2,"version":2,"kept":["passport"],"reopened":["background"]}
+
+api $(token $clerk /applications/2) GET /checklist
+```
+
+## Routes
+
+Each takes a bearer token. "Staff" is clerks, reviewers and the admin. No role includes another.
+
+| Who | Route | What it does |
+|-|-|-|
+| Admin | `GET`, `POST /accounts` | Lists or adds clerks and reviewers |
+| Admin | `POST`, `DELETE /accounts/:id/token` | Replaces or revokes an account's token |
+| Admin | `PUT /centers/:code`, `/cities/:code` | Adds or replaces a center, or a city and its requirements |
+| All | `GET /centers`, `/cities`, `/checks` | Lists them |
+| Clerk | `POST /applications` | Records an application |
+| Clerk | `PATCH /applications/:id/facts` | Changes the fields that are sent, at any depth. Null clears a fact |
+| Clerk | `POST /applications/:id/merge` | Merges `other` into it. Each fact that conflicts goes in `from_this` or `from_other` |
+| Clerk | `POST /applications/:id/token` | Replaces the applicant's token |
+| Reviewer | `POST /applications/:id/approvals` | Approves a `check` of the `version` that they looked at |
+| Reviewer | `POST /applications/:id/rejections` | Rejects a `check`, with a `reason` that the applicant sees |
+| Reviewer | `POST /rejections/:id/resolution` | Resolves a rejection, with a `resolution` that says why |
+| Staff | `GET /applications` | Lists them, by `?center=` and `?city=` if given |
+| Staff | `GET /applications/:id` | Shows its facts, version, date, sources and checklist |
+| Staff | `GET /applications/:id/duplicates` | Lists those that share its phone, an identity document, or its name and birth date, and says which may be merged |
+| Staff | `GET /applications/:id/approvals`, `/rejections` | Lists every decision, including reopened and resolved ones |
+| Applicant | `GET /checklist` | Shows their own checklist |
+
+`GET /healthz` needs no token. A list, apart from the checks, has up to 100 `items`, and a `next` to
+pass as `?after=`. A write that's repeated with the same `Idempotency-Key` header is done once, unless
+it issues a token. A refusal has an `error`, and often a `code` or a `field`.
+
+An application's facts are `name`, `birth_date` and `city`, and any of `phone`, `address`, `vehicle`
+and six documents: `passport`, `national_id`, `driving_license` (these three are identity documents),
+`work_permit`, `registration` and `insurance`. A vehicle is a `bicycle`, `e_bike`, `scooter`, `car` or
+`van`, with its plate or frame number.
+
+| Check | Relies on |
+|-|-|
+| `passport`, `national_id`, `work_permit` | Name, birth date and that document |
+| `driving_license` | Name, birth date, vehicle and that document |
+| `phone` | Phone |
+| `address` | Name and address |
+| `background` | Name, birth date and city |
+| `safety_training` | Name and birth date |
+| `vehicle_inspection` | Vehicle |
+| `registration` | Vehicle and that document |
+| `insurance` | Name, vehicle and that document |
+| `city_permit` | Name, city and vehicle |
+
+A requirement is met by `any_of` its checks, and applies to the `vehicles` that it lists, or else to
+everyone. A checklist's `status` is `incomplete`, `rejected` or `ready`. It has the fewest `remaining`
+checks, each with the facts that are `missing` for it, the `unmet` requirements with their
+alternatives, the checks that have `passed`, and the unresolved `rejections`.
+
+## What's proved, and what's tested
+
+These are proved of the functions that decide them, for every input:
+
+- A check counts only if every fact that it relied on is as the reviewer saw it, and the check has no
+  unresolved rejection.
+- A change of facts or a merge keeps every check for which that still holds, and adds none.
+- A merge has the earlier of the two dates, and all of the unresolved rejections of both. A change of
+  facts alters neither.
+- Two applicants with different names and no identity document in common are never merged, whatever
+  their phones. Nor are two with different birth dates.
+- The remaining checks would meet the city's requirements, and no shorter list would.
+- A checklist has every unresolved rejection. It says `ready` exactly when there's none, a vehicle is
+  recorded, and checks that count meet every requirement for that vehicle.
+
+These are only tested:
+
+- Which facts each check relies on, and when two spellings of a fact are the same. The proofs take
+  both as given.
+- Loading and saving, and so that a reopened check stays reopened and that a merged application's
+  rejections are found. The server is compared with a plain model over generated histories, and run
+  with races, lost replies and a restart.
+- Who may call each route, and that an applicant sees only their own checklist.
+- Finding duplicates, and the choice among equally short checklists.
+- The largest inputs that the limits allow, on the built server.
+
+The database checks at each commit that no application date moves later, that a merged application
+points to one that's no later, that no rejection is deleted, and that no reopened approval is restored.
