@@ -32,6 +32,9 @@ fn list_duplicates(employee: Employee, edit tx: Tx, id: Int, paging: Paging) -> 
   this = dossiers.load(edit tx, employee.reader, id)
   known = this.application.facts
   applications = access.applications(employee.reader)
+
+  // Without `offset 0`, Postgres reads the whole table in the page's order, and not the clues'
+  // index.
   candidates: sql.Rows<Candidate> = """
     select other.id, other.version, other.facts, exists (
       select 1 from {applications} source
@@ -41,6 +44,7 @@ fn list_duplicates(employee: Employee, edit tx: Tx, id: Int, paging: Paging) -> 
     from {applications} other
     where other.clues && {identity.clues(known)}::text[]
       and other.merged_into is null and other.id <> {this.id}
+    offset 0
     """
   found = tx.page<Candidate>(candidates, "id", paging.page())
   Page { items: found.items.map(candidate => candidate.compared_with(known)), next: found.next }
