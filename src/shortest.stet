@@ -28,6 +28,7 @@ pub fn checks_for(needs: [Need], known: Facts) -> List<Check> {
 
 // Tries with and without each candidate. There are only a dozen, so that's at most 4,096 lists.
 fn search(needs: [Need], candidates: [Check], known: Facts) -> List<Check>? {
+  claim terminates
   claim if result is some(found) { meets(found, needs) }
   claim every other: List<Check> {
     if meets_from(other, candidates, needs) {
