@@ -1,5 +1,8 @@
 // A sign-up service for couriers. Any number of copies can share the database.
-// database.stet has the tables, and access.stet says who may reach which rows.
+// - The rules use no ports: facts, checks, application, identity, merging, checklist and shortest.
+// - The routes are in accounts, places, intake, reviews, duplicates and applicants.
+// - database has the tables, access says who may reach their rows, and dossiers loads and saves
+//   applications.
 
 import cores
 import keys
