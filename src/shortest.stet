@@ -40,6 +40,7 @@ fn search(needs: [Need], candidates: [Check], known: Facts) -> List<Check>? {
   check = try candidates.last()
   rest = candidates[..candidates.size - 1]
 
+  // allow(deep-input): each level drops one candidate, and the first call has only Check.all.
   without_it = search(needs, rest, known)
   others = search(needs.filter(need => not need.has(check)), rest, known) else return without_it
   with_it = others + [check]
