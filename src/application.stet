@@ -2,7 +2,8 @@
 import sql { Row }
 import time { Date }
 import ./checks { Check }
-import ./facts { Facts }
+import ./facts { Fact, Facts }
+import ./terms { depends_on, is_shared }
 
 // `seen` is the application's facts as they were when the reviewer approved it.
 pub data Approval { id: Int, check: Check, seen: Facts }
@@ -23,8 +24,8 @@ pub type Application {
   claim every approval in @approvals { not is_rejected(approval.check, @rejections) }
 
 pub spec fn is_unchanged(approval: Approval, now: Facts) -> Bool {
-  every fact in approval.check.relies_on {
-    now.value(fact) is not none and now.value(fact) == approval.seen.value(fact)
+  every fact: Fact {
+    if depends_on(approval.check, fact) { is_shared(now, approval.seen, fact) }
   }
 }
 

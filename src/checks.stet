@@ -2,6 +2,7 @@
 import json { Json }
 import sql { Row }
 import ./facts { Fact, Facts }
+import ./terms { depends_on }
 
 pub table Check      | relies_on: [Fact] {
   passport           | [:name, :birth_date, :passport]
@@ -16,6 +17,11 @@ pub table Check      | relies_on: [Fact] {
   registration       | [:vehicle, :registration]
   insurance          | [:name, :vehicle, :insurance]
   city_permit        | [:name, :city, :vehicle]
+}
+
+// The table agrees with the one that the claims go by, so a change to it has to be made in both.
+pub proof fn relies_on_is_right(check: Check, fact: Fact) {
+  claim check.relies_on.has(fact) == depends_on(check, fact)
 }
 
 pub Check is Json

@@ -2,6 +2,7 @@
 import json { Json }
 import time { Date }
 import unicode
+import ./terms { is_disputed, is_recorded, is_shared }
 
 // Names a city or a center in paths and records, as in "north-end".
 pub type Code = Text where is_code(it), "must be 1 to 40 lower-case letters, digits or hyphens"
@@ -107,14 +108,22 @@ pub fn Facts.value(self, fact: Fact) -> Value? {
 
 fn Document.value(self) -> Value { :document(issuer: @issuer.key, number: @number) }
 
-pub fn Facts.has(self, fact: Fact) -> Bool { @value(fact) is not none }
+pub fn Facts.has(self, fact: Fact) -> Bool {
+  claim result == is_recorded(self, fact)
+
+  @value(fact) is not none
+}
 
 // Both have the fact, and it's the same. Two blanks are no evidence of anything.
 pub fn Facts.agrees(self, other: Facts, fact: Fact) -> Bool {
+  claim result == is_shared(self, other, fact)
+
   @has(fact) and @value(fact) == other.value(fact)
 }
 
 // Both have the fact, and it's different.
 pub fn Facts.conflicts(self, other: Facts, fact: Fact) -> Bool {
+  claim result == is_disputed(self, other, fact)
+
   @has(fact) and other.has(fact) and @value(fact) != other.value(fact)
 }

@@ -2,6 +2,7 @@
 import ./application { Application, is_rejected, is_unchanged }
 import ./facts { Fact, Facts }
 import ./identity { is_same_person }
+import ./terms { is_disputed }
 
 // Which application is right about each fact that they disagree on. A clerk has to say, since a
 // wrong guess would reopen checks for good.
@@ -12,7 +13,7 @@ pub type Refusal = not_same_person | undecided(List<Fact>)
 pub fn merge(this: Application, other: Application, choices: Choices) -> Application {
   claim succeeds
     == (is_same_person(this.facts, other.facts) and every fact: Fact {
-      if this.facts.conflicts(other.facts, fact) {
+      if is_disputed(this.facts, other.facts, fact) {
         choices.from_this.has(fact) != choices.from_other.has(fact)
       }
     })
