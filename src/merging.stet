@@ -2,7 +2,7 @@
 import ./application { Application, is_rejected, is_unchanged }
 import ./facts { Fact, Facts }
 import ./identity { is_same_person }
-import ./terms { is_disputed }
+import ./terms { is_disputed, is_recorded, is_shared }
 
 // Which application is right about each fact that they disagree on. A clerk has to say, since a
 // wrong guess would reopen checks for good.
@@ -17,6 +17,24 @@ pub fn merge(this: Application, other: Application, choices: Choices) -> Applica
         choices.from_this.has(fact) != choices.from_other.has(fact)
       }
     })
+
+  // Where they disagree, the merged fact is the one that the clerk chose.
+  claim every fact: Fact {
+    if succeeds and is_disputed(this.facts, other.facts, fact) {
+      is_shared(result.facts, this.facts, fact) == choices.from_this.has(fact)
+        and is_shared(result.facts, other.facts, fact) == choices.from_other.has(fact)
+    }
+  }
+
+  // No other fact is lost or altered, whatever the clerk lists, and none is made up.
+  claim every fact: Fact {
+    if succeeds and not is_disputed(this.facts, other.facts, fact) {
+      is_shared(result.facts, this.facts, fact) == is_recorded(this.facts, fact)
+        and is_shared(result.facts, other.facts, fact) == is_recorded(other.facts, fact)
+        and is_recorded(result.facts, fact)
+          == (is_recorded(this.facts, fact) or is_recorded(other.facts, fact))
+    }
+  }
 
   // Nobody loses their place in line.
   claim if succeeds {
@@ -56,6 +74,8 @@ pub fn merge(this: Application, other: Application, choices: Choices) -> Applica
 }
 
 pub fn conflicts(this: Facts, other: Facts) -> List<Fact> {
+  claim every fact: Fact { result.has(fact) == is_disputed(this, other, fact) }
+
   Fact.all.filter(fact => this.conflicts(other, fact))
 }
 

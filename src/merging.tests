@@ -25,6 +25,19 @@ test "a check that relied on a fact that wasn't chosen is reopened" {
   expect merged.reopened_since([this, other]) == [:vehicle_inspection, :city_permit]
 }
 
+test "each fact that differs comes from the side that the clerk chose" {
+  fact = each(Fact.all.filter(fact => fact != :birth_date))
+  (this, other) = (applying(ann()), applying(ann_with_other([fact.name])))
+  expect merge(this, other, Choices { from_this: [fact] }).facts == this.facts
+  expect merge(this, other, Choices { from_other: [fact] }).facts == other.facts
+}
+
+test "choosing the side that's blank doesn't clear a fact" {
+  (full, bare) = (applying(ann()), applying(Facts { ..bare_ann(), phone: ann().phone }))
+  expect merge(full, bare, Choices { from_other: Fact.all }).facts == ann()
+  expect merge(bare, full, Choices { from_this: Fact.all }).facts == ann()
+}
+
 test "a conflict has to be decided one way" {
   (this, other) = (applying(ann()), applying(ann_with_other(["city"])))
   choices = each(Choices {}, Choices { from_this: [:city], from_other: [:city] })
