@@ -33,6 +33,12 @@ pub spec fn is_rejected(check: Check, rejections: [Rejection]) -> Bool {
   any rejection in rejections { rejection.check == check }
 }
 
+pub spec fn is_approved(check: Check, applied: Application) -> Bool {
+  any approval in applied.approvals {
+    approval.check == check and is_unchanged(approval, applied.facts)
+  }
+}
+
 // Keeps the approvals that count, and leaves out the rest.
 pub fn Application.new(
   take now: Facts,
@@ -83,10 +89,14 @@ pub fn Application.with_rejection(self, take rejection: Rejection) -> Applicatio
 }
 
 pub fn Application.has_passed(self, check: Check) -> Bool {
+  claim result == is_approved(check, self)
+
   @approvals.any(approval => approval.check == check)
 }
 
 pub fn Application.has_rejection(self, check: Check) -> Bool {
+  claim result == is_rejected(check, @rejections)
+
   @rejections.any(rejection => rejection.check == check)
 }
 

@@ -1,10 +1,11 @@
 // What an applicant still has to do under a city's requirements.
 import json { Json }
 import ./api { Label }
-import ./application { Application, Rejection, is_unchanged }
+import ./application { Application, Rejection, is_approved }
 import ./checks { Check }
 import ./facts { Fact, Facts, VehicleKind }
 import ./shortest
+import ./terms { depends_on, is_recorded }
 
 pub type Alternatives = List<Check> where 1 <= it.size <= Check.all.size, "must list its checks"
 
@@ -45,6 +46,21 @@ pub fn Checklist.new(applied: Application, requirements: [Requirement]) -> Check
       and applied.facts.vehicle is not none
       and is_enough([], applied, requirements))
 
+  claim result.needs_vehicle == (applied.facts.vehicle is none)
+
+  // Each of the other lists has all that belongs in it, and nothing else.
+  claim every check: Check { result.passed.has(check) == is_approved(check, applied) }
+  claim result.unmet == requirements.filter(requirement => not is_met(requirement, [], applied))
+  claim every step in result.remaining {
+    every fact: Fact {
+      step.missing.has(fact)
+        == (depends_on(step.check, fact) and not is_recorded(applied.facts, fact))
+    }
+  }
+
+  // Nobody is sent to repeat a check that counts.
+  claim every step in result.remaining { not is_approved(step.check, applied) }
+
   unmet = requirements.filter(requirement => requirement.is_unmet(applied))
   needs: List<shortest.Need> = unmet.map(requirement => requirement.any_of)
   chosen = shortest.checks_for(needs, applied.facts)
@@ -79,19 +95,15 @@ fn Requirement.applies_to(self, known: Facts) -> Bool {
 
 // Whether passing `more` checks would meet every requirement for this applicant's vehicle.
 spec fn is_enough(more: [Check], applied: Application, requirements: [Requirement]) -> Bool {
-  every requirement in requirements {
-    is_exempt(applied.facts, requirement)
-      or any check in requirement.any_of { more.has(check) or is_approved(check, applied) }
-  }
+  every requirement in requirements { is_met(requirement, more, applied) }
+}
+
+spec fn is_met(requirement: Requirement, more: [Check], applied: Application) -> Bool {
+  is_exempt(applied.facts, requirement)
+    or any check in requirement.any_of { more.has(check) or is_approved(check, applied) }
 }
 
 spec fn is_exempt(known: Facts, requirement: Requirement) -> Bool {
   requirement.vehicles.size > 0
     and every kind in requirement.vehicles { known.vehicle?.kind != some(kind) }
-}
-
-spec fn is_approved(check: Check, applied: Application) -> Bool {
-  any approval in applied.approvals {
-    approval.check == check and is_unchanged(approval, applied.facts)
-  }
 }

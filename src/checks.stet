@@ -2,7 +2,7 @@
 import json { Json }
 import sql { Row }
 import ./facts { Fact, Facts }
-import ./terms { depends_on }
+import ./terms { depends_on, is_recorded }
 
 pub table Check      | relies_on: [Fact] {
   passport           | [:name, :birth_date, :passport]
@@ -29,5 +29,9 @@ pub Check is Row
 
 // What a clerk has to record before this check can be approved.
 pub fn Check.missing_from(self, known: Facts) -> List<Fact> {
+  claim every fact: Fact {
+    result.has(fact) == (depends_on(self, fact) and not is_recorded(known, fact))
+  }
+
   @relies_on.filter(fact => not known.has(fact))
 }

@@ -19,6 +19,8 @@ pub fn checks_for(needs: [Need], known: Facts) -> List<Check> {
     if meets(other, needs) { result.size <= other.size }
   }
 
+  claim every check in result { needs.any(need => need.has(check)) }
+
   prove every other: List<Check> { Check.all.count(check => other.has(check)) <= other.size } by {
     pigeonhole(Check.all.filter(check => other.has(check)), check => check, other)
   }
@@ -34,6 +36,10 @@ fn search(needs: [Need], candidates: [Check], known: Facts) -> List<Check>? {
     if meets_from(other, candidates, needs) {
       result is some(found) and found.size <= candidates.count(check => other.has(check))
     }
+  }
+
+  claim if result is some(found) {
+    every check in found { needs.any(need => need.has(check)) }
   }
 
   if needs.is_empty() { return [] }
