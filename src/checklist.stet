@@ -4,7 +4,7 @@ import ./api { Label }
 import ./application { Application, Rejection, is_approved }
 import ./checks { Check }
 import ./facts { Fact, Facts, VehicleKind }
-import ./shortest
+import ./shortest { is_waiting }
 import ./terms { depends_on, is_recorded }
 
 pub type Alternatives = List<Check> where 1 <= it.size <= Check.all.size, "must list its checks"
@@ -36,6 +36,14 @@ pub fn Checklist.new(applied: Application, requirements: [Requirement]) -> Check
     if is_enough(other, applied, requirements) { result.remaining.size <= other.size }
   }
 
+  // No list that's as short has fewer checks that are waiting for a fact.
+  claim every other: List<Check> {
+    if is_enough(other, applied, requirements) and other.size == result.remaining.size {
+      result.remaining.map(step => step.check).count(check => is_waiting(check, applied.facts))
+        <= other.count(check => is_waiting(check, applied.facts))
+    }
+  }
+
   // Every rejection is shown, whether or not the city asks for its check.
   claim result.rejections == applied.rejections
   claim (result.status == :rejected) == (applied.rejections.size > 0)
@@ -63,8 +71,13 @@ pub fn Checklist.new(applied: Application, requirements: [Requirement]) -> Check
 
   unmet = requirements.filter(requirement => requirement.is_unmet(applied))
   needs: List<shortest.Need> = unmet.map(requirement => requirement.any_of)
+  prove every more: List<Check> {
+    if is_enough(more, applied, requirements) { shortest.meets(more, needs) }
+  }
+
   chosen = shortest.checks_for(needs, applied.facts)
   remaining = chosen.map(check => Step { check, missing: check.missing_from(applied.facts) })
+  prove remaining.map(step => step.check) == chosen
 
   needs_vehicle = applied.facts.vehicle is none
   status: Status = if not applied.rejections.is_empty() {
@@ -86,6 +99,8 @@ pub fn Checklist.new(applied: Application, requirements: [Requirement]) -> Check
 }
 
 fn Requirement.is_unmet(self, applied: Application) -> Bool {
+  claim result == not is_met(self, [], applied)
+
   @applies_to(applied.facts) and not @any_of.any(check => applied.has_passed(check))
 }
 

@@ -1,7 +1,8 @@
 // Finds the fewest checks that meet some needs, where any one of a need's checks meets it. One
 // check may meet several needs, so choosing for each need in turn can give too many.
 import ./checks { Check }
-import ./facts { Facts }
+import ./facts { Fact, Facts }
+import ./terms { depends_on, is_recorded }
 
 pub type Need = List<Check>
 
@@ -9,6 +10,10 @@ pub spec fn meets(chosen: [Check], needs: [Need]) -> Bool {
   every need in needs {
     any check in need { chosen.has(check) }
   }
+}
+
+pub spec fn is_waiting(check: Check, known: Facts) -> Bool {
+  any fact: Fact { depends_on(check, fact) and not is_recorded(known, fact) }
 }
 
 // Of the shortest lists, this prefers one whose facts are already `known`.
@@ -19,10 +24,28 @@ pub fn checks_for(needs: [Need], known: Facts) -> List<Check> {
     if meets(other, needs) { result.size <= other.size }
   }
 
+  claim every other: List<Check> {
+    if meets(other, needs) and other.size == result.size {
+      result.count(check => is_waiting(check, known))
+        <= other.count(check => is_waiting(check, known))
+    }
+  }
+
   claim every check in result { needs.any(need => need.has(check)) }
 
   prove every other: List<Check> { Check.all.count(check => other.has(check)) <= other.size } by {
     pigeonhole(Check.all.filter(check => other.has(check)), check => check, other)
+  }
+
+  prove every other: List<Check> {
+    Check.all.count(check => other.has(check) and is_waiting(check, known))
+      <= other.count(check => is_waiting(check, known))
+  } by {
+    pigeonhole(
+      Check.all.filter(check => other.has(check) and is_waiting(check, known)),
+      check => check,
+      other.filter(check => is_waiting(check, known)),
+    )
   }
 
   search(needs, Check.all, known) else panic("all the checks together meet every need")
@@ -35,6 +58,15 @@ fn search(needs: [Need], candidates: [Check], known: Facts) -> List<Check>? {
   claim every other: List<Check> {
     if meets_from(other, candidates, needs) {
       result is some(found) and found.size <= candidates.count(check => other.has(check))
+    }
+  }
+
+  claim every other: List<Check> {
+    if meets_from(other, candidates, needs)
+        and result is some(found)
+        and found.size == candidates.count(check => other.has(check)) {
+      found.count(check => is_waiting(check, known))
+        <= candidates.count(check => other.has(check) and is_waiting(check, known))
     }
   }
 
@@ -65,5 +97,7 @@ fn is_better(list: [Check], rival: [Check], known: Facts) -> Bool {
 }
 
 fn count_waiting(list: [Check], known: Facts) -> Int {
+  claim result == list.count(check => is_waiting(check, known))
+
   list.count(check => not check.missing_from(known).is_empty())
 }
