@@ -1,5 +1,7 @@
 // Whether two applications are one person's.
+import time { Date }
 import ./facts { Fact, Facts }
+import ./terms { is_disputed, is_shared }
 
 const identity_documents: [Fact] = [:passport, :national_id, :driving_license]
 
@@ -16,6 +18,11 @@ pub fn is_same_person(a: Facts, b: Facts) -> Bool {
   // Someone who shows the same document at two centers is recognized.
   claim if a.birth_date == b.birth_date and has_shared_document(a, b) { result }
 
+  // Without a document to go by, a name and a birth date are enough just if the phone matches too.
+  claim if not has_shared_document(a, b) and not has_different_document(a, b) {
+    result == (a.birth_date == b.birth_date and is_shared(a, b, :name) and is_shared(a, b, :phone))
+  }
+
   if not a.agrees(b, :birth_date) { return false }
   if identity_documents.any(document => a.agrees(b, document)) { return true }
   a.agrees(b, :name)
@@ -25,31 +32,45 @@ pub fn is_same_person(a: Facts, b: Facts) -> Bool {
 
 // Applications that share one of these are worth comparing. That's all that it shows.
 pub fn clues(known: Facts) -> List<Text> {
-  var found: List<Text> = ["born {known.birth_date} {known.name.key}"]
+  claim birth_clue(known.birth_date, known.name.key) returns _
+  claim result.has(birth_clue(known.birth_date, known.name.key))
+  claim every document in identity_documents {
+    if known.value(document) is some(:document(issuer, number)) {
+      document_clue(document, issuer, number) returns _
+        and result.has(document_clue(document, issuer, number))
+    }
+  }
+
+  var found: List<Text> = [birth_clue(known.birth_date, known.name.key)]
   if known.phone is some(phone) { found.push("phone {phone}") }
   for document in identity_documents {
     if known.value(document) is some(:document(issuer, number)) {
-      found.push("{document.name} {number} {issuer}")
+      found.push(document_clue(document, issuer, number))
     }
   }
 
   found
 }
 
+fn birth_clue(born: Date, name: Str) -> Text { "born {born} {name}" }
+
+fn document_clue(document: Fact, issuer: Str, number: Str) -> Text {
+  "{document.name} {number} {issuer}"
+}
+
+// So whoever may be merged with an applicant can be found among their duplicates.
+pub proof fn same_person_shares_a_clue(a: Facts, b: Facts) {
+  claim if is_same_person(a, b) and clues(a) returns ours and clues(b) returns theirs {
+    any clue in ours { theirs.has(clue) }
+  }
+}
+
 spec fn has_shared_document(a: Facts, b: Facts) -> Bool {
-  is_same(a.passport, b.passport) == some(true)
-    or is_same(a.national_id, b.national_id) == some(true)
-    or is_same(a.driving_license, b.driving_license) == some(true)
+  is_shared(a, b, :passport) or is_shared(a, b, :national_id) or is_shared(a, b, :driving_license)
 }
 
 spec fn has_different_document(a: Facts, b: Facts) -> Bool {
-  is_same(a.passport, b.passport) == some(false)
-    or is_same(a.national_id, b.national_id) == some(false)
-    or is_same(a.driving_license, b.driving_license) == some(false)
-}
-
-// This is none unless both were shown.
-spec fn is_same(a: facts.Document?, b: facts.Document?) -> Bool? {
-  (one, other) = (try a, try b)
-  one.issuer.key == other.issuer.key and one.number == other.number
+  is_disputed(a, b, :passport)
+    or is_disputed(a, b, :national_id)
+    or is_disputed(a, b, :driving_license)
 }
