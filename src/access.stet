@@ -157,10 +157,13 @@ pub fn approvals(reader: Reader) -> sql.Rows<Approvals> {
 
 pub fn approvals_to_add(_: Reviewer) -> sql.Writable<Approvals, sql.Everyone> { Approvals.rows() }
 
-// This is all that a clerk's change can do to an approval.
-pub fn reopen_approvals(edit tx: Tx, _: Reader, ids: [Int]) {
-  if ids.is_empty() { return }
-  tx.execute("update {Approvals.rows()} set reopened_at = now() where id = any({ids})")
+// This is all that a clerk's change can do to an approval. It names those to keep, so that one
+// which the caller overlooked is reopened.
+pub fn reopen_approvals(edit tx: Tx, _: Reader, application_ids: [Int], kept_ids: [Int]) {
+  tx.execute("""
+    update {Approvals.rows()} set reopened_at = now()
+    where application_id = any({application_ids}) and reopened_at is null and id <> all({kept_ids})
+    """)
 }
 
 pub type Rejections {}

@@ -1,7 +1,6 @@
 // A clerk gives an applicant a token, with which they read their own checklist.
 import json { Json }
 import time { Date }
-import server/auth
 import server/db { Tx }
 import server/http
 import server/verbs { Verbs }
@@ -15,15 +14,8 @@ pub fn add_routes(edit router: http.Router<Text>) {
   router.query("GET /checklist", show_checklist)
 }
 
-// The applicant's earlier tokens stop working, including those from applications that were merged.
 fn replace_token(clerk: Clerk, edit tx: Tx, id: Int) -> http.Response {
-  dossier = dossiers.load(edit tx, clerk.reader, id)
-  applications = access.applications_to_change(clerk)
-  token = auth.new_token()
-  tx.must_change(
-    "update {applications} set token_hash = null where id = any({dossier.source_ids()})"
-  )
-  tx.must_change("update {applications} set token_hash = {token.hash} where id = {dossier.id}")
+  token = dossiers.load(edit tx, clerk.reader, id).replace_token(edit tx, clerk)
   http.json_with_token(201, "token", token)
 }
 

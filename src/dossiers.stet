@@ -1,19 +1,28 @@
-// Loads and saves applications.
+// Loads and saves applications. Every change of facts, merge and rejection is saved here, together
+// with the approvals that it reopens.
 import error
 import json { Json }
 import sql { Row }
 import time { Date }
+import client/new_token { NewToken }
+import server/auth
 import server/db { Tx }
 import server/row
-import ./access { Clerk, Reader }
+import ./access { Clerk, Reader, Reviewer }
 import ./application { Application, Approval, Rejection }
 import ./checks { Check }
 import ./facts { Code, Facts }
 import ./identity
+import ./merging { Choices }
 
 // A stored application, with all that have been merged into it. `sources` includes its own, and
 // `version` rises whenever a clerk changes it.
-pub data Dossier { id: Int, version: Int, sources: List<Source>, application: Application }
+pub type Dossier {
+  pub readonly id: Int,
+  pub readonly version: Int,
+  pub readonly sources: List<Source>,
+  pub readonly application: Application,
+}
 
 pub data Source { id: Int, center: Text, recorded_by: Int, merged_by: Int?, merged_at: Moment? }
 pub Source is Row
@@ -86,12 +95,80 @@ pub fn add(edit tx: Tx, clerk: Clerk, center: Code, applied_on: Date, known: Fac
     """))
 }
 
+// The applicant's earlier tokens stop working, including those from applications that were merged.
+pub fn Dossier.replace_token(self, edit tx: Tx, clerk: Clerk) -> NewToken {
+  applications = access.applications_to_change(clerk)
+  token = auth.new_token()
+  tx.must_change("update {applications} set token_hash = null where id = any({@source_ids()})")
+  tx.must_change("update {applications} set token_hash = {token.hash} where id = {@id}")
+  token
+}
+
 // What a clerk's change did to the checks that counted before it.
 pub data Outcome { id: Int, version: Int, kept: List<Check>, reopened: List<Check> }
 pub Outcome is Json
 
-// Replaces the dossier's application with `next`.
-pub fn Dossier.save(self, edit tx: Tx, clerk: Clerk, next: Application) -> Outcome {
+pub fn Dossier.change_facts(self, edit tx: Tx, clerk: Clerk, changed: Facts) -> Outcome {
+  next = @application.with_facts(changed)
+  version = @save(edit tx, clerk, next)
+  Outcome { id: @id, version, kept: next.passed(), reopened: next.reopened_since([@application]) }
+}
+
+// Replaces both applications with their merge, which takes this one's id.
+pub fn Dossier.absorb(
+  self,
+  edit tx: Tx,
+  clerk: Clerk,
+  other: Dossier,
+  choices: Choices,
+) -> Outcome {
+  claim if succeeds {
+    any merging.merge(_, _, _) returned merged {
+      has_kept_only(self, merged) and has_kept_only(other, merged)
+    }
+  }
+
+  merged = merging.merge(@application, other.application, choices)
+  version = @save(edit tx, clerk, merged)
+  other.reopen_all_but(edit tx, clerk.reader, merged)
+  tx.must_change("""
+    update {access.applications_to_change(clerk)}
+    set merged_into = {@id},
+      merged_by = coalesce(merged_by, {clerk.id}), merged_at = coalesce(merged_at, now())
+    where id = any({other.source_ids()})
+    """)
+  reopened = merged.reopened_since([@application, other.application])
+  Outcome { id: @id, version, kept: merged.passed(), reopened }
+}
+
+// Returns the new rejection's id.
+pub fn Dossier.reject(self, edit tx: Tx, reviewer: Reviewer, check: Check, reason: Str) -> Int {
+  // Every approval of that check is reopened, and no other.
+  claim if succeeds {
+    any Application.with_rejection(_, _) returned next {
+      has_kept_only(self, next) and every approval in @application.approvals {
+        next.approvals.has(approval) == (approval.check != check)
+      }
+    }
+  }
+
+  id = row.required(tx.execute_one<Int>("""
+    insert into {access.rejections_to_change(reviewer)} (application_id, kind, reason, rejected_by)
+    values ({@id}, {check}, {reason}, {reviewer.id})
+    returning id
+    """))
+  next = @application.with_rejection(Rejection { id, check, reason })
+  @reopen_all_but(edit tx, reviewer.reader, next)
+  id
+}
+
+// Replaces the dossier's application with `next`, and returns its version.
+fn Dossier.save(self, edit tx: Tx, clerk: Clerk, next: Application) -> Int {
+  claim if succeeds { has_kept_only(self, next) }
+
+  // So a decision that was made about the earlier facts is refused.
+  claim if succeeds and next.facts != @application.facts { result > @version }
+
   version = if next == @application { @version } else { @version + 1 }
   tx.must_change("""
     update {access.applications_to_change(clerk)}
@@ -100,30 +177,19 @@ pub fn Dossier.save(self, edit tx: Tx, clerk: Clerk, next: Application) -> Outco
     where id = {@id}
     """)
   @reopen_all_but(edit tx, clerk.reader, next)
-  Outcome { id: @id, version, kept: next.passed(), reopened: next.reopened_since([@application]) }
-}
-
-// Replaces both applications with `merged`, which takes this one's id.
-pub fn Dossier.absorb(
-  self,
-  edit tx: Tx,
-  clerk: Clerk,
-  other: Dossier,
-  merged: Application,
-) -> Outcome {
-  outcome = @save(edit tx, clerk, merged)
-  other.reopen_all_but(edit tx, clerk.reader, merged)
-  tx.must_change("""
-    update {access.applications_to_change(clerk)}
-    set merged_into = {@id},
-      merged_by = coalesce(merged_by, {clerk.id}), merged_at = coalesce(merged_at, now())
-    where id = any({other.source_ids()})
-    """)
-  Outcome { ..outcome, reopened: merged.reopened_since([@application, other.application]) }
+  version
 }
 
 // Records which approvals `next` has dropped, so that they never count again.
-pub fn Dossier.reopen_all_but(self, edit tx: Tx, reader: Reader, next: Application) {
-  dropped = @application.approvals.filter(approval => not next.approvals.has(approval))
-  access.reopen_approvals(edit tx, reader, dropped.map(approval => approval.id))
+fn Dossier.reopen_all_but(self, edit tx: Tx, reader: Reader, next: Application) {
+  kept_ids = next.approvals.map(approval => approval.id)
+  access.reopen_approvals(edit tx, reader, @source_ids(), kept_ids)
+}
+
+// All of the dossier's approvals were reopened but those that count in `next`.
+spec fn has_kept_only(dossier: Dossier, next: Application) -> Bool {
+  any access.reopen_approvals(_, _, application_ids, kept_ids) returned _ {
+    application_ids == dossier.sources.map(source => source.id)
+      and kept_ids == next.approvals.map(approval => approval.id)
+  }
 }

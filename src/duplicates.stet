@@ -84,11 +84,9 @@ fn merge(clerk: Clerk, edit tx: Tx, id: Int, request: MergeRequest) -> Outcome {
   }
 
   choices = Choices { from_this: request.from_this, from_other: request.from_other }
-  merged = merging.merge(this.application, other.application, choices) catch refusal {
+  this.absorb(edit tx, clerk, other, choices) catch merging.Refusal(refusal) {
     fail explain(refusal)
   }
-
-  this.absorb(edit tx, clerk, other, merged)
 }
 
 fn explain(refusal: merging.Refusal) -> error.Error {

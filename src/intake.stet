@@ -91,5 +91,5 @@ fn change_facts(clerk: Clerk, edit tx: Tx, id: Int, patch: http.Patch<Facts>) ->
   before = dossier.application
   changed = patch.applied_to(before.facts)
   check_facts(edit tx, changed, before.applied_on)
-  dossier.save(edit tx, clerk, before.with_facts(changed))
+  dossier.change_facts(edit tx, clerk, changed)
 }

@@ -15,10 +15,28 @@ import ./access { Role }
 import ./accounts
 import ./applicants
 import ./database
+import ./dossiers
 import ./duplicates
 import ./intake
 import ./places
 import ./reviews
+
+// Only these functions write to the database. A new route that saves facts, a merge or a rejection
+// has to call dossiers, which reopens the approvals that it drops. Don't list that route here.
+claim never uses Db.write except [
+  accounts.add_account,
+  accounts.replace_token,
+  accounts.revoke_token,
+  places.put_center,
+  places.put_city,
+  reviews.approve,
+  reviews.resolve,
+  dossiers.add,
+  dossiers.Dossier.change_facts,
+  dossiers.Dossier.absorb,
+  dossiers.Dossier.reject,
+  dossiers.Dossier.replace_token,
+]
 
 fn add_routes(edit router: http.Router<Text>) {
   accounts.add_routes(edit router)

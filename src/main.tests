@@ -125,6 +125,23 @@ test "a new vehicle reopens its inspection for good, and the other checks are ke
   })
 }
 
+test "a check stays reopened even if another program changed its fact and marked nothing" {
+  with_server(() => {
+    office = open_office()
+    id = office.record(ann())
+    office.pass(id, ["passport", "background"])
+    with db.Pool = db.new_pool(), Db = test_db.of_scene() {
+      db.transaction(
+        tx => tx.execute("update application set facts = jsonb_set(facts, '\{city}', '\"porto\"')")
+      )
+    }
+
+    expect office.passed(id) == `["passport"]`
+    expect office.change(id, `{"city":"lisbon"}`).status() == 200
+    expect office.passed(id) == `["passport"]`
+  })
+}
+
 test "a reviewer approves only facts that are recorded, and that they've seen" {
   with_server(() => {
     office = open_office()

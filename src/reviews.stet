@@ -9,7 +9,6 @@ import server/row
 import server/verbs { Verbs }
 import ./access { Employee, Reviewer }
 import ./api { Added, Paging }
-import ./application { Rejection }
 import ./checks { Check }
 import ./dossiers
 import ./facts { Facts }
@@ -79,13 +78,7 @@ fn reject(reviewer: Reviewer, edit tx: Tx, id: Int, new: NewRejection) -> Create
     fail error.conflict("that check has an unresolved rejection already", code: "rejected")
   }
 
-  rejection = row.required(tx.execute_one<Rejection>("""
-    insert into {access.rejections_to_change(reviewer)} (application_id, kind, reason, rejected_by)
-    values ({dossier.id}, {new.check}, {new.reason}, {reviewer.id})
-    returning *
-    """))
-  dossier.reopen_all_but(edit tx, reviewer.reader, dossier.application.with_rejection(rejection))
-  Created(Added { id: rejection.id })
+  Created(Added { id: dossier.reject(edit tx, reviewer, new.check, new.reason) })
 }
 
 data PastRejection is Json {
