@@ -100,8 +100,17 @@ pub fn Application.has_rejection(self, check: Check) -> Bool {
   @rejections.any(rejection => rejection.check == check)
 }
 
-pub fn Application.passed(self) -> List<Check> { Check.all.filter(check => @has_passed(check)) }
+pub fn Application.passed(self) -> List<Check> {
+  claim every check: Check { result.has(check) == is_approved(check, self) }
+
+  Check.all.filter(check => @has_passed(check))
+}
 
 pub fn Application.reopened_since(self, earlier: [Application]) -> List<Check> {
+  claim every check: Check {
+    result.has(check)
+      == (not is_approved(check, self) and any each in earlier { is_approved(check, each) })
+  }
+
   Check.all.filter(check => not @has_passed(check) and earlier.any(each => each.has_passed(check)))
 }

@@ -9,7 +9,7 @@ import server/auth
 import server/db { Tx }
 import server/row
 import ./access { Clerk, Reader, Reviewer }
-import ./application { Application, Approval, Rejection }
+import ./application { Application, Approval, Rejection, is_approved, is_rejected, is_unchanged }
 import ./checks { Check }
 import ./facts { Code, Facts }
 import ./identity
@@ -108,10 +108,50 @@ pub fn Dossier.replace_token(self, edit tx: Tx, clerk: Clerk) -> NewToken {
 pub data Outcome { id: Int, version: Int, kept: List<Check>, reopened: List<Check> }
 pub Outcome is Json
 
+fn Outcome.new(id: Int, version: Int, earlier: [Application], now: Application) -> Outcome {
+  proved require every approval in now.approvals {
+    earlier.any(each => each.approvals.has(approval))
+  }
+
+  claim result.describes(earlier, now)
+
+  Outcome { id, version, kept: now.passed(), reopened: now.reopened_since(earlier) }
+}
+
+// Each check that counted in one of `earlier` is in one of the two lists, and no other check is.
+spec fn Outcome.describes(self, earlier: [Application], now: Application) -> Bool {
+  every check: Check {
+    counted = any each in earlier { is_approved(check, each) }
+    @kept.has(check) == is_approved(check, now)
+      and @reopened.has(check) == (counted and not is_approved(check, now))
+      and (counted or not @kept.has(check))
+  }
+}
+
+spec fn still_matches(check: Check, applied: Application, now: Facts) -> Bool {
+  any approval in applied.approvals { approval.check == check and is_unchanged(approval, now) }
+}
+
 pub fn Dossier.change_facts(self, edit tx: Tx, clerk: Clerk, changed: Facts) -> Outcome {
+  claim before Dossier.save(saved, _, _, next) {
+    saved.id == @id and next.facts == changed and next.applied_on == @application.applied_on
+  }
+
+  // Each check that counted is kept if its facts still match, and is otherwise reported as
+  // reopened.
+  claim if succeeds {
+    any Dossier.save(_, _, _, next) returned _ { result.describes([@application], next) }
+  }
+
+  claim every check: Check {
+    if succeeds {
+      result.kept.has(check) == still_matches(check, @application, changed)
+    }
+  }
+
   next = @application.with_facts(changed)
   version = @save(edit tx, clerk, next)
-  Outcome { id: @id, version, kept: next.passed(), reopened: next.reopened_since([@application]) }
+  Outcome(@id, version, [@application], next)
 }
 
 // Replaces both applications with their merge, which takes this one's id.
@@ -122,9 +162,16 @@ pub fn Dossier.absorb(
   other: Dossier,
   choices: Choices,
 ) -> Outcome {
+  // What's saved is the merge of these two, so all of its claims hold of that.
+  claim before Dossier.save(saved, _, _, next) {
+    saved.id == @id and merging.merge(@application, other.application, choices) returned next
+  }
+
   claim if succeeds {
-    any merging.merge(_, _, _) returned merged {
-      has_kept_only(self, merged) and has_kept_only(other, merged)
+    any Dossier.save(_, _, _, merged) returned _ {
+      has_kept_only(self, merged)
+        and has_kept_only(other, merged)
+        and result.describes([@application, other.application], merged)
     }
   }
 
@@ -137,8 +184,7 @@ pub fn Dossier.absorb(
       merged_by = coalesce(merged_by, {clerk.id}), merged_at = coalesce(merged_at, now())
     where id = any({other.source_ids()})
     """)
-  reopened = merged.reopened_since([@application, other.application])
-  Outcome { id: @id, version, kept: merged.passed(), reopened }
+  Outcome(@id, version, [@application, other.application], merged)
 }
 
 // Returns the new rejection's id.

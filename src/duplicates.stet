@@ -7,7 +7,7 @@ import server/http
 import server/verbs { Verbs }
 import ./access { Clerk, Employee }
 import ./api { Paging }
-import ./dossiers { Outcome }
+import ./dossiers { Dossier, Outcome }
 import ./facts { Fact, Facts }
 import ./identity
 import ./merging { Choices }
@@ -74,6 +74,16 @@ data MergeRequest is Json {
 }
 
 fn merge(clerk: Clerk, edit tx: Tx, id: Int, request: MergeRequest) -> Outcome {
+  // The clerk's choices are applied to the very versions that they compared.
+  claim before Dossier.absorb(this, _, _, other, choices) {
+    this.id == id
+      and this.version == request.version
+      and other.id == request.other
+      and other.version == request.other_version
+      and choices.from_this == request.from_this
+      and choices.from_other == request.from_other
+  }
+
   error.check(id != request.other, "it can't be merged with itself", code: "same_application")
   this = dossiers.load_unmerged(edit tx, clerk.reader, id)
   other = dossiers.load_unmerged(edit tx, clerk.reader, request.other)
