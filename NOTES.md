@@ -26,8 +26,11 @@
 
 ## Other rules that a user would notice
 
-- A rejection reopens any approval of the same check, even one that a merge brings in. Until it's
-  resolved, that check can't be approved or rejected again. Resolving it approves nothing.
+- A rejection reopens any approval of the same check, even one that a merge brings in while it's
+  unresolved. Until it's resolved, that check can't be approved or rejected again. Resolving it
+  approves nothing.
+- A rejection that was resolved before a merge plays no part in it. The other application's approval
+  of that check is kept if its facts still match, even if it's older than the rejection.
 - A rejection holds an applicant back even if their city doesn't ask for that check.
 - A check can't be approved while it counts, or before all of its facts are recorded.
 - Nobody is ready until a vehicle is recorded. Till then the checklist says `needs_vehicle`, and only

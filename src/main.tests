@@ -254,6 +254,25 @@ test "a rejection follows its application through a chain of merges" {
   })
 }
 
+test "a rejection that's resolved before a merge leaves the other's older approval" {
+  with_server(() => {
+    office = open_office()
+    (approved, rejected) = (office.record(ann()), office.record(ann()))
+    office.pass(approved, ["passport", "background"])
+    expect office.resolve(office.reject(rejected, "passport").int_at("id")).status() == 204
+    unresolved = office.reject(rejected, "background").int_at("id")
+
+    (kept, gone) = each((approved, rejected), (rejected, approved))
+    merged = office.merge(kept, gone)
+    expect merged.json_at("kept") == `["passport"]`
+    expect merged.json_at("reopened") == `["background"]`
+
+    // Resolving one after the merge is too late.
+    expect office.resolve(unresolved).status() == 204
+    expect office.passed(kept) == `["passport"]`
+  })
+}
+
 test "a merged application takes no change but a rejection, which goes to the combined one" {
   with_server(() => {
     office = open_office()
