@@ -108,5 +108,25 @@ pub Migrations is db.Schema {
         """,
     ),
     db.step("add_applicant_token", "alter table application add token_hash bytea unique"),
+    // An approval that wasn't marked would count again once the rejection was resolved. Only
+    // dossiers keeps this across a merge, since a rule that followed merged_into would make all
+    // writers take turns. It alone keeps the same rule for facts too, since SQL can't compare their
+    // spellings.
+    db_rules.always(
+      "rejected_check_is_reopened",
+      "approval",
+      """
+        reopened_at is not null or not exists (
+          select 1 from rejection
+          where rejection.application_id = approval.application_id
+            and rejection.kind = approval.kind and rejection.resolved_at is null)
+        """,
+    ),
+    db_rules.on_update(
+      "merged_for_good",
+      "application",
+      "old.merged_into is null or new.merged_into is not null",
+    ),
+    db_rules.on_delete("approval_is_kept", "approval", "false"),
   ]
 }

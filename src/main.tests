@@ -518,15 +518,16 @@ test "the database refuses a write that would break a rule" {
   with_server(() => {
     office = open_office()
     (kept, gone, _) = (office.record(ann()), office.record(ann()), office.record(ann()))
-    office.pass(kept, ["passport"])
+    office.pass(kept, ["passport", "phone"])
     expect office.resolve(office.reject(kept, "passport").int_at("id")).status() == 204
+    expect office.reject(kept, "address").status() == 201
     expect office.merge(kept, gone).status() == 200
 
     with db.Pool = db.new_pool(), Db = test_db.of_scene() {
       db.transaction(
         tx => tx.execute("update application set applied_on = '2027-01-09' where id = 3")
       )
-      attempt = each(0..6)
+      attempt = each(0..10)
       expect db.transaction(tx => match attempt {
         0 => tx.execute("update application set applied_on = '2027-02-01' where id = 3")
         1 => tx.execute("update application set applied_on = '2026-01-01' where id = 2")
@@ -534,7 +535,19 @@ test "the database refuses a write that would break a rule" {
           "update application set merged_into = 3, merged_by = 1, merged_at = now() where id = 1"
         )
         3 => tx.execute("update approval set reopened_at = null")
-        4 => tx.execute("update rejection set resolution = 'Rewritten'")
+        4 => tx.execute("update rejection set resolution = 'Rewritten' where id = 1")
+        5 => tx.execute("""
+          insert into rejection (application_id, kind, reason, rejected_by)
+          values (1, 'phone', 'Its approval is left unmarked', 2)
+          """)
+        6 => tx.execute("""
+          insert into approval (application_id, kind, seen, approved_by)
+          select id, 'address', facts, 2 from application where id = 1
+          """)
+        7 => tx.execute(
+          "update application set merged_into = null, merged_by = null, merged_at = null"
+        )
+        8 => tx.execute("delete from approval")
         else => tx.execute("delete from rejection")
       }) fails error.Error { code: "23R01", .. }
     }
