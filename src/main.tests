@@ -443,7 +443,7 @@ test "the server agrees with a plain model" (actions: Actions) {
   with_server(() => {
     office = open_office()
     var plain = Model(office)
-    plain.apply(office, :approve_all(0))
+    for slot in 0..2 { plain.apply(office, :approve_all(slot)) }
     for action in actions {
       plain.apply(office, action)
       plain.compare(office)

@@ -1,132 +1,360 @@
-// A plain model of one person's three applications, written from SPEC.md and NOTES.md. It shares no
-// code with the server: it strikes out checks as facts change, where the server compares snapshots.
-import json
-import ./samples { ann }
-import ./scenes { Office }
+// A plain model of four applications, written from README.md and NOTES.md. It shares no code with
+// the server: it strikes out checks as facts change, where the server compares snapshots.
+import json { Json }
+import server/scenarios { Reply }
+import ./scenes { Office, admin }
 
-table Detail | first: Str                        | second: Str {
-  person     | `{"name":"Ann Lee"}`              | `{"name":"Ann Dias"}`
-  city       | `{"city":"lisbon"}`               | `{"city":"porto"}`
-  vehicle    | `{"vehicle":{"number":"AA11BB"}}` | `{"vehicle":{"number":"ZZ99"}}`
-}
+// ## Facts and checks
+
+type Detail =
+  | name
+  | birth_date
+  | city
+  | phone
+  | address
+  | vehicle
+  | passport
+  | national_id
+  | driving_license
+  | work_permit
+  | registration
+  | insurance
+
+Detail is Json
 
 table Review         | relies_on: [Detail] {
-  passport           | [:person]
-  background         | [:person, :city]
+  passport           | [:name, :birth_date, :passport]
+  national_id        | [:name, :birth_date, :national_id]
+  driving_license    | [:name, :birth_date, :vehicle, :driving_license]
+  work_permit        | [:name, :birth_date, :work_permit]
+  phone              | [:phone]
+  address            | [:name, :address]
+  background         | [:name, :birth_date, :city]
+  safety_training    | [:name, :birth_date]
   vehicle_inspection | [:vehicle]
+  registration       | [:vehicle, :registration]
+  insurance          | [:name, :vehicle, :insurance]
+  city_permit        | [:name, :city, :vehicle]
 }
 
-type Slot = Int where 0 <= it < 3
+Review is Json
 
-pub type Action =
-  | flip(Slot, Detail)
-  | approve_all(Slot)
-  | reject(Slot, Review)
-  | resolve(Slot)
-  | merge(into: Slot, from: Slot, prefers_other: Bool)
+// Each fact has three values. A vehicle's or a document's differ from the first in one part each.
+type Pick = first | second | third
+
+fn Detail.json(self, pick: Pick) -> Str {
+  values: [Str; 3] = match self {
+    :name => [`"Ann Lee"`, `"Amy Lee"`, `"Ann Dias"`]
+    :birth_date => [`"1990-05-17"`, `"1990-05-18"`, `"1960-05-17"`]
+    :city => [`"lisbon"`, `"porto"`, `"faro"`]
+    :phone => [`"+351910000001"`, `"+351910000002"`, `"+3519100000010"`]
+    :address => [`"1 Rua Nova"`, `"2 Rua Nova"`, `"1 Rua Velha"`]
+    :vehicle => [
+      `{"kind":"car","number":"A1"}`,
+      `{"kind":"car","number":"A2"}`,
+      `{"kind":"bicycle","number":"A1"}`,
+    ]
+    else => [
+      `{"issuer":"Pt","number":"A1"}`,
+      `{"issuer":"Pt","number":"A2"}`,
+      `{"issuer":"Br","number":"A1"}`,
+    ]
+  }
+
+  values[Int(pick)]
+}
+
+// The same value, as another clerk might type it.
+fn retype(value: Str) -> Text {
+  value.replace("Lee", " LEE").replace("Rua", "RUA").replace("Pt", "PT")
+}
+
+fn untype(value: Str) -> Text {
+  value.replace(" LEE", "Lee").replace("RUA", "Rua").replace("PT", "Pt")
+}
+
+const identity_documents: [Detail] = [:passport, :national_id, :driving_license]
+
+// ## Cities
+
+type Kind = bicycle | car | van
+Kind is Json
+
+data Need is Json { name: Text, any_of: List<Review>, vehicles: List<Kind> = [] }
+
+fn needs_of(city: Pick) -> List<Need> {
+  match city {
+    :first => [
+      Need { name: "Identity", any_of: [:passport, :national_id, :driving_license] },
+      Need { name: "May work", any_of: [:work_permit, :national_id] },
+      Need { name: "Record", any_of: [:background] },
+      Need { name: "May drive", any_of: [:driving_license], vehicles: [:car, :van] },
+      Need { name: "Safe car", any_of: [:vehicle_inspection, :registration], vehicles: [:car] },
+    ]
+    :second => [
+      Need { name: "Reachable", any_of: [:phone, :address] },
+      Need { name: "Allowed", any_of: [:city_permit, :insurance] },
+      Need { name: "Trained", any_of: [:safety_training], vehicles: [:bicycle] },
+    ]
+    :third => []
+  }
+}
+
+// ## One application
 
 type Form {
   id: Int,
   day: Text,
-  flipped: Set<Detail> = Set(),
+  details: Map<Detail, Pick>,
   passed: Set<Review> = Set(),
   rejections: List<(Int, Review)> = [],
 }
 
-// `homes` says which form each of the three is now part of.
-pub type Model { forms: List<Form>, homes: List<Slot> }
-
-pub fn Model.new(office: Office) -> Model {
-  days: List<Text> = ["2027-01-02", "2027-01-01", "2027-01-03"]
-  Model {
-    forms: days.map(day => Form { id: office.record(ann(), on: day), day }),
-    homes: [0, 1, 2],
-  }
-}
-
-// Takes the action on both the server and the model.
-pub fn Model.apply(edit self, office: Office, action: Action) {
-  match action {
-    :flip(slot, detail) => @forms[@homes[slot]].flip(office, detail)
-    :approve_all(slot) => @forms[@homes[slot]].approve_all(office)
-    :reject(slot, review) => @forms[@homes[slot]].reject(office, review)
-    :resolve(slot) => if @forms[@homes[slot]].rejections.pop() is some((id, _)) {
-      expect office.resolve(id).status() == 204
-    }
-    :merge(into, from, prefers_other) => {
-      (kept, gone) = (@homes[into], @homes[from])
-      if kept == gone { return }
-      other = copy @forms[gone]
-      @forms[kept].absorb(office, other, prefers_other)
-      @homes = @homes.map(home => if home == gone { kept } else { home })
-    }
-  }
-}
-
-fn Form.change(edit self, detail: Detail) {
-  if not @flipped.add(detail) { @flipped.retain(each => each != detail) }
-  @passed.retain(review => not review.relies_on.has(detail))
+fn Form.new(office: Office, day: Str, first: [Detail], second: [Detail]) -> Form {
+  var details = Map.of(first, detail => (detail, Pick.first))
+  for detail in second { details[detail] = :second }
+  fields = details.map((detail, pick) => "\"{detail.name}\":{detail.json(pick)}").join(",")
+  body = `{"center":"north","applied_on":"` + day + `","facts":{` + fields + "}}"
+  Form { id: office.clerk.post("/applications", body).int_at("id"), day, details }
 }
 
 fn Form.is_rejected(self, review: Review) -> Bool { @rejections.any(each => each.1 == review) }
 
-fn Form.flip(edit self, office: Office, detail: Detail) {
-  @change(detail)
-  patch = if @flipped.has(detail) { detail.second } else { detail.first }
-  expect office.change(@id, patch).status() == 200
+fn Form.missing(self, review: Review) -> List<Detail> {
+  review.relies_on.filter(detail => not @details.has(detail))
 }
 
-fn Form.approve_all(edit self, office: Office) {
-  open = Review.all.filter(review => not @passed.has(review) and not @is_rejected(review))
-  office.pass(@id, open.map(review => review.name))
-  @passed.extend(open)
+fn Form.agrees(self, other: Form, detail: Detail) -> Bool {
+  @details.has(detail) and @details.get(detail) == other.details.get(detail)
 }
 
-fn Form.reject(edit self, office: Office, review: Review) {
-  if @is_rejected(review) { return }
-  @rejections.push((office.reject(@id, review.name).int_at("id"), review))
+fn Form.conflicts(self, other: Form, detail: Detail) -> Bool {
+  @details.has(detail) and other.details.has(detail) and not @agrees(other, detail)
+}
+
+fn Form.is_same_person(self, other: Form) -> Bool {
+  by_document = identity_documents.any(detail => @agrees(other, detail))
+  by_name_and_phone = @agrees(other, :name)
+    and @agrees(other, :phone)
+    and not identity_documents.any(detail => @conflicts(other, detail))
+  @agrees(other, :birth_date) and (by_document or by_name_and_phone)
+}
+
+fn Form.change(edit self, detail: Detail, to: Pick?) {
+  if @details.get(detail) == to { return }
+  @passed.retain(review => not review.relies_on.has(detail))
+  if to is some(pick) { @details[detail] = pick } else { _ = @details.swap_remove(detail) }
+}
+
+fn in_order(reviews: Set<Review>) -> List<Review> { Review.all.filter(each => reviews.has(each)) }
+
+fn Form.expect_outcome(self, reply: Reply, passed_before: Set<Review>) {
+  expect reply.status() == 200 and reply.int_at("id") == @id
+  expect reply.json_at("kept") == json.encode(in_order(@passed))
+  expect reply.json_at("reopened") == json.encode(in_order(passed_before.difference(@passed)))
+}
+
+fn Form.set(edit self, office: Office, detail: Detail, to: Pick?, is_retyped: Bool) {
+  value = if to is some(pick) { detail.json(pick) } else { "null" }
+  typed: Text = if is_retyped { retype(value) } else { value }
+  reply = office.change(@id, "\{\"{detail.name}\":{typed}}")
+  if to is none and detail is :name | :birth_date | :city {
+    expect reply.status() == 400
+    return
+  }
+
+  before = copy @passed
+  @change(detail, to)
+  @expect_outcome(reply, before)
+}
+
+fn Form.approve(edit self, office: Office, reviews: [Review]) {
+  version = office.show(@id).int_at("version")
+  for review in reviews {
+    reply = office.approve(@id, review.name, version)
+    if @is_rejected(review) {
+      expect reply.text_at("code") == "rejected"
+    } else if @passed.has(review) {
+      expect reply.text_at("code") == "already_approved"
+    } else if not @missing(review).is_empty() {
+      expect reply.text_at("code") == "missing_facts"
+    } else {
+      expect reply.status() == 201
+      @passed.add(review)
+    }
+  }
+}
+
+// `asked_id` may be that of an application that has been merged into this one.
+fn Form.reject(edit self, office: Office, asked_id: Int, review: Review) {
+  reply = office.reject(asked_id, review.name)
+  if @is_rejected(review) {
+    expect reply.text_at("code") == "rejected"
+    return
+  }
+
+  @rejections.push((reply.int_at("id"), review))
   @passed.retain(each => each != review)
 }
 
-fn Form.absorb(edit self, office: Office, take other: Form, prefers_other: Bool) {
-  reply = if prefers_other {
-    office.merge(@id, other.id, from_other: [:name, :city, :vehicle])
-  } else {
-    office.merge(@id, other.id, from_this: [:name, :city, :vehicle])
+// Returns whether they were merged.
+fn Form.absorb(
+  edit self,
+  office: Office,
+  take other: Form,
+  from_this: [Detail],
+  from_other: [Detail],
+) -> Bool {
+  request = json.object()
+    .put("version", office.show(@id).int_at("version"))
+    .put("other", other.id)
+    .put("other_version", office.show(other.id).int_at("version"))
+    .put("from_this", from_this)
+    .put("from_other", from_other)
+  reply = office.clerk.post("/applications/{@id}/merge", request.finish())
+  if not @is_same_person(other) {
+    expect reply.text_at("code") == "not_same_person"
+    return false
   }
 
-  expect reply.status() == 200
+  conflicts = Detail.all.filter(detail => @conflicts(other, detail))
+  if conflicts.first_where(each => from_this.has(each) == from_other.has(each)) is some(detail) {
+    expect reply.text_at("code") == "undecided" and reply.text_at("field") == detail.name
+    return false
+  }
 
+  before = @passed.union(other.passed)
   for detail in Detail.all {
-    if @flipped.has(detail) == other.flipped.has(detail) { continue }
-    if prefers_other { @change(detail) } else { other.change(detail) }
+    if not @details.has(detail) or (conflicts.has(detail) and from_other.has(detail)) {
+      @change(detail, other.details.get(detail))
+    } else {
+      other.change(detail, @details.get(detail))
+    }
   }
 
   if other.day < @day { @day = other.day }
   @rejections.extend(other.rejections)
   @passed = Set.of(@passed.union(other.passed).keys().filter(review => not @is_rejected(review)))
+  @expect_outcome(reply, before)
+  true
 }
+
+// ## Histories
+
+type Slot = Int where 0 <= it < 4
+
+pub type Action =
+  | set(Slot, Detail, Pick?, is_retyped: Bool)
+  | approve(Slot, Review)
+  | approve_all(Slot)
+  | reject(Slot, Review)
+  | resolve(Slot)
+  | merge(into: Slot, from: Slot, from_other: List<Detail>, undecided: Detail?)
+
+// `homes` says which form each of the four is now part of.
+pub type Model { forms: List<Form>, homes: List<Slot> }
+
+pub fn Model.new(office: Office) -> Model {
+  for city, code in ["lisbon", "porto", "faro"] {
+    body = json.object().put("name", code).put("requirements", needs_of(Pick.all[city])).finish()
+    expect admin().put("/cities/{code}", body).status() == 204
+  }
+
+  // Ann applies in full, again with her passport, and again with just her phone. Her twin shares
+  // her phone, her home and her car.
+  forms: List<Form> = [
+    Form(office, "2027-01-02", Detail.all, []),
+    Form(
+      office,
+      "2027-01-01",
+      [:name, :birth_date, :passport, :insurance],
+      [:city, :phone, :vehicle],
+    ),
+    Form(office, "2027-01-03", [:name, :birth_date, :city, :phone], [:address, :work_permit]),
+    Form(office, "2027-01-01", [:birth_date, :city, :phone, :address, :vehicle], [:name]),
+  ]
+  Model { forms, homes: [0, 1, 2, 3] }
+}
+
+// Takes the action on both the server and the model.
+pub fn Model.apply(edit self, office: Office, action: Action) {
+  match action {
+    :set(slot, detail, to, is_retyped) => @forms[@homes[slot]].set(office, detail, to, is_retyped)
+    :approve(slot, review) => @forms[@homes[slot]].approve(office, [review])
+    :approve_all(slot) => @forms[@homes[slot]].approve(office, Review.all)
+    :reject(slot, review) => @forms[@homes[slot]].reject(office, @forms[slot].id, review)
+    :resolve(slot) => if @forms[@homes[slot]].rejections.pop() is some((id, _)) {
+      expect office.resolve(id).status() == 204
+    }
+    :merge(into, from, from_other, undecided) => {
+      (kept, gone) = (@homes[into], @homes[from])
+      if kept == gone { return }
+      from_this = Detail.all.filter(detail => not from_other.has(detail) and undecided != detail)
+      other = copy @forms[gone]
+      if @forms[kept].absorb(office, other, from_this, from_other) {
+        @homes = @homes.map(home => if home == gone { kept } else { home })
+      }
+    }
+  }
+}
+
+// ## Comparing
 
 pub fn Model.compare(self, office: Office) {
   for slot, home in @homes {
     (shown, form) = (office.show(@forms[slot].id), @forms[home])
     expect shown.int_at("id") == form.id and shown.text_at("applied_on") == form.day
-
-    passed = Review.all.filter(review => form.passed.has(review))
-    expect json.decode<List<Text>>(shown.json_at("checklist.passed")).join(" ")
-      == passed.map(review => review.name).join(" ")
-
-    rejections = List.filled_by(shown.int_at("checklist.rejections.size"), i => {
-      shown.int_at("checklist.rejections.{i}.id")
-    })
-
-    expect rejections == form.rejections.map(each => each.0).sorted()
-
-    // Porto doesn't inspect vehicles.
-    required =
-      Review.all.filter(review => review != :vehicle_inspection or not form.flipped.has(:city))
-    left = required.count(review => not passed.has(review))
-    expect shown.int_at("checklist.remaining.size") == left
-    expect (shown.text_at("checklist.status") == "ready") == (left == 0 and rejections.is_empty())
+    form.compare_facts(shown)
+    form.compare_checklist(json.decode_strict<ShownChecklist>(shown.json_at("checklist")))
   }
+}
+
+fn Form.compare_facts(self, shown: Reply) {
+  expect json.decode<Map<Text, json.RawJson>>(shown.json_at("facts")).size == @details.size
+  for detail, pick in @details {
+    expect untype(shown.json_at("facts.{detail.name}")) == detail.json(pick)
+  }
+}
+
+data ShownStep { check: Review, missing: List<Detail> }
+data ShownRejection { id: Int, check: Review, reason: Text }
+
+data ShownChecklist is Json {
+  status: Text,
+  needs_vehicle: Bool,
+  remaining: List<ShownStep>,
+  unmet: List<Need>,
+  passed: List<Review>,
+  rejections: List<ShownRejection>,
+}
+
+fn Form.compare_checklist(self, shown: ShownChecklist) {
+  expect shown.passed == in_order(@passed)
+  expect shown.rejections.map(each => (each.id, each.check))
+    == @rejections.sorted_by(each => each.0)
+  expect shown.needs_vehicle == not @details.has(:vehicle)
+
+  unmet = @unmet()
+  expect shown.unmet == unmet and shown.remaining.size == fewest_checks(unmet)
+  expect unmet.all(need => shown.remaining.any(step => need.any_of.has(step.check)))
+  for step in shown.remaining { expect Set.of(step.missing) == Set.of(@missing(step.check)) }
+
+  expect (shown.status == "rejected") == not @rejections.is_empty()
+  expect (shown.status == "ready")
+    == (@rejections.is_empty() and unmet.is_empty() and @details.has(:vehicle))
+}
+
+fn Form.unmet(self) -> List<Need> {
+  kind = @details.get(:vehicle).map(pick => if pick == :third { Kind.bicycle } else { Kind.car })
+  needs_of(@details[:city]).filter(need => {
+    applies = need.vehicles.is_empty() or need.vehicles.any(each => kind == each)
+    applies and not need.any_of.any(review => @passed.has(review))
+  })
+}
+
+fn fewest_checks(needs: [Need]) -> Int {
+  first = needs.first() else return 0
+  tries =
+    first.any_of.map(review => fewest_checks(needs.filter(need => not need.any_of.has(review))))
+  1 + (tries.min() else panic("a need lists its checks"))
 }
