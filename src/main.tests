@@ -438,8 +438,7 @@ test "nobody does another role's job, not even the admin" {
 
 type Actions = List<Action> where it.size <= 12
 
-test "the server agrees with a plain model" (actions: Actions) {
-  set_time_limit(5m)
+fn compare_with_model(actions: [Action]) {
   with_server(() => {
     office = open_office()
     var plain = Model(office)
@@ -449,6 +448,17 @@ test "the server agrees with a plain model" (actions: Actions) {
       plain.compare(office)
     }
   })
+}
+
+test "the server agrees with a plain model" (actions: Actions) {
+  set_time_limit(5m)
+  compare_with_model(actions)
+}
+
+// Each fact and each check has two histories that keep coming back to it.
+test "the server agrees with the plain model over long histories" {
+  set_time_limit(5m)
+  compare_with_model(model.long_history(seed: each(0..24)))
 }
 
 // ## Races and failures

@@ -1,7 +1,8 @@
 // A plain model of four applications, written from README.md and NOTES.md. It shares no code with
 // the server: it strikes out checks as facts change, where the server compares snapshots.
 import json { Json }
-import server/scenarios { Reply }
+import random
+import server/scenarios { Reply, TestClient }
 import ./scenes { Office, admin }
 
 // ## Facts and checks
@@ -251,8 +252,35 @@ pub type Action =
   | resolve(Slot)
   | merge(into: Slot, from: Slot, from_other: List<Detail>, undecided: Detail?)
 
-// `homes` says which form each of the four is now part of.
-pub type Model { forms: List<Form>, homes: List<Slot> }
+// Generated lists seldom change a fact and change it back, or chain merges. So these histories are
+// longer, and each keeps to a few facts and checks, which makes its actions meet.
+pub fn long_history(seed: Int) -> List<Action> {
+  var rng = random.new(seed), actions = List<Action>()
+  details = rng.sample(Detail.all, 3) + [Detail.all[seed % Detail.all.size]]
+  reviews = rng.sample(Review.all, 2) + [Review.all[seed % Review.all.size]]
+  for _ in 0..40 {
+    slot: Slot = rng.below(4)
+    (detail, review) = (details[rng.below(details.size)], reviews[rng.below(reviews.size)])
+    actions.push(match rng.below(20) {
+      0..=7 => :set(slot, detail, Pick.all.get(rng.below(6) % 4), is_retyped: rng.chance(0.5))
+      8..=9 => :approve(slot, review)
+      10..=12 => :approve_all(slot)
+      13..=14 => :reject(slot, review)
+      15..=16 => :resolve(slot)
+      else => :merge(
+        into: slot,
+        from: rng.below(4),
+        from_other: rng.sample(Detail.all, 6),
+        undecided: if rng.chance(0.3) { detail } else { none },
+      )
+    })
+  }
+
+  actions
+}
+
+// `homes` says which form each of the four is now part of. Each has an applicant's token.
+pub type Model { forms: List<Form>, homes: List<Slot>, applicants: List<TestClient> }
 
 pub fn Model.new(office: Office) -> Model {
   for city, code in ["lisbon", "porto", "faro"] {
@@ -273,7 +301,7 @@ pub fn Model.new(office: Office) -> Model {
     Form(office, "2027-01-03", [:name, :birth_date, :city, :phone], [:address, :work_permit]),
     Form(office, "2027-01-01", [:birth_date, :city, :phone, :address, :vehicle], [:name]),
   ]
-  Model { forms, homes: [0, 1, 2, 3] }
+  Model { forms, homes: [0, 1, 2, 3], applicants: forms.map(form => office.applicant(form.id)) }
 }
 
 // Takes the action on both the server and the model.
@@ -301,11 +329,65 @@ pub fn Model.apply(edit self, office: Office, action: Action) {
 // ## Comparing
 
 pub fn Model.compare(self, office: Office) {
+  unmerged = Set.of(@homes).keys().sorted()
   for slot, home in @homes {
     (shown, form) = (office.show(@forms[slot].id), @forms[home])
     expect shown.int_at("id") == form.id and shown.text_at("applied_on") == form.day
     form.compare_facts(shown)
     form.compare_checklist(json.decode_strict<ShownChecklist>(shown.json_at("checklist")))
+
+    // The applicant sees the same checklist, and no personal detail.
+    own = json.decode_strict<OwnChecklist>(@applicants[slot].get("/checklist").body)
+    expect own.id == form.id and own.applied_on == form.day
+    expect json.encode(own.city) == Detail.city.json(form.details[:city])
+    form.compare_checklist(own.checklist)
+
+    duplicates = office.clerk.get("/applications/{@forms[slot].id}/duplicates").json_at("items")
+    expect json.decode<List<ShownDuplicate>>(duplicates)
+      == unmerged.filter_map(other => form.duplicate(@forms[other]))
+    if slot == home { form.compare_approvals(office) }
+  }
+}
+
+data OwnChecklist is Json { id: Int, applied_on: Text, city: Text, checklist: ShownChecklist }
+
+data ShownApproval { check: Review, reopened_at: Text? }
+data ApprovalPage is Json { items: List<ShownApproval>, next: Text? }
+
+// An approval that's left unmarked would only show in the checklist once its fact changed back.
+fn Form.compare_approvals(self, office: Office) {
+  var unmarked = Set<Review>(), after = ""
+  loop {
+    page = json.decode<ApprovalPage>(
+      office.clerk.get("/applications/{@id}/approvals?after={after}").body
+    )
+    unmarked.extend(page.items.filter(each => each.reopened_at is none).map(each => each.check))
+    after = page.next else break
+  }
+
+  expect unmarked == @passed
+}
+
+data ShownDuplicate is Json {
+  id: Int,
+  is_same_person: Bool,
+  agrees: List<Detail>,
+  conflicts: List<Detail>,
+  has_rejection: Bool,
+}
+
+fn Form.duplicate(self, other: Form) -> ShownDuplicate? {
+  agrees = Detail.all.filter(detail => @agrees(other, detail))
+  is_listed = agrees.has(:phone)
+    or agrees.any(detail => identity_documents.has(detail))
+    or (agrees.has(:name) and agrees.has(:birth_date))
+  if other.id == @id or not is_listed { return none }
+  ShownDuplicate {
+    id: other.id,
+    is_same_person: @is_same_person(other),
+    agrees,
+    conflicts: Detail.all.filter(detail => @conflicts(other, detail)),
+    has_rejection: not other.rejections.is_empty(),
   }
 }
 
