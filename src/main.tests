@@ -7,6 +7,7 @@ import server/access_test { Customer }
 import server/db { Schema }
 import server/scenarios { Reply, anonymous, kill, start }
 import server/test_db
+import server/two_worlds
 import ./facts { Fact, Facts }
 import ./model { Action, Model }
 import ./samples { ann, ann_with_other, bare_ann, bo, date }
@@ -409,6 +410,47 @@ test "each route keeps applicants apart, and each role to its job" {
     [:shared("/centers"), :shared("/cities"), :shared("/checks")],
     read_rows: test_db.rows,
   )
+}
+
+// Her twin shares her phone, so each is listed among the other's duplicates.
+test "an applicant can't tell what happens to anyone else's application" {
+  set_time_limit(5m)
+  two_worlds.run(with_server, worlds => {
+    office = open_office()
+    amy = Facts { ..bare_ann(), name: samples.words("Amy Lee"), phone: ann().phone }
+    twin = office.applicant(office.record(amy))
+    (id, again) = (office.record(ann()), office.record(ann()))
+    request = office.merge_request(id, again)
+    _ = worlds.secretly(owner: office.clerk, outsiders: [twin, anonymous()], () => {
+      office.pass(id, ["passport", "phone"])
+      expect office.reject(again, "passport").status() == 201
+      expect office.merge(id, again).status() == 200
+      expect office.change(id, `{"city":"porto"}`).status() == 200
+      office.clerk.post("/applications", form(ann()))
+    })
+
+    for outsider in [twin, anonymous()] { _ = outsider.post("/applications/{id}/merge", request) }
+  })
+}
+
+test "whoever finds an applicant's token learns none of their personal details" {
+  set_time_limit(5m)
+  two_worlds.run(with_server, worlds => {
+    office = open_office()
+    id = office.record(bare_ann())
+    finder = office.applicant(id)
+
+    // The checklist does depend on their city and their kind of vehicle.
+    other = Facts { ..bo(), city: "lisbon", vehicle: facts.Vehicle { kind: :car, number: "ZZ99" } }
+    _ = worlds.secretly_either(
+      owner: office.clerk,
+      outsiders: [finder],
+      () => office.change(id, json.encode(ann())),
+      () => office.change(id, json.encode(other)),
+    )
+
+    _ = finder.post("/applications/{id}/merge", `{"version":2,"other":2,"other_version":1}`)
+  })
 }
 
 test "nobody does another role's job, not even the admin" {
