@@ -5,7 +5,7 @@ import json
 import tasks
 import server/access_test { Customer }
 import server/db { Schema }
-import server/scenarios { Reply, anonymous, kill, start }
+import server/scenarios { Reply, anonymous, kill, move_clock, start }
 import server/test_db
 import server/two_worlds
 import ./facts { Fact, Facts }
@@ -97,6 +97,28 @@ test "an application needs a known place and possible dates" {
     expect office.change(id, `{"name":null}`).status() == 400
     expect office.change(id, `{"phone":"91 000"}`).text_at("field") == "phone"
     expect office.change(id + 1, `{}`).status() == 404
+  })
+}
+
+test "a day may be used once it has begun anywhere, and a birth date from 1900 on" {
+  with_server(() => {
+    office = open_office()
+    tomorrow = form(ann(), on: "2027-03-02")
+
+    // It's just after 09:00 UTC, and the next day first begins at 10:00.
+    move_clock(55m)
+    expect office.clerk.post("/applications", tomorrow).text_at("code") == "bad_date"
+    move_clock(5m)
+    id = office.clerk.post("/applications", tomorrow).int_at("id")
+
+    for (born, status) in [
+      ("1899-12-31", 400),
+      ("1900-01-01", 200),
+      ("2027-03-01", 200),
+      ("2027-03-02", 400),
+    ] {
+      expect office.change(id, json.object().put("birth_date", born).finish()).status() == status
+    }
   })
 }
 
@@ -542,6 +564,40 @@ test "a rejection that races a merge isn't hidden, and ends the other's approval
     expect statuses == (200, 201) and office.status(kept) == "rejected"
     expect office.resolve(office.show(kept).int_at("checklist.rejections.0.id")).status() == 204
     expect office.passed(kept) == "[]"
+  })
+}
+
+test "an approval that races a rejection doesn't count once that's resolved" {
+  with_server(() => {
+    office = open_office()
+    (kept, gone) = (office.record(ann()), office.record(ann()))
+    expect office.merge(kept, gone).status() == 200
+    version = office.show(kept).int_at("version")
+    statuses = at_once(
+      () => office.approve(kept, "passport", version),
+      () => office.reject(gone, "passport"),
+    )
+
+    expect statuses is (201, 201) | (409, 201)
+    expect office.resolve(office.show(kept).int_at("checklist.rejections.0.id")).status() == 204
+    expect office.passed(kept) == "[]"
+  })
+}
+
+test "when two clerks change different facts at once, both changes reopen their checks" {
+  with_server(() => {
+    (office, rival) = (open_office(), hire("clerk"))
+    id = office.record(ann())
+    office.pass(id, ["passport", "phone", "background"])
+    statuses = at_once(
+      () => office.change(id, `{"city":"porto"}`),
+      () => rival.patch("/applications/{id}/facts", `{"phone":null}`),
+    )
+
+    expect statuses == (200, 200) and office.show(id).int_at("version") == 3
+    expect json.decode<Facts>(office.show(id).json_at("facts"))
+      == Facts { ..ann(), city: "porto", phone: none }
+    expect office.change(id, json.encode(ann())).json_at("kept") == `["passport"]`
   })
 }
 
