@@ -16,7 +16,8 @@
 
 ## Rules that must always hold
 
-1. A check counts only while every fact that it relied on is unchanged.
+1. A check counts only while every fact that it relied on is unchanged. Once it has been reopened, it
+   takes a new approval.
 2. Nobody repeats a check whose facts still match, unless a reviewer has rejected that check.
 3. Merging keeps the earliest application date.
 4. Nothing hides an unresolved rejection, and nobody who has one is told that they're done.

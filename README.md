@@ -97,29 +97,53 @@ alternatives, the checks that have `passed`, and the unresolved `rejections`.
 
 ## What's proved, and what's tested
 
-These are proved of the functions that decide them, for every input:
+### Proved, for every input
 
-- A check counts only if every fact that it relied on is as the reviewer saw it, and the check has no
-  unresolved rejection.
-- A change of facts or a merge keeps every check for which that still holds, and adds none.
-- A merge has the earlier of the two dates, and all of the unresolved rejections of both. A change of
-  facts alters neither.
-- Two applicants with different names and no identity document in common are never merged, whatever
-  their phones. Nor are two with different birth dates.
-- The remaining checks would meet the city's requirements, and no shorter list would.
-- A checklist has every unresolved rejection. It says `ready` exactly when there's none, a vehicle is
+- **Checks.** A check counts only if every fact that it relies on is as the reviewer saw it, and the
+  check has no unresolved rejection. A change of facts or a merge keeps every check for which that
+  still holds, and adds none. Its `kept` and `reopened` say exactly which.
+- **Reopening.** Each change of facts, merge and rejection also tells the database to reopen every
+  approval but those that still count. A route that writes in another way doesn't compile, unless
+  it's added to the list in src/main.stet.
+- **Merges.** A merge is of the versions that the clerk compared. Where facts conflict, it has the one
+  that the clerk chose, and it loses and makes up no other. It has the earlier of the two dates, and
+  all of the unresolved rejections of both. A change of facts alters neither of those.
+- **Identity.** Two applicants are one just if they have the same birth date, and either a shared
+  identity document, or the same name and phone with no identity document that differs. No others
+  are merged. Any two that may be merged share a key that the search for duplicates goes by.
+- **The shortest list.** The `remaining` checks would meet the requirements, and no shorter list
+  would. None of them counts already, and no list as short has fewer that are waiting for a fact.
+- **The rest of a checklist.** `passed`, `unmet`, `missing` and `rejections` have all that belongs in
+  them, and nothing else. It says `ready` exactly when there's no unresolved rejection, a vehicle is
   recorded, and checks that count meet every requirement for that vehicle.
 
-These are only tested:
+### Where the proofs stop
 
-- Which facts each check relies on, and when two spellings of a fact are the same. The proofs take
-  both as given.
-- Loading and saving, and so that a reopened check stays reopened and that a merged application's
-  rejections are found. The server is compared with a plain model over generated histories, and run
-  with races, lost replies and a restart.
-- Who may call each route, and that an applicant sees only their own checklist.
-- Finding duplicates, and the choice among equally short checklists.
+- They start from an application as it was loaded and the requirements as they were found, and end
+  at the values that are handed to SQL or to the reply. They don't know what a statement does.
+- Which facts each check relies on is proved to match a second table, in src/terms.stet. That both
+  match the table above is only tested.
+- Names, addresses and issuers are compared by a key. That it ignores just case, spacing and how an
+  accent is encoded is only tested.
+
+### Checked by the database at each commit
+
+- No application date moves later. A merged application stays merged, and points to an unmerged one
+  whose date is no later.
+- No approval or rejection is deleted, and none changes once it's reopened or resolved.
+- No approval is left standing beside an unresolved rejection of that check on the same application.
+  The database doesn't check that across a merge, or that a change of facts reopens approvals. So
+  another program that writes to it has to keep those two rules itself.
+
+### Only tested
+
+- Loading and saving, and so that a reopened check stays reopened, that a merged application's
+  rejections are found, and that duplicates are found. The server is compared with a plain model of
+  four applications after each step of generated histories, which have every check and fact, blanks,
+  and people who mustn't be merged. It's also run with races, lost replies and a restart.
+- When an approval is refused, and the rules about dates and spellings.
+- Who may call each route, and that an applicant's token leads to their own application.
+- That an applicant's replies don't change with anyone else's application, or with the values of
+  their own personal details, apart from their city and their kind of vehicle. Ids are consecutive,
+  so an applicant's own do show how many applications and rejections came before.
 - The largest inputs that the limits allow, on the built server.
-
-The database checks at each commit that no application date moves later, that a merged application
-points to one that's no later, that no rejection is deleted, and that no reopened approval is restored.

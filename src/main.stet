@@ -3,6 +3,7 @@
 // - The routes are in accounts, places, intake, reviews, duplicates and applicants.
 // - database has the tables, access says who may reach their rows, and dossiers loads and saves
 //   applications.
+// - terms has the words that the claims are written in.
 
 import cores
 import keys
