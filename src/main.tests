@@ -354,6 +354,31 @@ test "duplicates are listed with what they share, and whether that's enough" {
   })
 }
 
+test "a merge doesn't hide a rejection from a duplicate that has the facts which weren't chosen" {
+  with_server(() => {
+    office = open_office()
+    renamed = office.record(ann_with_other(["name", "passport"]))
+    rejected = office.record(ann())
+    third = office.record(Facts { ..bare_ann(), passport: ann().passport })
+    expect office.reject(rejected, "background").status() == 201
+    path = "/applications/{third}/duplicates"
+    expect office.clerk.get(path).json_at("items.0.has_rejection") == "true"
+
+    merged = if each(true, false) {
+      office.merge(renamed, rejected, from_this: [:name, :passport])
+    } else {
+      office.merge(rejected, renamed, from_other: [:name, :passport])
+    }
+
+    combined = merged.int_at("id")
+    expect office.change(combined, `{"city":"porto"}`).status() == 200
+    listed = office.clerk.get(path)
+    expect listed.int_at("items.size") == 1 and listed.int_at("items.0.id") == combined
+    expect listed.json_at("items.0.has_rejection") == "true"
+    expect office.clerk.get("/applications/{combined}/duplicates").int_at("items.0.id") == third
+  })
+}
+
 // ## Applicants
 
 test "an applicant sees their own checklist, by either token after a merge" {
