@@ -319,10 +319,23 @@ pub fn Model.apply(edit self, office: Office, action: Action) {
       if kept == gone { return }
       from_this = Detail.all.filter(detail => not from_other.has(detail) and undecided != detail)
       other = copy @forms[gone]
+      listed = @forms.map(form => form.shown_duplicates(office))
       if @forms[kept].absorb(office, other, from_this, from_other) {
         @homes = @homes.map(home => if home == gone { kept } else { home })
+        for slot, form in @forms { form.expect_still_shown(office, listed[slot]) }
       }
     }
+  }
+}
+
+// A merge hides no duplicate, nor its rejection. This only compares the server with what it said
+// before, so it doesn't rest on the model's rule for finding them.
+fn Form.expect_still_shown(self, office: Office, before: [ShownDuplicate]) {
+  (own_id, listed) = (office.show(@id).int_at("id"), @shown_duplicates(office))
+  for earlier in before {
+    id = office.show(earlier.id).int_at("id")
+    if id == own_id { continue }
+    expect listed.any(now => now.id == id and (now.has_rejection or not earlier.has_rejection))
   }
 }
 
@@ -342,8 +355,7 @@ pub fn Model.compare(self, office: Office) {
     expect json.encode(own.city) == Detail.city.json(form.details[:city])
     form.compare_checklist(own.checklist)
 
-    duplicates = office.clerk.get("/applications/{@forms[slot].id}/duplicates").json_at("items")
-    expect json.decode<List<ShownDuplicate>>(duplicates)
+    expect @forms[slot].shown_duplicates(office)
       == unmerged.filter_map(other => form.duplicate(@forms[other]))
     if slot == home { form.compare_approvals(office) }
   }
@@ -374,6 +386,11 @@ data ShownDuplicate is Json {
   agrees: List<Detail>,
   conflicts: List<Detail>,
   has_rejection: Bool,
+}
+
+fn Form.shown_duplicates(self, office: Office) -> List<ShownDuplicate> {
+  reply = office.clerk.get("/applications/{@id}/duplicates")
+  json.decode<List<ShownDuplicate>>(reply.json_at("items"))
 }
 
 fn Form.duplicate(self, other: Form) -> ShownDuplicate? {
