@@ -44,6 +44,8 @@
 - An application date may be in the past, and is today in UTC by default. It can't be a day that
   hasn't begun anywhere. A birth date is from 1900 on, and before the application date.
 - A merge keeps a fact that only one of the two has.
+- Duplicates are also found by the facts that either side had when it was merged, even if they weren't
+  chosen or have since changed. Whether two may be merged goes by today's facts alone.
 - A merged application's id and token show the combined one, and a rejection or a new token for that
   id goes to the combined one. Other writes to it get 409.
 - A new token for an applicant ends all of their earlier ones.

@@ -33,8 +33,12 @@ fn list_duplicates(employee: Employee, edit tx: Tx, id: Int, paging: Paging) -> 
   known = this.application.facts
   applications = access.applications(employee.reader)
 
-  // Without `offset 0`, Postgres reads the whole table in the page's order, and not the clues'
-  // index.
+  // Both sides go by the clues of all their sources, so that a merge hides no duplicate.
+  clues = tx.all<Text>(
+    "select distinct unnest(clues) from {applications} where id = any({this.source_ids()})"
+  )
+
+  // Without `array` and `offset 0`, Postgres reads the whole table, and not just its indexes.
   candidates: sql.Rows<Candidate> = """
     select other.id, other.version, other.facts, exists (
       select 1 from {applications} source
@@ -42,8 +46,9 @@ fn list_duplicates(employee: Employee, edit tx: Tx, id: Int, paging: Paging) -> 
       where (source.id = other.id or source.merged_into = other.id) and rejected.resolved_at is null
     ) as has_rejection
     from {applications} other
-    where other.clues && {identity.clues(known)}::text[]
-      and other.merged_into is null and other.id <> {this.id}
+    where other.id <> {this.id} and other.id = any(array(
+      select coalesce(alike.merged_into, alike.id) from {applications} alike
+      where alike.clues && {clues}::text[]))
     offset 0
     """
   found = tx.page<Candidate>(candidates, "id", paging.page())

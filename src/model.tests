@@ -103,10 +103,13 @@ fn needs_of(city: Pick) -> List<Need> {
 
 // ## One application
 
+type Details = Map<Detail, Pick>
+
 type Form {
   id: Int,
   day: Text,
-  details: Map<Detail, Pick>,
+  details: Details,
+  before_merges: List<Details> = [],
   passed: Set<Review> = Set(),
   rejections: List<(Int, Review)> = [],
 }
@@ -131,6 +134,15 @@ fn Form.agrees(self, other: Form, detail: Detail) -> Bool {
 
 fn Form.conflicts(self, other: Form, detail: Detail) -> Bool {
   @details.has(detail) and other.details.has(detail) and not @agrees(other, detail)
+}
+
+fn Form.known_as(self) -> List<Details> { @before_merges + [@details] }
+
+fn look_alike(ours: Details, theirs: Details) -> Bool {
+  same = ours.keys().filter(detail => ours.get(detail) == theirs.get(detail))
+  same.has(:phone)
+    or same.any(detail => identity_documents.has(detail))
+    or (same.has(:name) and same.has(:birth_date))
 }
 
 fn Form.is_same_person(self, other: Form) -> Bool {
@@ -225,6 +237,7 @@ fn Form.absorb(
   }
 
   before = @passed.union(other.passed)
+  @before_merges = @known_as() + other.known_as()
   for detail in Detail.all {
     if not @details.has(detail) or (conflicts.has(detail) and from_other.has(detail)) {
       @change(detail, other.details.get(detail))
@@ -394,15 +407,12 @@ fn Form.shown_duplicates(self, office: Office) -> List<ShownDuplicate> {
 }
 
 fn Form.duplicate(self, other: Form) -> ShownDuplicate? {
-  agrees = Detail.all.filter(detail => @agrees(other, detail))
-  is_listed = agrees.has(:phone)
-    or agrees.any(detail => identity_documents.has(detail))
-    or (agrees.has(:name) and agrees.has(:birth_date))
+  is_listed = @known_as().any(ours => other.known_as().any(theirs => look_alike(ours, theirs)))
   if other.id == @id or not is_listed { return none }
   ShownDuplicate {
     id: other.id,
     is_same_person: @is_same_person(other),
-    agrees,
+    agrees: Detail.all.filter(detail => @agrees(other, detail)),
     conflicts: Detail.all.filter(detail => @conflicts(other, detail)),
     has_rejection: not other.rejections.is_empty(),
   }
