@@ -122,6 +122,31 @@ test "a day may be used once it has begun anywhere, and a birth date from 1900 o
   })
 }
 
+// Text that's pasted from a web page or a PDF often has one.
+test "an invisible character reopens no check, and hides no duplicate" {
+  with_server(() => {
+    office = open_office()
+    known = Facts { ..bare_ann(), passport: ann().passport }
+    (id, again) = (office.record(known), office.record(known))
+    office.pass(id, ["passport", "background"])
+
+    pasted = office.change(id, `{"name":"Ann\u200b Lee","passport":{"issuer":"\ufeffPT"}}`)
+    expect pasted.json_at("kept") == `["passport","background"]`
+    expect office.clerk.get("/applications/{again}/duplicates").int_at("items.0.id") == id
+  })
+}
+
+test "a name or a reason that's all invisible is refused" {
+  with_server(() => {
+    office = open_office()
+    nameless = form(ann()).replace("Ann Lee", "\u{200b}")
+    expect office.clerk.post("/applications", nameless).status() == 400
+
+    path = "/applications/{office.record(ann())}/rejections"
+    expect office.reviewer.post(path, `{"check":"phone","reason":"\u200b"}`).status() == 400
+  })
+}
+
 // ## Reviews
 
 test "a new vehicle reopens its inspection for good, and the other checks are kept" {
