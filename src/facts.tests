@@ -1,4 +1,4 @@
-import ./samples { ann, ann_with_other, bare_ann, words }
+import ./samples { ann, ann_with_other, bare_ann, invisible_characters, words }
 
 test "each fact is read from the field of its name, and from no other" {
   fact = each(Fact.all)
@@ -22,6 +22,14 @@ test "case and spacing don't change a name, but an accent does" {
   expect words(" JOSÉ  Lee").key == words("Jose\u{301} Lee").key
   expect words("José Lee").key != words("Jose Lee").key
   expect "{words("JOSÉ  Lee")}" == "JOSÉ  Lee"
+}
+
+test "no invisible character changes a key, wherever it's put" {
+  for character in invisible_characters() {
+    for pattern in ["_José Lee", "Jo_sé Lee", "Jose_\u{301} Lee", "José _ Lee", "José Lee _"] {
+      expect words(pattern.replace("_", "{character}")).key == words("José Lee").key
+    }
+  }
 }
 
 test "blank, unprintable and misspelled values are refused" {

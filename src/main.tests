@@ -147,6 +147,25 @@ test "a name or a reason that's all invisible is refused" {
   })
 }
 
+// This finds the texts by itself, including those of a fact that's added later.
+test "no fact can be recorded or changed to a text that looks blank" {
+  with_server(() => {
+    office = open_office()
+    (id, full) = (office.record(ann()), json.encode(ann()))
+    pieces = full.split_text(`":"`).list()
+    for at in 1..pieces.size {
+      after = pieces[at..].join(`":"`)
+      rest = after.cut('"').1 else panic("each text ends")
+      for blank in [" ", "\u{200b}", "\u{3164} \u{ad}"] {
+        blanked = pieces[..at].join(`":"`) + "\":\"{blank}\"{rest}"
+        expect office.change(id, blanked).status() == 400
+        expect office.clerk.post("/applications", form(ann()).replace(full, blanked)).status()
+          == 400
+      }
+    }
+  })
+}
+
 // ## Reviews
 
 test "a new vehicle reopens its inspection for good, and the other checks are kept" {

@@ -1,11 +1,26 @@
 // Applicants for tests.
 import json
 import time { Date }
+import unicode
 import ./application { Application, Approval, Rejection }
 import ./checks { Check }
 import ./facts { Document, Facts, Vehicle, Words }
 
 pub fn words(text: Str) -> Words { Words.read(text) else panic("those aren't words") }
+
+// Every character that doesn't show, apart from those that are refused as unsafe to print.
+pub fn invisible_characters() -> List<Char> {
+  var found = List<Char>()
+  ranges = unicode.property_ranges("Default_Ignorable_Code_Point") else panic("Unicode has that")
+  for range in ranges.chunks(2) {
+    for code in range[0]..=range[1] {
+      character = Char.of(u32(code)) else panic("no surrogate has that property")
+      if not character.is_unsafe_to_print() { found.push(character) }
+    }
+  }
+
+  found
+}
 
 pub fn date(text: Str) -> Date { Date.read(text) else panic("that isn't a date") }
 
