@@ -38,7 +38,9 @@
   has what's asked of everyone. An application has one vehicle, and one document of each kind.
 - Of equally short checklists, the one with the fewest checks that are waiting for a fact is shown.
 - New requirements apply at once to everyone in that city, including those who were ready.
-- Names, addresses and issuers are compared without regard to case or spacing. Accents count.
+- Names, addresses and issuers are compared without regard to case, extra spaces or invisible
+  characters. Accents, punctuation and where words break all count, and I only pairs with i.
+- One of those, a reason or a resolution is refused if it has no visible character.
 - A phone is a + and 7 to 15 digits. A document's or a vehicle's number is capital letters and digits.
   Other spellings are refused.
 - An application date may be in the past, and is today in UTC by default. It can't be a day that

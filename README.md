@@ -123,8 +123,8 @@ alternatives, the checks that have `passed`, and the unresolved `rejections`.
   at the values that are handed to SQL or to the reply. They don't know what a statement does.
 - Which facts each check relies on is proved to match a second table, in src/terms.stet. That both
   match the table above is only tested.
-- Names, addresses and issuers are compared by a key. That it ignores just case, spacing and how an
-  accent is encoded is only tested.
+- Names, addresses and issuers are compared by a key. That it ignores just case, extra spaces,
+  invisible characters and how an accent is encoded is only tested.
 
 ### Checked by the database at each commit
 

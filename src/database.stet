@@ -128,5 +128,20 @@ pub Migrations is db.Schema {
       "old.merged_into is null or new.merged_into is not null",
     ),
     db_rules.on_delete("approval_is_kept", "approval", "false"),
+    // These are Unicode's default ignorable characters, which a key leaves out.
+    db.step(
+      "clean_clues",
+      """
+        update application set clues = array(
+          select normalize(trim(regexp_replace(regexp_replace(clue, unseen, '', 'g'), ' +', ' ', 'g')))
+          from unnest(clues) clue)
+        from (
+          select '[\\u00ad\\u034f\\u061c\\u115f\\u1160\\u17b4\\u17b5\\u180b-\\u180f\\u200b-\\u200f'
+            || '\\u202a-\\u202e\\u2060-\\u206f\\u3164\\ufe00-\\ufe0f\\ufeff\\uffa0\\ufff0-\\ufff8'
+            || '\\U0001bca0-\\U0001bca3\\U0001d173-\\U0001d17a\\U000e0000-\\U000e0fff]' as unseen
+        ) pattern
+        where array_to_string(clues, '') ~ unseen
+        """,
+    ),
   ]
 }

@@ -26,7 +26,8 @@ fn is_phone(text: Str) -> Bool {
 }
 
 // Text that clerks may type in several ways, such as a name. It's shown as it was typed, and
-// compared by a key that ignores case, spacing and how an accent is encoded.
+// compared by a key that ignores case, extra spaces, invisible characters and how an accent is
+// encoded.
 pub type Words { typed: Text, pub readonly key: Text }
 
 pub Words is Shown {
@@ -38,8 +39,9 @@ pub Words is FromText {
 
   fn read(text: Str) -> Words? {
     if text.char_count() > 200 or text.chars.any(c => c.is_unsafe_to_print()) { return none }
-    key = unicode.name_key(unicode.words(text).join(" "))
-    if key.is_empty() { none } else { Words { typed: text, key } }
+    if unicode.trim(text).is_empty() { return none }
+    visible = unicode.split_where(text, c => unicode.is_default_ignorable(c)).join("")
+    Words { typed: text, key: unicode.name_key(unicode.words(visible).join(" ")) }
   }
 }
 
@@ -112,6 +114,11 @@ pub fn Facts.has(self, fact: Fact) -> Bool {
   claim result == is_recorded(self, fact)
 
   @value(fact) is not none
+}
+
+// Its words are all invisible. `Words.read` lets those by, since it has to read stored facts too.
+pub fn Facts.is_invisible(self, fact: Fact) -> Bool {
+  @value(fact) is some(:text("") | :document("", _))
 }
 
 // Both have the fact, and it's the same. Two blanks are no evidence of anything.

@@ -10,7 +10,7 @@ import ./access { Clerk, Employee }
 import ./api { Added, Paging }
 import ./checklist { Checklist }
 import ./dossiers { Outcome, Source }
-import ./facts { Code, Facts }
+import ./facts { Code, Fact, Facts }
 import ./places
 
 pub fn add_routes(edit router: http.Router<Text>) {
@@ -35,6 +35,10 @@ fn add_application(clerk: Clerk, edit tx: Tx, new: NewApplication) -> Created<Ad
 }
 
 fn check_facts(edit tx: Tx, known: Facts, applied_on: Date) {
+  if Fact.all.first_where(each => known.is_invisible(each)) is some(fact) {
+    fail error.with_field(error.bad_request("must have a visible character"), fact.name)
+  }
+
   places.check_city(edit tx, known.city)
   error.check(
     known.birth_date.year >= 1900 and known.birth_date < applied_on,

@@ -2,6 +2,7 @@
 // which starts on 2027-03-01.
 import error
 import json
+import sql
 import tasks
 import server/access_test { Customer }
 import server/db { Schema }
@@ -163,6 +164,33 @@ test "no fact can be recorded or changed to a text that looks blank" {
           == 400
       }
     }
+  })
+}
+
+test "facts that were stored with invisible characters can still be found, read and mended" {
+  (name, address) = (samples.words("Jose\u{ad}\u{301} \u{200b} Lee"), samples.words("\u{200b}"))
+  stored = json.encode(Facts { ..bare_ann(), name, address })
+
+  // There's a clue for each, to show that the migration's list is complete.
+  clues = samples.invisible_characters().map(c => "born 1990-05-17 jose{c}\u{301} {c} lee {c}")
+  inserts: [Sql] = [
+    "insert into account (name, role) values ('Cleo', 'clerk')",
+    "insert into center values ('north', 'North')",
+    "insert into city values ('lisbon', 'Lisbon', '[]')",
+    """
+      insert into application (center, recorded_by, applied_on, facts, clues)
+      values ('north', 1, '2027-01-10', {stored}::text::jsonb, {clues}::text[])
+      """,
+  ]
+
+  before_clean_clues = database.Migrations.steps[..18]
+  test_db.run(main, before_clean_clues, inserts: inserts, () => {
+    office = open_office()
+    again = office.record(Facts { ..bare_ann(), name: samples.words("José Lee") })
+    expect test_db.rows("select distinct unnest(clues) from application").size == 1
+    expect office.clerk.get("/applications/{again}/duplicates").int_at("items.0.id") == 1
+    expect office.show(1).text_at("facts.address") == "\u{200b}"
+    expect office.change(1, `{"address":null}`).status() == 200
   })
 }
 

@@ -66,8 +66,11 @@ fn list_approvals(employee: Employee, edit tx: Tx, id: Int, paging: Paging) -> P
 }
 
 type Explanation = Text
-  where it.char_count() <= 1000 and not unicode.trim(it).is_empty(),
-    "must have 1 to 1000 characters"
+  where it.char_count() <= 1000 and not looks_blank(it), "must have 1 to 1000 characters"
+
+fn looks_blank(text: Str) -> Bool {
+  text.chars.all(c => c.is_space() or unicode.is_default_ignorable(c))
+}
 
 data NewRejection is Json { check: Check, reason: Explanation }
 
