@@ -1,5 +1,5 @@
-// Loads and saves applications. Every change of facts, merge and rejection is saved here, together
-// with the approvals that it reopens.
+// Loads and saves applications. Every approval is saved here, and so is every change of facts,
+// merge and rejection, together with the approvals that it reopens.
 import error
 import json { Json }
 import sql { Row }
@@ -11,9 +11,10 @@ import server/row
 import ./access { Clerk, Reader, Reviewer }
 import ./application { Application, Approval, Rejection, is_approved, is_rejected, is_unchanged }
 import ./checks { Check }
-import ./facts { Code, Facts }
+import ./facts { Code, Fact, Facts }
 import ./identity
 import ./merging { Choices }
+import ./terms { depends_on, is_recorded }
 
 // A stored application, with all that have been merged into it. `sources` includes its own, and
 // `version` rises whenever a clerk changes it.
@@ -190,6 +191,21 @@ pub fn Dossier.absorb(
   clues = identity.clues(@application.facts) + identity.clues(other.application.facts)
   tx.must_change("update {applications} set clues = {clues}::text[] where id = {other.id}")
   Outcome(@id, version, [@application, other.application], merged)
+}
+
+// Returns the new approval's id.
+pub fn Dossier.approve(self, edit tx: Tx, reviewer: Reviewer, check: Check) -> Int {
+  // It has to count from the start, or it could come to count later, with nobody looking.
+  proved require not is_rejected(check, @application.rejections)
+  proved require every fact: Fact {
+    if depends_on(check, fact) { is_recorded(@application.facts, fact) }
+  }
+
+  row.required(tx.execute_one<Int>("""
+    insert into {access.approvals_to_add(reviewer)} (application_id, kind, seen, approved_by)
+    values ({@id}, {check}, {json.AsText(@application.facts)}, {reviewer.id})
+    returning id
+    """))
 }
 
 // Returns the new rejection's id.

@@ -30,11 +30,11 @@ claim never uses Db.write except [
   accounts.revoke_token,
   places.put_center,
   places.put_city,
-  reviews.approve,
   reviews.resolve,
   dossiers.add,
   dossiers.Dossier.change_facts,
   dossiers.Dossier.absorb,
+  dossiers.Dossier.approve,
   dossiers.Dossier.reject,
   dossiers.Dossier.replace_token,
 ]

@@ -5,12 +5,11 @@ import sql { Row }
 import unicode
 import server/db { Page, Tx }
 import server/http { Created }
-import server/row
 import server/verbs { Verbs }
 import ./access { Employee, Reviewer }
 import ./api { Added, Paging }
 import ./checks { Check }
-import ./dossiers
+import ./dossiers { Dossier }
 import ./facts { Facts }
 
 pub fn add_routes(edit router: http.Router<Text>) {
@@ -25,6 +24,11 @@ pub fn add_routes(edit router: http.Router<Text>) {
 data NewApproval is Json { check: Check, version: Int }
 
 fn approve(reviewer: Reviewer, edit tx: Tx, id: Int, new: NewApproval) -> Created<Added> {
+  // What's approved is the reviewer's check, of the very version that they looked at.
+  claim before Dossier.approve(approved, _, _, check) {
+    approved.id == id and approved.version == new.version and check == new.check
+  }
+
   dossier = dossiers.load_unmerged(edit tx, reviewer.reader, id)
   dossier.check_version(new.version)
   applied = dossier.application
@@ -40,11 +44,7 @@ fn approve(reviewer: Reviewer, edit tx: Tx, id: Int, new: NewApproval) -> Create
     fail error.conflict("a fact that the check relies on isn't recorded", code: "missing_facts")
   }
 
-  Created(row.required(tx.execute_one<Added>("""
-    insert into {access.approvals_to_add(reviewer)} (application_id, kind, seen, approved_by)
-    values ({dossier.id}, {new.check}, {json.AsText(applied.facts)}, {reviewer.id})
-    returning id
-    """)))
+  Created(Added { id: dossier.approve(edit tx, reviewer, new.check) })
 }
 
 data PastApproval is Json {
