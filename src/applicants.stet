@@ -23,13 +23,14 @@ fn replace_token(clerk: Clerk, edit tx: Tx, id: Int) -> http.Response {
 data OwnChecklist is Json { id: Int, applied_on: Date, city: Text, checklist: Checklist }
 
 fn show_checklist(applicant: Applicant, edit tx: Tx) -> OwnChecklist {
-  // It's about the application that their token names, and has all of its unresolved rejections.
+  // It's the checklist of the application that their token names, with every unresolved rejection.
   claim before dossiers.load(_, _, id) { id == applicant.application_id }
   claim if succeeds {
     any dossiers.load(_, _, _) returned own {
       result.id == own.id
         and result.applied_on == own.application.applied_on
         and result.checklist.rejections == own.application.rejections
+        and places.checklist_for(applied: own.application) returned result.checklist
     }
   }
 

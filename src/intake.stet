@@ -78,6 +78,17 @@ data View is Json {
 }
 
 fn show_application(employee: Employee, edit tx: Tx, id: Int) -> View {
+  // A reviewer is shown the facts that go with the version, and that application's checklist.
+  claim if succeeds {
+    any dossiers.load(_, _, asked_id) returned found {
+      asked_id == id
+        and result.version == found.version
+        and result.facts == found.application.facts
+        and result.applied_on == found.application.applied_on
+        and places.checklist_for(applied: found.application) returned result.checklist
+    }
+  }
+
   dossier = dossiers.load(edit tx, employee.reader, id)
   applied = dossier.application
   View {

@@ -65,11 +65,21 @@ pub fn check_city(edit tx: Tx, code: Code) {
   error.check(found is not none, "there's no such city", code: "unknown_city")
 }
 
-// Under the requirements of the city that the applicant has chosen.
 pub fn checklist_for(edit tx: Tx, applied: Application) -> Checklist {
-  code = applied.facts.city
-  city = row.required(tx.one<City>("select * from {access.cities()} where code = {code}"))
+  // It's under the requirements of the city that the applicant has chosen.
+  claim if succeeds {
+    any find_city(_, code) returned found {
+      code == applied.facts.city
+        and Checklist.new(applied, found.requirements.value) returned result
+    }
+  }
+
+  city = find_city(edit tx, applied.facts.city)
   Checklist(applied, city.requirements.value)
+}
+
+fn find_city(edit tx: Tx, code: Code) -> City {
+  row.required(tx.one<City>("select * from {access.cities()} where code = {code}"))
 }
 
 data CheckView is Json { check: Check, relies_on: List<Fact> }
