@@ -719,6 +719,24 @@ test "a merge that's retried after a lost reply happens once, and outlasts a res
   })
 }
 
+test "while the database is down, nobody is told that their token or application is unknown" {
+  with_server(() => {
+    office = open_office()
+    id = office.record(ann())
+    applicant = office.applicant(id)
+
+    scenarios.set_peer("sql", :down)
+    expect applicant.get("/checklist").status() == 503
+    expect admin().get("/applications/{id}").status() == 503
+    expect office.approve(id, "passport", 1).status() == 503
+    expect anonymous().get("/healthz").status() == 200
+
+    scenarios.set_peer("sql", :ok)
+    scenarios.wait(1m)
+    expect applicant.get("/checklist").json_at("checklist.passed") == "[]"
+  })
+}
+
 test "the database refuses a write that would break a rule" {
   with_server(() => {
     office = open_office()
