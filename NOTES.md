@@ -10,6 +10,21 @@
   no identity document that differs. A merge can't be undone.
 - **Should a rejection hold back a duplicate that nobody has merged yet?** Here it doesn't. The list
   of duplicates shows it to staff, and it applies once a clerk merges the two.
+- **Should an old name or document still identify someone?** Here one that a merge dropped still finds
+  duplicates, but isn't enough to merge them. One that a clerk changes or clears is forgotten, so
+  clearing a rejected passport can take that rejection off a duplicate's list. Remembering those too
+  would keep every mistyped number linked to a stranger.
+- **May a merge bring back a fact that a clerk cleared?** Here it does, even if the clerk chooses the
+  blank side. So a van that was sold comes back from the other application, with its inspection, until
+  it's cleared again. The alternative is to let the clerk choose the blank.
+- **Should a rejection that's resolved before a merge reopen the other's older approval?** Here it
+  doesn't, though it would if it were resolved after. So the order decides who repeats a check.
+- **How alike do two spellings have to be?** "De Souza" and "DeSouza" differ here, as do "Işık" and
+  "IŞIK", and a straight and a curly apostrophe, so retyping one reopens checks. Ignoring spaces or
+  dots would also make "Li Na" and "Lin A" one name, and "Kır" and "Kir".
+- **Will another program write to the database?** It's assumed that none will. README.md has the two
+  rules that the database wouldn't hold it to.
+- **May applicants learn how many have applied?** Their ids show it. Random ids would hide it.
 - **Do documents or checks expire?** The spec names no expiry, so time alone reopens nothing.
 - **Which checks are there?** The spec names none. The twelve in README.md, and the facts that each
   relies on, are a guess. Cities' requirements are data, but a new kind of check takes a new build.
@@ -51,6 +66,8 @@
 - A merged application's id and token show the combined one, and a rejection or a new token for that
   id goes to the combined one. Other writes to it get 409.
 - A new token for an applicant ends all of their earlier ones.
+- A write that was under way when its token ended can still be saved, for a few seconds.
+- While the database is down, requests that need it get 503, and `/healthz` still gets 200.
 - Clerks and reviewers work across all centers. Nothing is ever deleted.
 - The limits are 100 applications in one, 100 requirements for a city, and 64 KiB for a request. Codes
   and numbers have up to 40 characters, an applicant's name, address or issuer 200, other names 100,

@@ -102,6 +102,8 @@ alternatives, the checks that have `passed`, and the unresolved `rejections`.
 - **Checks.** A check counts only if every fact that it relies on is as the reviewer saw it, and the
   check has no unresolved rejection. A change of facts or a merge keeps every check for which that
   still holds, and adds none. Its `kept` and `reopened` say exactly which.
+- **Approvals.** One is saved only for the version that the reviewer names, and only if the check's
+  facts are recorded and it has no unresolved rejection.
 - **Reopening.** Each change of facts, merge and rejection also tells the database to reopen every
   approval but those that still count. A route that writes in another way doesn't compile, unless
   it's added to the list in src/main.stet.
@@ -115,12 +117,14 @@ alternatives, the checks that have `passed`, and the unresolved `rejections`.
   would. None of them counts already, and no list as short has fewer that are waiting for a fact.
 - **The rest of a checklist.** `passed`, `unmet`, `missing` and `rejections` have all that belongs in
   them, and nothing else. It says `ready` exactly when there's no unresolved rejection, a vehicle is
-  recorded, and checks that count meet every requirement for that vehicle.
+  recorded, and checks that count meet every requirement for that vehicle. Staff and applicants are
+  sent that very checklist, for the application's own city.
 
 ### Where the proofs stop
 
 - They start from an application as it was loaded and the requirements as they were found, and end
-  at the values that are handed to SQL or to the reply. They don't know what a statement does.
+  at the reply, or at the function that writes to the database. They don't know which values that
+  puts in its statement, or what the statement does.
 - Which facts each check relies on is proved to match a second table, in src/terms.stet. That both
   match the table above is only tested.
 - Names, addresses and issuers are compared by a key. That it ignores just case, extra spaces,
@@ -140,8 +144,9 @@ alternatives, the checks that have `passed`, and the unresolved `rejections`.
 - Loading and saving, and so that a reopened check stays reopened, that a merged application's
   rejections are found, and that duplicates are found. The server is compared with a plain model of
   four applications after each step of generated histories, which have every check and fact, blanks,
-  and people who mustn't be merged. It's also run with races, lost replies and a restart.
-- When an approval is refused, and the rules about dates and spellings.
+  and people who mustn't be merged. It's also run with races, lost replies, a restart and an outage.
+- All that the list of duplicates says, and that a merge takes nobody and no rejection off it.
+- That a valid approval is accepted and a repeated one isn't, and the rules about dates and spellings.
 - Who may call each route, and that an applicant's token leads to their own application.
 - That an applicant's replies don't change with anyone else's application, or with the values of
   their own personal details, apart from their city and their kind of vehicle. Ids are consecutive,
