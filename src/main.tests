@@ -11,7 +11,7 @@ import server/test_db
 import server/two_worlds
 import ./facts { Fact, Facts }
 import ./model { Action, Model }
-import ./samples { ann, ann_with_other, bare_ann, bo, date }
+import ./samples { ann, ann_with_other, bare_ann, bo, date, van_driver }
 import ./scenes { add_places, admin, form, hire, open_office, put_city }
 
 with scenarios
@@ -448,6 +448,73 @@ test "a merge doesn't hide a rejection from a duplicate that has the facts which
     expect listed.int_at("items.size") == 1 and listed.int_at("items.0.id") == combined
     expect listed.json_at("items.0.has_rejection") == "true"
     expect office.clerk.get("/applications/{combined}/duplicates").int_at("items.0.id") == third
+  })
+}
+
+// ## The duplicates of a rejected application
+
+test "replacing or clearing a rejected passport doesn't hide the rejection from a duplicate" {
+  with_server(() => {
+    office = open_office()
+    (rejected, costa) = (office.record(van_driver()), office.record(van_driver("Ann Costa")))
+    rejection = office.reject(rejected, "passport").int_at("id")
+    expect office.change_passport(rejected, "P2").status() == 200
+    expect office.change(rejected, `{"passport":null}`).status() == 200
+    silva = office.record(van_driver("Ann Silva", "P2"))
+
+    for id in [costa, silva] {
+      expect office.duplicate_ids(id) == [rejected]
+      listed = office.duplicates(id)
+      expect listed.json_at("items.0.has_rejection") == "true"
+      expect listed.json_at("items.0.is_same_person") == "false"
+      expect listed.json_at("items.0.agrees") == `["birth_date","city","vehicle"]`
+      expect listed.json_at("items.0.conflicts") == `["name"]`
+    }
+
+    expect office.duplicate_ids(rejected) == [costa, silva]
+    refused = office.merge(costa, rejected, from_this: [:name])
+    expect refused.status() == 409 and refused.text_at("code") == "not_same_person"
+
+    expect office.resolve(rejection).status() == 204
+    for id in [rejected, costa, silva] { expect office.duplicate_ids(id) == [] }
+  })
+}
+
+test "each rejection keeps the facts from when it was made until it's resolved" {
+  with_server(() => {
+    office = open_office()
+    id = office.record(van_driver(passport: "P9"))
+    expect office.change_passport(id, "P1").status() == 200
+    first = office.reject(id, "passport").int_at("id")
+    expect office.change_passport(id, "P2").status() == 200
+    expect office.reject(id, "background").status() == 201
+    expect office.change_passport(id, "P3").status() == 200
+
+    bea = office.record(van_driver("Bea Dias", "P9"))
+    cora = office.record(van_driver("Cora Reis", "P1"))
+    dina = office.record(van_driver("Dina Luz", "P2"))
+    expect office.duplicate_ids(bea) == []
+    expect office.duplicate_ids(cora) == [id] and office.duplicate_ids(dina) == [id]
+
+    expect office.resolve(first).status() == 204
+    expect office.duplicate_ids(cora) == [] and office.duplicate_ids(dina) == [id]
+  })
+}
+
+test "the facts that a rejection keeps follow it through a merge, and end with it" {
+  with_server(() => {
+    office = open_office()
+    (rejected, costa) = (office.record(van_driver()), office.record(van_driver("Ann Costa")))
+    rejection = office.reject(rejected, "passport").int_at("id")
+    expect office.change_passport(rejected, "P2").status() == 200
+    again = office.record(van_driver(passport: "P2"))
+    (kept, gone) = each((again, rejected), (rejected, again))
+    expect office.merge(kept, gone).status() == 200
+
+    expect office.duplicate_ids(costa) == [kept] and office.duplicate_ids(kept) == [costa]
+    expect office.duplicates(costa).json_at("items.0.has_rejection") == "true"
+    expect office.resolve(rejection).status() == 204
+    expect office.duplicate_ids(costa) == [] and office.duplicate_ids(kept) == []
   })
 }
 

@@ -46,6 +46,17 @@ pub fn ann() -> Facts {
   }
 }
 
+// Has a passport and a van, and applies in Porto, which asks for no check of the van.
+pub fn van_driver(name: Str = "Ann Lee", passport: Str = "P1") -> Facts {
+  Facts {
+    ..bare_ann(),
+    name: words(name),
+    city: "porto",
+    vehicle: Vehicle { kind: :van, number: "V1" },
+    passport: document(passport),
+  }
+}
+
 // Differs from Ann in every fact.
 pub fn bo() -> Facts {
   Facts {

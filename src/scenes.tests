@@ -60,6 +60,17 @@ pub fn Office.change(self, id: Int, patch: Str) -> Reply {
   @clerk.patch("/applications/{id}/facts", patch)
 }
 
+pub fn Office.change_passport(self, id: Int, number: Str) -> Reply {
+  @change(id, `{"passport":{"issuer":"PT","number":"` + number + `"}}`)
+}
+
+pub fn Office.duplicates(self, id: Int) -> Reply { @clerk.get("/applications/{id}/duplicates") }
+
+pub fn Office.duplicate_ids(self, id: Int) -> List<Int> {
+  listed = @duplicates(id)
+  List.filled_by(listed.int_at("items.size"), at => listed.int_at("items.{at}.id"))
+}
+
 pub fn Office.passed(self, id: Int) -> Text { @show(id).json_at("checklist.passed") }
 
 pub fn Office.status(self, id: Int) -> Text { @show(id).text_at("checklist.status") }
