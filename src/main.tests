@@ -689,6 +689,19 @@ test "the server agrees with the plain model over long histories" {
   compare_with_model(model.long_history(seed: each(0..24)))
 }
 
+test "the server finds the same duplicates as the plain model, as rejections come and go" {
+  set_time_limit(5m)
+  actions = model.history_of_duplicates(seed: each(0..12))
+  with_server(() => {
+    office = open_office()
+    var plain = Model(office)
+    for action in actions {
+      plain.apply(office, action)
+      plain.compare_duplicates(office)
+    }
+  })
+}
+
 // ## Races and failures
 
 // Sends both at once. The test runs twice, so that each gets to start first.

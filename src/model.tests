@@ -105,13 +105,16 @@ fn needs_of(city: Pick) -> List<Need> {
 
 type Details = Map<Detail, Pick>
 
+// `known_as` has the form's details when it was rejected, and after each change since.
+type Unresolved { id: Int, review: Review, known_as: List<Details> }
+
 type Form {
   id: Int,
   day: Text,
   details: Details,
   before_merges: List<Details> = [],
   passed: Set<Review> = Set(),
-  rejections: List<(Int, Review)> = [],
+  rejections: List<Unresolved> = [],
 }
 
 fn Form.new(office: Office, day: Str, first: [Detail], second: [Detail]) -> Form {
@@ -122,7 +125,7 @@ fn Form.new(office: Office, day: Str, first: [Detail], second: [Detail]) -> Form
   Form { id: office.clerk.post("/applications", body).int_at("id"), day, details }
 }
 
-fn Form.is_rejected(self, review: Review) -> Bool { @rejections.any(each => each.1 == review) }
+fn Form.is_rejected(self, review: Review) -> Bool { @rejections.any(each => each.review == review) }
 
 fn Form.missing(self, review: Review) -> List<Detail> {
   review.relies_on.filter(detail => not @details.has(detail))
@@ -136,7 +139,13 @@ fn Form.conflicts(self, other: Form, detail: Detail) -> Bool {
   @details.has(detail) and other.details.has(detail) and not @agrees(other, detail)
 }
 
-fn Form.known_as(self) -> List<Details> { @before_merges + [@details] }
+fn Form.known_as(self) -> List<Details> {
+  @before_merges + [@details] + @rejections.flat_map(each => each.known_as)
+}
+
+fn Form.remember_details(edit self) {
+  for edit rejection in @rejections { rejection.known_as.push_unique(@details) }
+}
 
 fn look_alike(ours: Details, theirs: Details) -> Bool {
   same = ours.keys().filter(detail => ours.get(detail) == theirs.get(detail))
@@ -178,6 +187,7 @@ fn Form.set(edit self, office: Office, detail: Detail, to: Pick?, is_retyped: Bo
 
   before = copy @passed
   @change(detail, to)
+  @remember_details()
   @expect_outcome(reply, before)
 }
 
@@ -206,8 +216,14 @@ fn Form.reject(edit self, office: Office, asked_id: Int, review: Review) {
     return
   }
 
-  @rejections.push((reply.int_at("id"), review))
+  @rejections.push(Unresolved { id: reply.int_at("id"), review, known_as: [@details] })
   @passed.retain(each => each != review)
+}
+
+fn Form.resolve(edit self, office: Office, is_first: Bool) {
+  if @rejections.is_empty() { return }
+  resolved = @rejections.remove(if is_first { 0 } else { @rejections.size - 1 })
+  expect office.resolve(resolved.id).status() == 204
 }
 
 // Returns whether they were merged.
@@ -237,7 +253,7 @@ fn Form.absorb(
   }
 
   before = @passed.union(other.passed)
-  @before_merges = @known_as() + other.known_as()
+  @before_merges += other.before_merges + [@details, other.details]
   for detail in Detail.all {
     if not @details.has(detail) or (conflicts.has(detail) and from_other.has(detail)) {
       @change(detail, other.details.get(detail))
@@ -248,6 +264,7 @@ fn Form.absorb(
 
   if other.day < @day { @day = other.day }
   @rejections.extend(other.rejections)
+  @remember_details()
   @passed = Set.of(@passed.union(other.passed).keys().filter(review => not @is_rejected(review)))
   @expect_outcome(reply, before)
   true
@@ -262,7 +279,7 @@ pub type Action =
   | approve(Slot, Review)
   | approve_all(Slot)
   | reject(Slot, Review)
-  | resolve(Slot)
+  | resolve(Slot, is_first: Bool)
   | merge(into: Slot, from: Slot, from_other: List<Detail>, undecided: Detail?)
 
 // Generated lists seldom change a fact and change it back, or chain merges. So these histories are
@@ -271,7 +288,7 @@ pub fn long_history(seed: Int) -> List<Action> {
   var rng = random.new(seed), actions = List<Action>()
   details = rng.sample(Detail.all, 3) + [Detail.all[seed % Detail.all.size]]
   reviews = rng.sample(Review.all, 2) + [Review.all[seed % Review.all.size]]
-  for _ in 0..40 {
+  for step in 0..40 {
     slot: Slot = rng.below(4)
     (detail, review) = (details[rng.below(details.size)], reviews[rng.below(reviews.size)])
     actions.push(match rng.below(20) {
@@ -279,12 +296,43 @@ pub fn long_history(seed: Int) -> List<Action> {
       8..=9 => :approve(slot, review)
       10..=12 => :approve_all(slot)
       13..=14 => :reject(slot, review)
-      15..=16 => :resolve(slot)
+      15..=16 => :resolve(slot, is_first: step % 2 == 0)
       else => :merge(
         into: slot,
         from: rng.below(4),
         from_other: rng.sample(Detail.all, 6),
         undecided: if rng.chance(0.3) { detail } else { none },
+      )
+    })
+  }
+
+  actions
+}
+
+// The four start with so much in common that they're seldom off each other's lists. These histories
+// first set them apart, and then keep changing the facts that duplicates are found by.
+pub fn history_of_duplicates(seed: Int) -> List<Action> {
+  var rng = random.new(seed), actions = List<Action>()
+  for slot in 0..4 {
+    actions.push(:set(slot, :phone, none, is_retyped: false))
+    actions.push(:set(slot, :name, Pick.all[slot % 3], is_retyped: false))
+  }
+
+  details: [Detail] = [
+    identity_documents[seed % 3],
+    [Detail.name, Detail.phone, Detail.birth_date, Detail.passport][seed % 4],
+  ]
+  for _ in 0..60 {
+    slot: Slot = rng.below(4)
+    actions.push(match rng.below(20) {
+      0..=10 => :set(slot, details[rng.below(2)], Pick.all.get(rng.below(5)), is_retyped: false)
+      11..=14 => :reject(slot, Review.all[rng.below(3)])
+      15..=17 => :resolve(slot, is_first: rng.chance(0.5))
+      else => :merge(
+        into: slot,
+        from: rng.below(4),
+        from_other: rng.sample(Detail.all, 6),
+        undecided: none,
       )
     })
   }
@@ -320,29 +368,45 @@ pub fn Model.new(office: Office) -> Model {
 // Takes the action on both the server and the model.
 pub fn Model.apply(edit self, office: Office, action: Action) {
   match action {
-    :set(slot, detail, to, is_retyped) => @forms[@homes[slot]].set(office, detail, to, is_retyped)
+    :set(slot, detail, to, is_retyped) => {
+      home = @homes[slot]
+      if @forms[home].rejections.is_empty() {
+        return @forms[home].set(office, detail, to, is_retyped)
+      }
+
+      listed = @shown_duplicates(office)
+      @forms[home].set(office, detail, to, is_retyped)
+      @expect_still_shown(office, listed)
+    }
     :approve(slot, review) => @forms[@homes[slot]].approve(office, [review])
     :approve_all(slot) => @forms[@homes[slot]].approve(office, Review.all)
     :reject(slot, review) => @forms[@homes[slot]].reject(office, @forms[slot].id, review)
-    :resolve(slot) => if @forms[@homes[slot]].rejections.pop() is some((id, _)) {
-      expect office.resolve(id).status() == 204
-    }
+    :resolve(slot, is_first) => @forms[@homes[slot]].resolve(office, is_first)
     :merge(into, from, from_other, undecided) => {
       (kept, gone) = (@homes[into], @homes[from])
       if kept == gone { return }
       from_this = Detail.all.filter(detail => not from_other.has(detail) and undecided != detail)
       other = copy @forms[gone]
-      listed = @forms.map(form => form.shown_duplicates(office))
+      listed = @shown_duplicates(office)
       if @forms[kept].absorb(office, other, from_this, from_other) {
         @homes = @homes.map(home => if home == gone { kept } else { home })
-        for slot, form in @forms { form.expect_still_shown(office, listed[slot]) }
+        @expect_still_shown(office, listed)
       }
     }
   }
 }
 
-// A merge hides no duplicate, nor its rejection. This only compares the server with what it said
-// before, so it doesn't rest on the model's rule for finding them.
+fn Model.shown_duplicates(self, office: Office) -> List<List<ShownDuplicate>> {
+  @forms.map(form => form.shown_duplicates(office))
+}
+
+// Neither a merge nor a change to a rejected application hides a duplicate, or its rejection. This
+// only compares the server with what it said before, so it doesn't rest on the model's rule for
+// finding them.
+fn Model.expect_still_shown(self, office: Office, before: [List<ShownDuplicate>]) {
+  for slot, form in @forms { form.expect_still_shown(office, before[slot]) }
+}
+
 fn Form.expect_still_shown(self, office: Office, before: [ShownDuplicate]) {
   (own_id, listed) = (office.show(@id).int_at("id"), @shown_duplicates(office))
   for earlier in before {
@@ -355,7 +419,7 @@ fn Form.expect_still_shown(self, office: Office, before: [ShownDuplicate]) {
 // ## Comparing
 
 pub fn Model.compare(self, office: Office) {
-  unmerged = Set.of(@homes).keys().sorted()
+  @compare_duplicates(office)
   for slot, home in @homes {
     (shown, form) = (office.show(@forms[slot].id), @forms[home])
     expect shown.int_at("id") == form.id and shown.text_at("applied_on") == form.day
@@ -368,9 +432,15 @@ pub fn Model.compare(self, office: Office) {
     expect json.encode(own.city) == Detail.city.json(form.details[:city])
     form.compare_checklist(own.checklist)
 
-    expect @forms[slot].shown_duplicates(office)
-      == unmerged.filter_map(other => form.duplicate(@forms[other]))
     if slot == home { form.compare_approvals(office) }
+  }
+}
+
+pub fn Model.compare_duplicates(self, office: Office) {
+  unmerged = Set.of(@homes).keys().sorted()
+  for slot, home in @homes {
+    expect @forms[slot].shown_duplicates(office)
+      == unmerged.filter_map(other => @forms[home].duplicate(@forms[other]))
   }
 }
 
@@ -440,7 +510,7 @@ data ShownChecklist is Json {
 fn Form.compare_checklist(self, shown: ShownChecklist) {
   expect shown.passed == in_order(@passed)
   expect shown.rejections.map(each => (each.id, each.check))
-    == @rejections.sorted_by(each => each.0)
+    == @rejections.map(each => (each.id, each.review)).sorted_by(each => each.0)
   expect shown.needs_vehicle == not @details.has(:vehicle)
 
   unmet = @unmet()
