@@ -10,10 +10,6 @@
   no identity document that differs. A merge can't be undone.
 - **Should a rejection hold back a duplicate that nobody has merged yet?** Here it doesn't. The list
   of duplicates shows it to staff, and it applies once a clerk merges the two.
-- **Should an old name or document still identify someone?** Here one that a merge dropped still finds
-  duplicates, but isn't enough to merge them. One that a clerk changes or clears is forgotten, so
-  clearing a rejected passport can take that rejection off a duplicate's list. Remembering those too
-  would keep every mistyped number linked to a stranger.
 - **May a merge bring back a fact that a clerk cleared?** Here it does, even if the clerk chooses the
   blank side. So a van that was sold comes back from the other application, with its inspection, until
   it's cleared again. The alternative is to let the clerk choose the blank.
@@ -39,6 +35,8 @@
 5. A shared phone number alone never makes two applicants one.
 6. The checklist is enough for the city's requirements, and no shorter one is.
 7. Only a reviewer decides a check, and an applicant sees nobody's checklist but their own.
+8. While an application has an unresolved rejection, no change of its facts and no merge takes it off
+   another's list of duplicates.
 
 ## Other rules that a user would notice
 
@@ -62,7 +60,14 @@
   hasn't begun anywhere. A birth date is from 1900 on, and before the application date.
 - A merge keeps a fact that only one of the two has.
 - Duplicates are also found by the facts that either side had when it was merged, even if they weren't
-  chosen or have since changed. Whether two may be merged goes by today's facts alone.
+  chosen or have since changed.
+- While a rejection is unresolved, duplicates are also found by the facts that its application had when
+  it was rejected, or has had since. That works in both directions, through merges, and for later
+  applications. A name goes with the birth date that it was recorded with. A rejection that was stored
+  before this rule starts from the facts that its application had at the upgrade.
+- Any other fact that a clerk changes or clears is forgotten, as are those that only resolved
+  rejections kept.
+- `is_same_person`, `agrees`, `conflicts` and whether two may be merged go by today's facts alone.
 - A merged application's id and token show the combined one, and a rejection or a new token for that
   id goes to the combined one. Other writes to it get 409.
 - A new token for an applicant ends all of their earlier ones.

@@ -72,6 +72,9 @@ Each takes a bearer token. "Staff" is clerks, reviewers and the admin. No role i
 pass as `?after=`. A write that's repeated with the same `Idempotency-Key` header is done once, unless
 it issues a token. A refusal has an `error`, and often a `code` or a `field`.
 
+Duplicates are also found by the facts that either side of a merge had, and by all that an application
+has had since a rejection that's still unresolved. Only today's facts say who may be merged.
+
 An application's facts are `name`, `birth_date` and `city`, and any of `phone`, `address`, `vehicle`
 and six documents: `passport`, `national_id`, `driving_license` (these three are identity documents),
 `work_permit`, `registration` and `insurance`. A vehicle is a `bicycle`, `e_bike`, `scooter`, `car` or
@@ -145,7 +148,8 @@ alternatives, the checks that have `passed`, and the unresolved `rejections`.
   rejections are found, and that duplicates are found. The server is compared with a plain model of
   four applications after each step of generated histories, which have every check and fact, blanks,
   and people who mustn't be merged. It's also run with races, lost replies, a restart and an outage.
-- All that the list of duplicates says, and that a merge takes nobody and no rejection off it.
+- All that the list of duplicates says, including which former facts it goes by, and that neither a
+  merge nor a change to a rejected application takes anybody or any rejection off it.
 - That a valid approval is accepted and a repeated one isn't, and the rules about dates and spellings.
 - Who may call each route, and that an applicant's token leads to their own application.
 - That an applicant's replies don't change with anyone else's application, or with the values of

@@ -8,5 +8,5 @@ limits src/main.stet
   // One file says which rows a statement can reach. Plain SQL can reach any (stet doc POSTGRES).
   only src/access may use server/tables
   only src/dossiers may use src/access.applications_to_change, src/access.reopen_approvals
-  only src/dossiers may use src/access.approvals_to_add
+  only src/dossiers may use src/access.approvals_to_add, src/access.former_clues_to_add
   nobody may use db.unchecked

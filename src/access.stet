@@ -182,3 +182,23 @@ pub fn rejections(reader: Reader) -> sql.Rows<Rejections> {
 pub fn rejections_to_change(_: Reviewer) -> sql.Writable<Rejections, sql.Everyone> {
   Rejections.rows()
 }
+
+pub type FormerClues {}
+
+FormerClues is tables.Shared {
+  name = "former_clue"
+  fixed = ["application_id", "clue", "rejection_ids"]
+}
+
+// Each is forgotten once all of the rejections that it was kept for are resolved.
+pub fn former_clues(employee: Employee) -> sql.Rows<FormerClues> {
+  FormerClues.rows().read_only().where("""
+    exists (
+      select 1 from {rejections(employee.reader)} rejected
+      where rejected.id = any(former_clue.rejection_ids) and rejected.resolved_at is null)
+    """)
+}
+
+pub fn former_clues_to_add(_: Clerk) -> sql.Writable<FormerClues, sql.Everyone> {
+  FormerClues.rows()
+}

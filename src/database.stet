@@ -143,5 +143,18 @@ pub Migrations is db.Schema {
         where array_to_string(clues, '') ~ unseen
         """,
     ),
+    // A clue that an application lost, and the rejections that it had at the time.
+    db.step(
+      "create_former_clue",
+      """
+        create table former_clue (
+          id bigserial primary key,
+          application_id bigint not null references application,
+          clue text not null,
+          rejection_ids bigint[] not null);
+        create index former_clue_by_application on former_clue (application_id);
+        create index former_clue_by_clue on former_clue (clue)
+        """,
+    ),
   ]
 }

@@ -237,14 +237,29 @@ fn Dossier.save(self, edit tx: Tx, clerk: Clerk, next: Application) -> Int {
   claim if succeeds and next.facts != @application.facts { result > @version }
 
   version = if next == @application { @version } else { @version + 1 }
+  clues = identity.clues(next.facts)
+  @keep_former_clues(edit tx, clerk, clues)
   tx.must_change("""
     update {access.applications_to_change(clerk)}
     set version = {version}, applied_on = {next.applied_on}, facts = {json.AsText(next.facts)},
-      clues = {identity.clues(next.facts)}::text[]
+      clues = {clues}::text[]
     where id = {@id}
     """)
   @reopen_all_but(edit tx, clerk.reader, next)
   version
+}
+
+// Call this before the stored clues are replaced, so that no change hides a rejection from a
+// duplicate. A later rejection doesn't keep these, nor does one that a merge brings in.
+fn Dossier.keep_former_clues(self, edit tx: Tx, clerk: Clerk, next_clues: [Text]) {
+  rejection_ids = @application.rejections.map(rejection => rejection.id)
+  if rejection_ids.is_empty() { return }
+  tx.execute("""
+    insert into {access.former_clues_to_add(clerk)} (application_id, clue, rejection_ids)
+    select own.id, lost, {rejection_ids}::bigint[]
+    from {access.applications(clerk.reader)} own, unnest(own.clues) lost
+    where own.id = {@id} and lost <> all({next_clues}::text[])
+    """)
 }
 
 // Records which approvals `next` has dropped, so that they never count again.

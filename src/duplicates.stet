@@ -32,13 +32,18 @@ fn list_duplicates(employee: Employee, edit tx: Tx, id: Int, paging: Paging) -> 
   this = dossiers.load(edit tx, employee.reader, id)
   known = this.application.facts
   applications = access.applications(employee.reader)
+  former_clues = access.former_clues(employee)
 
-  // Both sides go by the clues of all their sources, so that a merge hides no duplicate.
-  clues = tx.all<Text>(
-    "select distinct unnest(clues) from {applications} where id = any({this.source_ids()})"
-  )
+  // Both sides go by the clues of all their sources, so that a merge hides no duplicate, and by
+  // their former clues, so that a change of facts hides no rejection.
+  source_ids = this.source_ids()
+  clues = tx.all<Text>("""
+    select unnest(clues) from {applications} where id = any({source_ids})
+    union select clue from {former_clues} where application_id = any({source_ids})
+    """)
 
-  // Without `array` and `offset 0`, Postgres reads the whole table, and not just its indexes.
+  // Without `array` and `offset 0`, Postgres reads the whole table, and not just its indexes. It
+  // would also do that for a long list of clues, so each is looked up by itself.
   candidates: sql.Rows<Candidate> = """
     select other.id, other.version, other.facts, exists (
       select 1 from {applications} source
@@ -47,8 +52,14 @@ fn list_duplicates(employee: Employee, edit tx: Tx, id: Int, paging: Paging) -> 
     ) as has_rejection
     from {applications} other
     where other.id <> {this.id} and other.id = any(array(
-      select coalesce(alike.merged_into, alike.id) from {applications} alike
-      where alike.clues && {clues}::text[]))
+      select coalesce(alike.merged_into, alike.id)
+      from unnest((select {clues}::text[])) wanted (clue), lateral (
+        select id, merged_into from {applications} where clues @> array[wanted.clue]
+        union all
+        select source.id, source.merged_into from {former_clues} former
+        join {applications} source on source.id = former.application_id
+        where former.clue = wanted.clue
+        offset 0) alike))
     offset 0
     """
   found = tx.page<Candidate>(candidates, "id", paging.page())

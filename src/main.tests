@@ -19,6 +19,24 @@ with Keys, KeyChecks = scenes.server_keys()
 
 fn with_server(scene: fn()) { test_db.run(main, database.Migrations.steps, scene) }
 
+// Starts on a database that an older build left, with its first `steps` migrations and these rows.
+fn with_upgraded_server(steps: Int, rows: [Sql], scene: fn()) {
+  places: List<Sql> = [
+    "insert into account (name, role) values ('Cleo', 'clerk')",
+    "insert into center values ('north', 'North')",
+    "insert into city values ('lisbon', 'Lisbon', '[]'), ('porto', 'Porto', '[]')",
+  ]
+
+  test_db.run(main, database.Migrations.steps[..steps], inserts: places + rows, scene)
+}
+
+fn stored_application(known: Facts, clues: [Text]) -> Sql {
+  """
+    insert into application (center, recorded_by, applied_on, facts, clues)
+    values ('north', 1, '2027-01-10', {json.encode(known)}::text::jsonb, {clues}::text[])
+    """
+}
+
 // ## Accounts
 
 test "only the admin hands out tokens, and a replaced or revoked one stops working" {
@@ -169,22 +187,12 @@ test "no fact can be recorded or changed to a text that looks blank" {
 
 test "facts that were stored with invisible characters can still be found, read and mended" {
   (name, address) = (samples.words("Jose\u{ad}\u{301} \u{200b} Lee"), samples.words("\u{200b}"))
-  stored = json.encode(Facts { ..bare_ann(), name, address })
+  stored = Facts { ..bare_ann(), name, address }
 
   // There's a clue for each, to show that the migration's list is complete.
   clues = samples.invisible_characters().map(c => "born 1990-05-17 jose{c}\u{301} {c} lee {c}")
-  inserts: [Sql] = [
-    "insert into account (name, role) values ('Cleo', 'clerk')",
-    "insert into center values ('north', 'North')",
-    "insert into city values ('lisbon', 'Lisbon', '[]')",
-    """
-      insert into application (center, recorded_by, applied_on, facts, clues)
-      values ('north', 1, '2027-01-10', {stored}::text::jsonb, {clues}::text[])
-      """,
-  ]
-
-  before_clean_clues = database.Migrations.steps[..18]
-  test_db.run(main, before_clean_clues, inserts: inserts, () => {
+  before_clean_clues = 18
+  with_upgraded_server(before_clean_clues, [stored_application(stored, clues)], () => {
     office = open_office()
     again = office.record(Facts { ..bare_ann(), name: samples.words("José Lee") })
     expect test_db.rows("select distinct unnest(clues) from application").size == 1
@@ -518,6 +526,45 @@ test "the facts that a rejection keeps follow it through a merge, and end with i
   })
 }
 
+test "a rejection that was stored before the upgrade starts from its application's facts" {
+  born = "born 1990-05-17 ann lee"
+
+  // The first was rejected and merged into the second, whose passport was then changed.
+  rows: [Sql] = [
+    stored_application(van_driver(passport: "P9"), [born, "passport P9 pt"]),
+    stored_application(van_driver(), [born, "passport P1 pt"]),
+    "update application set merged_into = 2, merged_by = 1, merged_at = now() where id = 1",
+    "insert into rejection (application_id, kind, reason, rejected_by) values (1, 'phone', 'No', 1)",
+  ]
+
+  before_former_clues = 19
+  with_upgraded_server(before_former_clues, rows, () => {
+    office = open_office()
+    expect office.change_passport(2, "P2").status() == 200
+    costa = office.record(van_driver("Ann Costa"))
+    expect office.duplicate_ids(costa) == [2]
+    expect office.resolve(1).status() == 204
+    expect office.duplicate_ids(costa) == []
+  })
+}
+
+test "a rejection that a merge brings in keeps no fact that the other had lost by then" {
+  with_server(() => {
+    office = open_office()
+    (older, id) = (office.record(van_driver(passport: "P2")), office.record(van_driver()))
+    expect office.reject(older, "background").status() == 201
+    rejection = office.reject(id, "passport").int_at("id")
+    expect office.change_passport(id, "P2").status() == 200
+    expect office.merge(id, older).status() == 200
+    expect office.change_passport(id, "P3").status() == 200
+    expect office.change_passport(id, "P4").status() == 200
+
+    expect office.resolve(rejection).status() == 204
+    expect office.duplicate_ids(office.record(van_driver("Cora Reis", "P1"))) == []
+    expect office.duplicate_ids(office.record(van_driver("Dina Luz", "P3"))) == [id]
+  })
+}
+
 // ## Applicants
 
 test "an applicant sees their own checklist, by either token after a merge" {
@@ -572,6 +619,8 @@ fn set_up_courier(name: Str) -> Customer {
   expect reviewer.post("/applications/{again}/rejections", rejection).status() == 201
   expect office.merge(id, again).status() == 200
   expect office.change(id, `{"address":"1 Rua Nova"}`).status() == 200
+  expect office.change_passport(id, "P2").status() == 200
+  expect clerk.get("/centers?after={clerk.get("/centers?limit=1").text_at("next")}").status() == 200
 
   Customer {
     people: [applicant],
@@ -581,6 +630,7 @@ fn set_up_courier(name: Str) -> Customer {
       ([clerk, admin()], "select id from approval"),
       ([clerk, admin()], "select * from rejection"),
       ([reviewer, admin()], "select application::text from application"),
+      ([reviewer, admin()], "select * from former_clue"),
       ([clerk, reviewer], "select * from city"),
       ([clerk, reviewer], "select account::text from account"),
     ],
@@ -775,6 +825,21 @@ test "when two clerks change different facts at once, both changes reopen their 
     expect json.decode<Facts>(office.show(id).json_at("facts"))
       == Facts { ..ann(), city: "porto", phone: none }
     expect office.change(id, json.encode(ann())).json_at("kept") == `["passport"]`
+  })
+}
+
+test "when two clerks change a rejected application at once, each of its passports is kept" {
+  with_server(() => {
+    (office, rival) = (open_office(), open_office())
+    id = office.record(van_driver())
+    expect office.reject(id, "passport").status() == 201
+    statuses =
+      at_once(() => office.change_passport(id, "P2"), () => rival.change_passport(id, "P3"))
+
+    expect statuses == (200, 200)
+    for (name, passport) in [("Bea Dias", "P1"), ("Cora Reis", "P2"), ("Dina Luz", "P3")] {
+      expect office.duplicate_ids(office.record(van_driver(name, passport))) == [id]
+    }
   })
 }
 

@@ -98,6 +98,9 @@ def run():
         request = {"version": 1, "other": other["id"], "other_version": other["version"]}
         return call(clerk, "POST", f"/applications/{id}/merge", request, status)
 
+    def duplicate_ids(id):
+        return [each["id"] for each in call(clerk, "GET", f"/applications/{id}/duplicates")["items"]]
+
     def checklist_after_merging(sources):
         # Each merge moves all the earlier applications into the next.
         combined = {"id": sources[0], "version": 1}
@@ -122,6 +125,20 @@ def run():
 
     approved = checklist_after_merging(ids[1::2])
     assert [step["check"] for step in approved["remaining"]] == ["background"]
+
+    def new_details():
+        documents = {name: {"issuer": longest(200), "number": "N" * 40} for name in DOCUMENTS}
+        phone = f"+{rng.randrange(10**14, 10**15)}"
+        return {**facts, **documents, "name": longest(200), "phone": phone}
+
+    # Each change loses every clue, and all of the rejections keep them.
+    rejected_id = ids[0::2][-1]
+    history = [new_details() for _ in range(200)]
+    for details in history:
+        call(clerk, "PATCH", f"/applications/{rejected_id}/facts", details)
+    later = call(clerk, "POST", "/applications", {"center": "north", "facts": history[0]}, 201)["id"]
+    assert duplicate_ids(later) == [rejected_id]
+    assert duplicate_ids(rejected_id) == sorted([ids[1::2][-1], spare, later])
 
 
 with open("server.log", "w") as log:
