@@ -12,7 +12,7 @@ import server/two_worlds
 import ./facts { Fact, Facts }
 import ./model { Action, Model }
 import ./samples { ann, ann_with_other, bare_ann, bo, date, van_driver }
-import ./scenes { add_places, admin, form, hire, open_office, put_city }
+import ./scenes { Office, add_places, admin, form, hire, open_office, put_city }
 
 with scenarios
 with Keys, KeyChecks = scenes.server_keys()
@@ -456,6 +456,72 @@ test "a merge doesn't hide a rejection from a duplicate that has the facts which
     expect listed.int_at("items.size") == 1 and listed.int_at("items.0.id") == combined
     expect listed.json_at("items.0.has_rejection") == "true"
     expect office.clerk.get("/applications/{combined}/duplicates").int_at("items.0.id") == third
+  })
+}
+
+// Returns her older application, whose van was inspected, and the one where a clerk has cleared it.
+fn record_sold_van(office: Office) -> (Int, Int) {
+  (older, newer) = (office.record(van_driver()), office.record(van_driver()))
+  office.pass(older, ["passport", "background", "vehicle_inspection"])
+  expect office.change(newer, `{"vehicle":null}`).status() == 200
+  (older, newer)
+}
+
+test "a van that was sold doesn't come back if the clerk chooses the side that has none" {
+  with_server(() => {
+    office = open_office()
+    (older, newer) = record_sold_van(office)
+    merged = if each(true, false) {
+      office.merge(newer, older, from_this: [:vehicle])
+    } else {
+      office.merge(older, newer, from_other: [:vehicle])
+    }
+
+    expect merged.json_at("kept") == `["passport","background"]`
+    expect merged.json_at("reopened") == `["vehicle_inspection"]`
+    shown = office.show(newer)
+    expect json.decode<Facts>(shown.json_at("facts")) == Facts { ..van_driver(), vehicle: none }
+    expect shown.text_at("checklist.status") == "incomplete"
+    expect shown.json_at("checklist.needs_vehicle") == "true"
+
+    restored = office.change(merged.int_at("id"), json.encode(van_driver()))
+    expect restored.json_at("kept") == `["passport","background"]`
+  })
+}
+
+test "a van that only one has is undecided if it's listed for both, and kept if for neither" {
+  with_server(() => {
+    office = open_office()
+    (older, newer) = record_sold_van(office)
+    expect office.duplicates(newer).json_at("items.0.conflicts") == "[]"
+    before = [older, newer].map(id => office.show(id).body)
+    refused = office.merge(newer, older, from_this: [:vehicle], from_other: [:vehicle])
+    expect refused.status() == 409
+    expect refused.text_at("code") == "undecided" and refused.text_at("field") == "vehicle"
+    expect [older, newer].map(id => office.show(id).body) == before
+
+    merged = office.merge(newer, older)
+    expect merged.json_at("kept") == `["passport","background","vehicle_inspection"]`
+    expect json.decode<Facts>(office.show(newer).json_at("facts")) == van_driver()
+    expect office.status(newer) == "ready"
+  })
+}
+
+test "a fact that a merge dropped for a blank still finds duplicates" {
+  with_server(() => {
+    office = open_office()
+    with_phone = office.record(Facts { ..van_driver(), phone: bo().phone })
+    without = office.record(van_driver())
+    merged = if each(true, false) {
+      office.merge(without, with_phone, from_this: [:phone])
+    } else {
+      office.merge(with_phone, without, from_other: [:phone])
+    }
+
+    (combined, housemate) = (merged.int_at("id"), office.record(bo()))
+    expect json.decode<Facts>(office.show(combined).json_at("facts")) == van_driver()
+    expect office.duplicate_ids(housemate) == [combined]
+    expect office.duplicate_ids(combined) == [housemate]
   })
 }
 
