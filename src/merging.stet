@@ -2,7 +2,7 @@
 import ./application { Application, is_rejected, is_unchanged }
 import ./facts { Fact, Facts }
 import ./identity { is_same_person }
-import ./terms { is_disputed, is_recorded, is_shared }
+import ./terms { depends_on, is_disputed, is_recorded, is_shared }
 
 // Which application is right about each fact that they disagree on. A clerk has to say, since a
 // wrong guess would reopen checks for good.
@@ -15,6 +15,8 @@ pub fn merge(this: Application, other: Application, choices: Choices) -> Applica
     == (is_same_person(this.facts, other.facts) and every fact: Fact {
       if is_disputed(this.facts, other.facts, fact) {
         choices.from_this.has(fact) != choices.from_other.has(fact)
+      } else if is_recorded(this.facts, fact) != is_recorded(other.facts, fact) {
+        not (choices.from_this.has(fact) and choices.from_other.has(fact))
       }
     })
 
@@ -26,13 +28,41 @@ pub fn merge(this: Application, other: Application, choices: Choices) -> Applica
     }
   }
 
-  // No other fact is lost or altered, whatever the clerk lists, and none is made up.
+  // A fact is blank just if neither has it, or the clerk chose a side that hasn't.
   claim every fact: Fact {
-    if succeeds and not is_disputed(this.facts, other.facts, fact) {
+    if succeeds {
+      (in_this, in_other) = (is_recorded(this.facts, fact), is_recorded(other.facts, fact))
+      (not is_recorded(result.facts, fact))
+        == ((not in_this and not in_other)
+          or (not in_this and choices.from_this.has(fact))
+          or (not in_other and choices.from_other.has(fact)))
+    }
+  }
+
+  // Where they don't disagree, no fact is altered.
+  claim every fact: Fact {
+    if succeeds
+        and is_recorded(result.facts, fact)
+        and not is_disputed(this.facts, other.facts, fact) {
       is_shared(result.facts, this.facts, fact) == is_recorded(this.facts, fact)
         and is_shared(result.facts, other.facts, fact) == is_recorded(other.facts, fact)
-        and is_recorded(result.facts, fact)
-          == (is_recorded(this.facts, fact) or is_recorded(other.facts, fact))
+    }
+  }
+
+  // A fact is lost only where the clerk chose against it, and no check that relied on it counts.
+  claim every fact: Fact {
+    if succeeds and is_lost(fact, this, result) {
+      choices.from_other.has(fact)
+        and not choices.from_this.has(fact)
+        and has_reopened(fact, this, result)
+    }
+  }
+
+  claim every fact: Fact {
+    if succeeds and is_lost(fact, other, result) {
+      choices.from_this.has(fact)
+        and not choices.from_other.has(fact)
+        and has_reopened(fact, other, result)
     }
   }
 
@@ -71,6 +101,16 @@ pub fn merge(this: Application, other: Application, choices: Choices) -> Applica
     this.approvals + other.approvals,
     this.rejections + other.rejections,
   )
+}
+
+spec fn is_lost(fact: Fact, side: Application, merged: Application) -> Bool {
+  is_recorded(side.facts, fact) and not is_shared(merged.facts, side.facts, fact)
+}
+
+spec fn has_reopened(fact: Fact, side: Application, merged: Application) -> Bool {
+  every approval in side.approvals {
+    if depends_on(approval.check, fact) { not merged.approvals.has(approval) }
+  }
 }
 
 pub fn conflicts(this: Facts, other: Facts) -> List<Fact> {

@@ -32,10 +32,27 @@ test "each fact that differs comes from the side that the clerk chose" {
   expect merge(this, other, Choices { from_other: [fact] }).facts == other.facts
 }
 
-test "choosing the side that's blank doesn't clear a fact" {
-  (full, bare) = (applying(ann()), applying(Facts { ..bare_ann(), phone: ann().phone }))
-  expect merge(full, bare, Choices { from_other: Fact.all }).facts == ann()
-  expect merge(bare, full, Choices { from_this: Fact.all }).facts == ann()
+test "choosing the side that's blank clears every fact that it lacks, and their checks" {
+  full = applying(ann(), [:passport, :phone, :background, :insurance])
+  bare = applying(Facts { ..bare_ann(), phone: ann().phone })
+  for merged in [
+    merge(full, bare, Choices { from_other: Fact.all }),
+    merge(bare, full, Choices { from_this: Fact.all }),
+  ] {
+    expect merged.facts == bare.facts and merged.passed() == [:phone, :background]
+  }
+
+  expect merge(full, bare, Choices { from_this: Fact.all }).facts == ann()
+  expect merge(bare, full, Choices { from_other: Fact.all }).facts == ann()
+}
+
+test "of the facts that are listed for both sides, only those that differ are undecided" {
+  bare = Facts { ..bare_ann(), passport: ann().passport }
+  (this, other) = (applying(Facts { ..bare, phone: ann().phone }), applying(bare))
+  both = Choices { from_this: Fact.all, from_other: Fact.all }
+  expect merge(this, other, both) fails :undecided([:phone])
+  expect merge(other, this, both) fails :undecided([:phone])
+  expect merge(other, other, both).facts == bare
 }
 
 test "a conflict has to be decided one way" {

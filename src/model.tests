@@ -246,8 +246,13 @@ fn Form.absorb(
     return false
   }
 
-  conflicts = Detail.all.filter(detail => @conflicts(other, detail))
-  if conflicts.first_where(each => from_this.has(each) == from_other.has(each)) is some(detail) {
+  undecided = Detail.all.filter(detail => match (from_this.has(detail), from_other.has(detail)) {
+    (true, true) => @details.get(detail) != other.details.get(detail)
+    (false, false) => @conflicts(other, detail)
+    else => false
+  })
+
+  if undecided.first() is some(detail) {
     expect reply.text_at("code") == "undecided" and reply.text_at("field") == detail.name
     return false
   }
@@ -255,7 +260,7 @@ fn Form.absorb(
   before = @passed.union(other.passed)
   @before_merges += other.before_merges + [@details, other.details]
   for detail in Detail.all {
-    if not @details.has(detail) or (conflicts.has(detail) and from_other.has(detail)) {
+    if from_other.has(detail) or (not @details.has(detail) and not from_this.has(detail)) {
       @change(detail, other.details.get(detail))
     } else {
       other.change(detail, @details.get(detail))
@@ -280,7 +285,27 @@ pub type Action =
   | approve_all(Slot)
   | reject(Slot, Review)
   | resolve(Slot, is_first: Bool)
-  | merge(into: Slot, from: Slot, from_other: List<Detail>, undecided: Detail?)
+  | merge(into: Slot, from: Slot, Listing)
+
+// What a clerk lists for a merge. Any other detail is listed for the side that's kept.
+pub data Listing {
+  from_other: List<Detail>,
+  for_neither: Detail? = none,
+  for_both: Detail? = none,
+  is_only_conflicts: Bool = false,
+}
+
+// Returns `from_this` and `from_other`.
+fn Listing.lists(self, this: Form, other: Form) -> (List<Detail>, List<Detail>) {
+  listed = Detail.all.filter(detail => {
+    @for_neither != detail and (this.conflicts(other, detail) or not @is_only_conflicts)
+  })
+
+  (
+    listed.filter(detail => not @from_other.has(detail) or @for_both == detail),
+    listed.filter(detail => @from_other.has(detail) or @for_both == detail),
+  )
+}
 
 // Generated lists seldom change a fact and change it back, or chain merges. So these histories are
 // longer, and each keeps to a few facts and checks, which makes its actions meet.
@@ -297,12 +322,12 @@ pub fn long_history(seed: Int) -> List<Action> {
       10..=12 => :approve_all(slot)
       13..=14 => :reject(slot, review)
       15..=16 => :resolve(slot, is_first: step % 2 == 0)
-      else => :merge(
-        into: slot,
-        from: rng.below(4),
+      else => :merge(into: slot, from: rng.below(4), Listing {
         from_other: rng.sample(Detail.all, 6),
-        undecided: if rng.chance(0.3) { detail } else { none },
-      )
+        for_neither: if rng.chance(0.3) { detail } else { none },
+        for_both: if rng.chance(0.3) { details[0] } else { none },
+        is_only_conflicts: rng.chance(0.5),
+      })
     })
   }
 
@@ -328,12 +353,8 @@ pub fn history_of_duplicates(seed: Int) -> List<Action> {
       0..=10 => :set(slot, details[rng.below(2)], Pick.all.get(rng.below(5)), is_retyped: false)
       11..=14 => :reject(slot, Review.all[rng.below(3)])
       15..=17 => :resolve(slot, is_first: rng.chance(0.5))
-      else => :merge(
-        into: slot,
-        from: rng.below(4),
-        from_other: rng.sample(Detail.all, 6),
-        undecided: none,
-      )
+      else =>
+        :merge(into: slot, from: rng.below(4), Listing { from_other: rng.sample(Detail.all, 6) })
     })
   }
 
@@ -382,11 +403,11 @@ pub fn Model.apply(edit self, office: Office, action: Action) {
     :approve_all(slot) => @forms[@homes[slot]].approve(office, Review.all)
     :reject(slot, review) => @forms[@homes[slot]].reject(office, @forms[slot].id, review)
     :resolve(slot, is_first) => @forms[@homes[slot]].resolve(office, is_first)
-    :merge(into, from, from_other, undecided) => {
+    :merge(into, from, listing) => {
       (kept, gone) = (@homes[into], @homes[from])
       if kept == gone { return }
-      from_this = Detail.all.filter(detail => not from_other.has(detail) and undecided != detail)
       other = copy @forms[gone]
+      (from_this, from_other) = listing.lists(@forms[kept], other)
       listed = @shown_duplicates(office)
       if @forms[kept].absorb(office, other, from_this, from_other) {
         @homes = @homes.map(home => if home == gone { kept } else { home })
