@@ -10,9 +10,6 @@
   no identity document that differs. A merge can't be undone.
 - **Should a rejection hold back a duplicate that nobody has merged yet?** Here it doesn't. The list
   of duplicates shows it to staff, and it applies once a clerk merges the two.
-- **May a merge bring back a fact that a clerk cleared?** Here it does, even if the clerk chooses the
-  blank side. So a van that was sold comes back from the other application, with its inspection, until
-  it's cleared again. The alternative is to let the clerk choose the blank.
 - **Should a rejection that's resolved before a merge reopen the other's older approval?** Here it
   doesn't, though it would if it were resolved after. So the order decides who repeats a check.
 - **How alike do two spellings have to be?** "De Souza" and "DeSouza" differ here, as do "Işık" and
@@ -37,6 +34,8 @@
 7. Only a reviewer decides a check, and an applicant sees nobody's checklist but their own.
 8. While an application has an unresolved rejection, no change of its facts and no merge takes it off
    another's list of duplicates.
+9. A merge loses a fact only where the clerk chose against it, and no check that relied on that fact
+   still counts.
 
 ## Other rules that a user would notice
 
@@ -58,7 +57,9 @@
   Other spellings are refused.
 - An application date may be in the past, and is today in UTC by default. It can't be a day that
   hasn't begun anywhere. A birth date is from 1900 on, and before the application date.
-- A merge keeps a fact that only one of the two has.
+- A merge keeps a fact that only one of the two has, unless it's listed for the blank side. Then it's
+  dropped, and its checks are reopened. If it's listed for both sides, the merge gets 409 `undecided`.
+  `conflicts` only names facts that both have.
 - Duplicates are also found by the facts that either side had when it was merged, even if they weren't
   chosen or have since changed.
 - While a rejection is unresolved, duplicates are also found by the facts that its application had when

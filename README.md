@@ -57,7 +57,7 @@ Each takes a bearer token. "Staff" is clerks, reviewers and the admin. No role i
 | All | `GET /centers`, `/cities`, `/checks` | Lists them |
 | Clerk | `POST /applications` | Records an application |
 | Clerk | `PATCH /applications/:id/facts` | Changes the fields that are sent, at any depth. Null clears a fact |
-| Clerk | `POST /applications/:id/merge` | Merges `other` into it. Each fact that conflicts goes in `from_this` or `from_other` |
+| Clerk | `POST /applications/:id/merge` | Merges `other` into it. Each fact that conflicts goes in `from_this` or `from_other`. A fact that only one has is kept, unless it's listed for the blank side |
 | Clerk | `POST /applications/:id/token` | Replaces the applicant's token |
 | Reviewer | `POST /applications/:id/approvals` | Approves a `check` of the `version` that they looked at |
 | Reviewer | `POST /applications/:id/rejections` | Rejects a `check`, with a `reason` that the applicant sees |
@@ -111,8 +111,10 @@ alternatives, the checks that have `passed`, and the unresolved `rejections`.
   approval but those that still count. A route that writes in another way doesn't compile, unless
   it's added to the list in src/main.stet.
 - **Merges.** A merge is of the versions that the clerk compared. Where facts conflict, it has the one
-  that the clerk chose, and it loses and makes up no other. It has the earlier of the two dates, and
-  all of the unresolved rejections of both. A change of facts alters neither of those.
+  that the clerk chose. A fact that only one has is dropped just if it's listed for the blank side,
+  and the merge is refused if it's listed for both. No other fact is lost or made up, and no approval
+  that relied on a lost one still counts. A merge has the earlier of the two dates, and all of the
+  unresolved rejections of both. A change of facts alters neither of those.
 - **Identity.** Two applicants are one just if they have the same birth date, and either a shared
   identity document, or the same name and phone with no identity document that differs. No others
   are merged. Any two that may be merged share a key that the search for duplicates goes by.

@@ -5,7 +5,7 @@ import ./identity { is_same_person }
 import ./terms { depends_on, is_disputed, is_recorded, is_shared }
 
 // Which application is right about each fact that they disagree on. A clerk has to say, since a
-// wrong guess would reopen checks for good.
+// wrong guess would reopen checks for good. They may also choose a side that's blank.
 pub data Choices { from_this: List<Fact> = [], from_other: List<Fact> = [] }
 
 pub type Refusal = not_same_person | undecided(List<Fact>)
@@ -92,11 +92,11 @@ pub fn merge(this: Application, other: Application, choices: Choices) -> Applica
   }
 
   if not is_same_person(this.facts, other.facts) { fail Refusal.not_same_person }
-  undecided = conflicts(this.facts, other.facts).filter(fact => not choices.decides(fact))
+  undecided = Fact.all.filter(fact => not choices.decides(fact, this.facts, other.facts))
   if not undecided.is_empty() { fail Refusal.undecided(undecided) }
 
   Application(
-    combine(this.facts, other.facts, choices.from_other),
+    combine(this.facts, other.facts, choices),
     min(this.applied_on, other.applied_on),
     this.approvals + other.approvals,
     this.rejections + other.rejections,
@@ -119,39 +119,51 @@ pub fn conflicts(this: Facts, other: Facts) -> List<Fact> {
   Fact.all.filter(fact => this.conflicts(other, fact))
 }
 
-fn Choices.decides(self, fact: Fact) -> Bool { @from_this.has(fact) != @from_other.has(fact) }
+fn Choices.decides(self, fact: Fact, this: Facts, other: Facts) -> Bool {
+  if @from_this.has(fact) != @from_other.has(fact) { return true }
+  if this.conflicts(other, fact) { return false }
+  not @from_this.has(fact) or this.has(fact) == other.has(fact)
+}
 
-fn combine(this: Facts, other: Facts, from_other: [Fact]) -> Facts {
-  // Each fact is the chosen one, and one that only one of them has is never lost.
+// The other fills in a blank, unless the clerk chose that blank.
+fn Choices.takes_other(self, fact: Fact, this: Facts) -> Bool {
+  @from_other.has(fact) or (not this.has(fact) and not @from_this.has(fact))
+}
+
+fn combine(this: Facts, other: Facts, choices: Choices) -> Facts {
   claim every fact: Fact {
-    result.value(fact)
-      == if other.has(fact) and (from_other.has(fact) or not this.has(fact)) {
-        other.value(fact)
-      } else {
-        this.value(fact)
-      }
+    if choices.takes_other(fact, this) {
+      is_recorded(result, fact) == is_recorded(other, fact)
+        and is_shared(result, other, fact) == is_recorded(other, fact)
+        and is_shared(result, this, fact) == is_shared(this, other, fact)
+    } else {
+      is_recorded(result, fact) == is_recorded(this, fact)
+        and is_shared(result, this, fact) == is_recorded(this, fact)
+        and is_shared(result, other, fact) == is_shared(this, other, fact)
+    }
   }
 
+  from_other = Fact.all.filter(fact => choices.takes_other(fact, this))
   Facts {
     name: if from_other.has(:name) { other.name } else { this.name },
     birth_date: if from_other.has(:birth_date) { other.birth_date } else { this.birth_date },
     city: if from_other.has(:city) { other.city } else { this.city },
-    phone: pick(this.phone, other.phone, from_other.has(:phone)),
-    address: pick(this.address, other.address, from_other.has(:address)),
-    vehicle: pick(this.vehicle, other.vehicle, from_other.has(:vehicle)),
-    passport: pick(this.passport, other.passport, from_other.has(:passport)),
-    national_id: pick(this.national_id, other.national_id, from_other.has(:national_id)),
-    driving_license: pick(
-      this.driving_license,
-      other.driving_license,
-      from_other.has(:driving_license),
-    ),
-    work_permit: pick(this.work_permit, other.work_permit, from_other.has(:work_permit)),
-    registration: pick(this.registration, other.registration, from_other.has(:registration)),
-    insurance: pick(this.insurance, other.insurance, from_other.has(:insurance)),
+    phone: if from_other.has(:phone) { other.phone } else { this.phone },
+    address: if from_other.has(:address) { other.address } else { this.address },
+    vehicle: if from_other.has(:vehicle) { other.vehicle } else { this.vehicle },
+    passport: if from_other.has(:passport) { other.passport } else { this.passport },
+    national_id: if from_other.has(:national_id) { other.national_id } else { this.national_id },
+    driving_license: if from_other.has(:driving_license) {
+      other.driving_license
+    } else {
+      this.driving_license
+    },
+    work_permit: if from_other.has(:work_permit) { other.work_permit } else { this.work_permit },
+    registration: if from_other.has(:registration) {
+      other.registration
+    } else {
+      this.registration
+    },
+    insurance: if from_other.has(:insurance) { other.insurance } else { this.insurance },
   }
-}
-
-fn pick<T: Copy>(this: T?, other: T?, prefers_other: Bool) -> T? {
-  if this is none or (prefers_other and other is not none) { other } else { this }
 }
