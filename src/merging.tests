@@ -1,3 +1,4 @@
+import json
 import ./samples { ann, ann_with_other, applying, bare_ann, bo, date }
 
 test "the earlier date is kept, whichever way they're merged" {
@@ -53,6 +54,14 @@ test "of the facts that are listed for both sides, only those that differ are un
   expect merge(this, other, both) fails :undecided([:phone])
   expect merge(other, this, both) fails :undecided([:phone])
   expect merge(other, other, both).facts == bare
+}
+
+test "listing a fact that both agree on does nothing, even if they typed it differently" {
+  retyped = json.encode(ann()).replace("Lee", "LEE").replace("Rua", "RUA").replace("PT", "pt")
+  (this, other) = (applying(ann()), applying(json.decode<Facts>(retyped)))
+  fact = each(Fact.all)
+  choices = Choices { from_this: if each(true, false) { [fact] } else { [] }, from_other: [fact] }
+  expect merge(this, other, choices) == merge(this, other, Choices {})
 }
 
 test "a conflict has to be decided one way" {
