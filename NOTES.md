@@ -60,6 +60,8 @@
 - A merge keeps a fact that only one of the two has, unless it's listed for the blank side. Then it's
   dropped, and its checks are reopened. If it's listed for both sides, the merge gets 409 `undecided`.
   `conflicts` only names facts that both have.
+- Listing a fact that both agree on, or that neither has, does nothing. If they typed it differently,
+  it's shown as it was in the application that keeps its id.
 - Duplicates are also found by the facts that either side had when it was merged, even if they weren't
   chosen or have since changed.
 - While a rejection is unresolved, duplicates are also found by the facts that its application had when

@@ -126,13 +126,14 @@ fn Choices.decides(self, fact: Fact, this: Facts, other: Facts) -> Bool {
 }
 
 // The other fills in a blank, unless the clerk chose that blank.
-fn Choices.takes_other(self, fact: Fact, this: Facts) -> Bool {
+fn Choices.takes_other(self, fact: Fact, this: Facts, other: Facts) -> Bool {
+  if this.agrees(other, fact) { return false }
   @from_other.has(fact) or (not this.has(fact) and not @from_this.has(fact))
 }
 
 fn combine(this: Facts, other: Facts, choices: Choices) -> Facts {
   claim every fact: Fact {
-    if choices.takes_other(fact, this) {
+    if choices.takes_other(fact, this, other) {
       is_recorded(result, fact) == is_recorded(other, fact)
         and is_shared(result, other, fact) == is_recorded(other, fact)
         and is_shared(result, this, fact) == is_shared(this, other, fact)
@@ -143,7 +144,7 @@ fn combine(this: Facts, other: Facts, choices: Choices) -> Facts {
     }
   }
 
-  from_other = Fact.all.filter(fact => choices.takes_other(fact, this))
+  from_other = Fact.all.filter(fact => choices.takes_other(fact, this, other))
   Facts {
     name: if from_other.has(:name) { other.name } else { this.name },
     birth_date: if from_other.has(:birth_date) { other.birth_date } else { this.birth_date },
