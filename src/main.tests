@@ -202,6 +202,47 @@ test "facts that were stored with invisible characters can still be found, read 
   })
 }
 
+// Tablets type a curly one by themselves.
+test "a retyped apostrophe reopens no check, and hides no duplicate" {
+  with_server(() => {
+    office = open_office()
+    id = office.record(van_driver("Ann O'Neil"))
+    office.pass(id, ["passport", "background"])
+    expect office.change(id, `{"name":"Ann O\u2019Neil"}`).json_at("kept")
+      == `["passport","background"]`
+    expect office.show(id).text_at("facts.name") == "Ann O\u{2019}Neil"
+
+    again = office.record(Facts { ..van_driver("Ann O'Neil"), passport: none })
+    expect office.duplicate_ids(again) == [id]
+    expect office.duplicates(again).json_at("items.0.agrees")
+      == `["name","birth_date","city","vehicle"]`
+    expect office.change(id, `{"name":"Ann ONeil"}`).json_at("reopened")
+      == `["passport","background"]`
+  })
+}
+
+test "a name that was stored with a curly apostrophe is found, and its checks stay as they were" {
+  known = van_driver("Ann O\u{2019}Neil")
+  (curly, straight) = (json.encode(known), json.encode(van_driver("Ann O'Neil")))
+  rows: [Sql] = [
+    stored_application(known, ["born 1990-05-17 ann o\u{2019}neil", "passport P1 pt"]),
+    """
+      insert into approval (application_id, kind, seen, approved_by, reopened_at) values
+        (1, 'safety_training', {straight}::text::jsonb, 1, now()),
+        (1, 'passport', {curly}::text::jsonb, 1, null),
+        (1, 'background', {curly}::text::jsonb, 1, null)
+      """,
+  ]
+
+  before_former_clues = 19
+  with_upgraded_server(before_former_clues, rows, () => {
+    office = open_office()
+    again = office.record(Facts { ..van_driver("Ann O'Neil"), passport: none })
+    expect office.duplicate_ids(again) == [1] and office.duplicate_ids(1) == [again]
+    expect office.passed(1) == `["passport","background"]`
+  })
+}
+
 // ## Reviews
 
 test "a new vehicle reopens its inspection for good, and the other checks are kept" {
