@@ -1,3 +1,4 @@
+import json
 import ./samples { ann, ann_with_other, bare_ann, invisible_characters, words }
 
 test "each fact is read from the field of its name, and from no other" {
@@ -29,6 +30,43 @@ test "no invisible character changes a key, wherever it's put" {
     for pattern in ["_José Lee", "Jo_sé Lee", "Jose_\u{301} Lee", "José _ Lee", "José Lee _"] {
       expect words(pattern.replace("_", "{character}")).key == words("José Lee").key
     }
+  }
+}
+
+const apostrophes: [Char] = ['\u{27}', '\u{2018}', '\u{2019}', '\u{2bc}']
+
+// Has the mark twice in her name, her address and each issuer.
+fn ann_with_mark(mark: Char) -> Facts {
+  var text = json.encode(ann())
+  for word in ["Lee", "Nova", "PT"] { text = text.replace(word, "d{mark}{word}{mark}") }
+  json.decode<Facts>(text)
+}
+
+test "any apostrophe stands for any other in every fact, and is shown as it was typed" {
+  (one, other) = (each(apostrophes), each(apostrophes))
+  expect Fact.all.all(fact => ann_with_mark(one).agrees(ann_with_mark(other), fact))
+  expect "{ann_with_mark(one).name}" == "Ann d{one}Lee{one}"
+
+  // Unicode gives this letter the same lower case as an apostrophe and an n.
+  expect words("\u{149}").key == words("{one}n").key
+}
+
+test "no other character stands for an apostrophe" {
+  (straight, characters) =
+    (words("O'Neil").key, List.filled_by(0x110000, code => Char.of(u32(code))))
+  alike = characters.filter_map(c => c).filter(c => Words.read("O{c}Neil")?.key == straight)
+  expect alike == apostrophes
+}
+
+test "other punctuation, where words break and a dotless i all count" {
+  for (one, other) in [
+    ("Lee-Dias", "Lee Dias"),
+    ("Lee-Dias", "Lee\u{2010}Dias"),
+    ("\"Al\"", "\u{201c}Al\u{201d}"),
+    ("De Souza", "DeSouza"),
+    ("Işık", "IŞIK"),
+  ] {
+    expect words(one).key != words(other).key
   }
 }
 

@@ -45,11 +45,11 @@ type Pick = first | second | third
 
 fn Detail.json(self, pick: Pick) -> Str {
   values: [Str; 3] = match self {
-    :name => [`"Ann Lee"`, `"Amy Lee"`, `"Ann Dias"`]
+    :name => [`"Ann Lee"`, `"Amy Lee"`, `"Ann O'Neil"`]
     :birth_date => [`"1990-05-17"`, `"1990-05-18"`, `"1960-05-17"`]
     :city => [`"lisbon"`, `"porto"`, `"faro"`]
     :phone => [`"+351910000001"`, `"+351910000002"`, `"+3519100000010"`]
-    :address => [`"1 Rua Nova"`, `"2 Rua Nova"`, `"1 Rua Velha"`]
+    :address => [`"1 Rua Nova"`, `"2 Rua Nova"`, `"1 Rua d'Ouro"`]
     :vehicle => [
       `{"kind":"car","number":"A1"}`,
       `{"kind":"car","number":"A2"}`,
@@ -58,7 +58,7 @@ fn Detail.json(self, pick: Pick) -> Str {
     else => [
       `{"issuer":"Pt","number":"A1"}`,
       `{"issuer":"Pt","number":"A2"}`,
-      `{"issuer":"Br","number":"A1"}`,
+      `{"issuer":"Cote d'Ivoire","number":"A1"}`,
     ]
   }
 
@@ -67,11 +67,11 @@ fn Detail.json(self, pick: Pick) -> Str {
 
 // The same value, as another clerk might type it.
 fn retype(value: Str) -> Text {
-  value.replace("Lee", " LEE").replace("Rua", "RUA").replace("Pt", "PT")
+  value.replace("Lee", " LEE").replace("Rua", "RUA").replace("Pt", "PT").replace("'", "\u{2019}")
 }
 
 fn untype(value: Str) -> Text {
-  value.replace(" LEE", "Lee").replace("RUA", "Rua").replace("PT", "Pt")
+  value.replace(" LEE", "Lee").replace("RUA", "Rua").replace("PT", "Pt").replace("\u{2019}", "'")
 }
 
 const identity_documents: [Detail] = [:passport, :national_id, :driving_license]
