@@ -12,9 +12,6 @@
   of duplicates shows it to staff, and it applies once a clerk merges the two.
 - **Should a rejection that's resolved before a merge reopen the other's older approval?** Here it
   doesn't, though it would if it were resolved after. So the order decides who repeats a check.
-- **How alike do two spellings have to be?** "De Souza" and "DeSouza" differ here, as do "Işık" and
-  "IŞIK", and a straight and a curly apostrophe, so retyping one reopens checks. Ignoring spaces or
-  dots would also make "Li Na" and "Lin A" one name, and "Kır" and "Kir".
 - **Will another program write to the database?** It's assumed that none will. README.md has the two
   rules that the database wouldn't hold it to.
 - **May applicants learn how many have applied?** Their ids show it. Random ids would hide it.
@@ -50,9 +47,9 @@
   has what's asked of everyone. An application has one vehicle, and one document of each kind.
 - Of equally short checklists, the one with the fewest checks that are waiting for a fact is shown.
 - New requirements apply at once to everyone in that city, including those who were ready.
-- Names, addresses and issuers are compared without regard to case, extra spaces or invisible
-  characters. Accents, punctuation and where words break all count, and I only pairs with i.
-- One of those, a reason or a resolution is refused if it has no visible character.
+- A check that was reopened over an apostrophe, before those compared as one, stays reopened.
+- A name, an address, an issuer, a reason or a resolution is refused if it has no visible
+  character.
 - A phone is a + and 7 to 15 digits. A document's or a vehicle's number is capital letters and digits.
   Other spellings are refused.
 - An application date may be in the past, and is today in UTC by default. It can't be a day that

@@ -80,6 +80,12 @@ and six documents: `passport`, `national_id`, `driving_license` (these three are
 `work_permit`, `registration` and `insurance`. A vehicle is a `bicycle`, `e_bike`, `scooter`, `car` or
 `van`, with its plate or frame number.
 
+Names, addresses and issuers are shown as they were typed. They're compared without regard to case,
+extra spaces or invisible characters, and the apostrophes U+0027, U+2018, U+2019 and U+02BC count as
+one character. Accents, all other punctuation and where words break do count, and I only pairs with i,
+not with the dotless ı. So changing "O'Neil" to "ONeil", "De Souza" to "DeSouza" or "Işık" to "IŞIK"
+reopens checks.
+
 | Check | Relies on |
 |-|-|
 | `passport`, `national_id`, `work_permit` | Name, birth date and that document |
@@ -133,7 +139,7 @@ alternatives, the checks that have `passed`, and the unresolved `rejections`.
 - Which facts each check relies on is proved to match a second table, in src/terms.stet. That both
   match the table above is only tested.
 - Names, addresses and issuers are compared by a key. That it ignores just case, extra spaces,
-  invisible characters and how an accent is encoded is only tested.
+  invisible characters, the kind of apostrophe and how an accent is encoded is only tested.
 
 ### Checked by the database at each commit
 

@@ -156,5 +156,16 @@ pub Migrations is db.Schema {
         create index former_clue_by_clue on former_clue (clue)
         """,
     ),
+    // A key has a straight apostrophe in place of each of these.
+    db.step(
+      "straighten_clues",
+      """
+        update application set clues = array(
+          select regexp_replace(clue, '[\\u2018\\u2019\\u02bc]', chr(39), 'g') from unnest(clues) clue)
+        where array_to_string(clues, '') ~ '[\\u2018\\u2019\\u02bc]';
+        update former_clue set clue = regexp_replace(clue, '[\\u2018\\u2019\\u02bc]', chr(39), 'g')
+        where clue ~ '[\\u2018\\u2019\\u02bc]'
+        """,
+    ),
   ]
 }

@@ -26,8 +26,9 @@ fn is_phone(text: Str) -> Bool {
 }
 
 // Text that clerks may type in several ways, such as a name. It's shown as it was typed, and
-// compared by a key that ignores case, extra spaces, invisible characters and how an accent is
-// encoded.
+// compared by a key that ignores case, extra spaces, invisible characters, the kind of apostrophe
+// and how an accent is encoded. Stored clues have keys in them, so a change to those needs a
+// migration.
 pub type Words { typed: Text, pub readonly key: Text }
 
 pub Words is Shown {
@@ -41,7 +42,11 @@ pub Words is FromText {
     if text.char_count() > 200 or text.chars.any(c => c.is_unsafe_to_print()) { return none }
     if unicode.trim(text).is_empty() { return none }
     visible = unicode.split_where(text, c => unicode.is_default_ignorable(c)).join("")
-    Words { typed: text, key: unicode.name_key(unicode.words(visible).join(" ")) }
+    folded = unicode.name_key(unicode.words(visible).join(" "))
+
+    // This comes last, since folding the case of U+0149 makes an apostrophe.
+    key = unicode.split_where(folded, c => c is '\u{2018}' | '\u{2019}' | '\u{2bc}').join("'")
+    Words { typed: text, key }
   }
 }
 

@@ -33,7 +33,7 @@ test "no invisible character changes a key, wherever it's put" {
   }
 }
 
-const apostrophes: [Char] = ['\u{27}', '\u{2018}', '\u{2019}', '\u{2bc}']
+const apostrophes: [Char] = ['\u{27}', '\u{2bc}', '\u{2018}', '\u{2019}']
 
 // Has the mark twice in her name, her address and each issuer.
 fn ann_with_mark(mark: Char) -> Facts {

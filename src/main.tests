@@ -243,6 +243,29 @@ test "a name that was stored with a curly apostrophe is found, and its checks st
   })
 }
 
+test "every kind of stored clue is found, whichever apostrophe it had" {
+  mark = each("\u{2018}", "\u{2019}", "\u{2bc}")
+  rows: [Sql] = [
+    stored_application(bo(), ["passport P2 pt"]),
+    stored_application(bo(), ["passport P2 pt", "passport P7 l{mark}ile d{mark}or"]),
+    "update application set merged_into = 1, merged_by = 1, merged_at = now() where id = 2",
+    "insert into rejection (application_id, kind, reason, rejected_by) values (1, 'phone', 'No', 1)",
+    """
+      insert into former_clue (application_id, clue, rejection_ids)
+      values (1, 'born 1990-05-17 d' || {mark} || 'arcy o' || {mark} || 'neil', array[1])
+      """,
+  ]
+
+  before_straighten_clues = 20
+  with_upgraded_server(before_straighten_clues, rows, () => {
+    office = open_office()
+    passport = facts.Document { issuer: samples.words("L'Ile d'Or"), number: "P7" }
+    for known in [Facts { ..bare_ann(), passport }, van_driver("D'Arcy O'Neil")] {
+      expect office.duplicate_ids(office.record(known)) == [1]
+    }
+  })
+}
+
 // ## Reviews
 
 test "a new vehicle reopens its inspection for good, and the other checks are kept" {
