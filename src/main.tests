@@ -678,6 +678,31 @@ test "a rejection that was stored before the upgrade starts from its application
   })
 }
 
+// An early build took an invisible issuer, and `clean_clues` left a clue that's spelled another
+// way.
+test "neither a change nor a merge loses a rejected application's stored clue" {
+  passport = facts.Document { issuer: samples.words("\u{200b}"), number: "P1" }
+  rows: [Sql] = [
+    stored_application(Facts { ..ann(), passport }, ["passport P1"]),
+    stored_application(Facts { ..bo(), passport }, ["passport P1"]),
+    "insert into rejection (application_id, kind, reason, rejected_by) values (1, 'phone', 'No', 1)",
+  ]
+
+  before_former_clues = 19
+  with_upgraded_server(before_former_clues, rows, () => {
+    office = open_office()
+    again = office.record(ann())
+    expect office.duplicate_ids(2) == [1]
+    changed = match each(0..3) {
+      0 => office.change_passport(1, "P1")
+      1 => office.merge(1, again, from_other: [:passport])
+      else => office.merge(again, 1, from_this: [:passport])
+    }
+
+    expect office.duplicate_ids(2) == [changed.int_at("id")]
+  })
+}
+
 test "a rejection that a merge brings in keeps no fact that the other had lost by then" {
   with_server(() => {
     office = open_office()
