@@ -177,19 +177,20 @@ pub fn Dossier.absorb(
   }
 
   merged = merging.merge(@application, other.application, choices)
+  applications = access.applications_to_change(clerk)
+
+  // The other's row is never saved again, so it keeps the clues of the facts that weren't chosen.
+  clues = tx.all<Text>("select unnest(clues) from {applications} where id in ({@id}, {other.id})")
+  tx.must_change("update {applications} set clues = {clues}::text[] where id = {other.id}")
+
   version = @save(edit tx, clerk, merged)
   other.reopen_all_but(edit tx, clerk.reader, merged)
-  applications = access.applications_to_change(clerk)
   tx.must_change("""
     update {applications}
     set merged_into = {@id},
       merged_by = coalesce(merged_by, {clerk.id}), merged_at = coalesce(merged_at, now())
     where id = any({other.source_ids()})
     """)
-
-  // The other's row is never saved again, so it keeps the clues of the facts that weren't chosen.
-  clues = identity.clues(@application.facts) + identity.clues(other.application.facts)
-  tx.must_change("update {applications} set clues = {clues}::text[] where id = {other.id}")
   Outcome(@id, version, [@application, other.application], merged)
 }
 
