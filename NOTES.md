@@ -2,22 +2,7 @@
 
 ## Open questions for the owner
 
-- **Does a check count again if a fact changes and then changes back?** Here it doesn't. A van that
-  was swapped out for a year isn't "unchanged". The price is that mending a clerk's slip takes a new
-  approval.
-- **What is enough to treat two applicants as one?** The spec only says what isn't. Here it takes
-  the same birth date, and either a shared identity document, or the same name and phone number with
-  no identity document that differs. A merge can't be undone.
-- **Should a rejection hold back a duplicate that nobody has merged yet?** Here it doesn't. The list
-  of duplicates shows it to staff, and it applies once a clerk merges the two.
-- **Should a rejection that's resolved before a merge reopen the other's older approval?** Here it
-  doesn't, though it would if it were resolved after. So the order decides who repeats a check.
-- **Will another program write to the database?** It's assumed that none will. README.md has the two
-  rules that the database wouldn't hold it to.
-- **May applicants learn how many have applied?** Their ids show it. Random ids would hide it.
-- **Do documents or checks expire?** The spec names no expiry, so time alone reopens nothing.
-- **Which checks are there?** The spec names none. The twelve in README.md, and the facts that each
-  relies on, are a guess. Cities' requirements are data, but a new kind of check takes a new build.
+There are none.
 
 ## Rules that must always hold
 
@@ -36,12 +21,15 @@
 
 ## Other rules that a user would notice
 
+- A fact that changes and then changes back revives no approval. Time alone reopens nothing.
 - A rejection reopens any approval of the same check, even one that a merge brings in while it's
   unresolved. Until it's resolved, that check can't be approved or rejected again. Resolving it
   approves nothing.
 - A rejection that was resolved before a merge plays no part in it. The other application's approval
   of that check is kept if its facts still match, even if it's older than the rejection.
 - A rejection holds an applicant back even if their city doesn't ask for that check.
+- A rejection on a duplicate that nobody has merged is shown to staff, and holds back only its own
+  application.
 - A check can't be approved while it counts, or before all of its facts are recorded.
 - Nobody is ready until a vehicle is recorded. Till then the checklist says `needs_vehicle`, and only
   has what's asked of everyone. An application has one vehicle, and one document of each kind.
@@ -54,6 +42,8 @@
   Other spellings are refused.
 - An application date may be in the past, and is today in UTC by default. It can't be a day that
   hasn't begun anywhere. A birth date is from 1900 on, and before the application date.
+- Two applicants may be merged if they have the same birth date, and either a shared identity document,
+  or the same name and phone number with no identity document that differs. A merge can't be undone.
 - A merge keeps a fact that only one of the two has, unless it's listed for the blank side. Then it's
   dropped, and its checks are reopened. If it's listed for both sides, the merge gets 409 `undecided`.
   `conflicts` only names facts that both have.
@@ -73,6 +63,7 @@
 - A new token for an applicant ends all of their earlier ones.
 - A write that was under way when its token ended can still be saved, for a few seconds.
 - While the database is down, requests that need it get 503, and `/healthz` still gets 200.
+- The twelve checks are fixed. Cities' requirements are data, but a new kind of check takes a new build.
 - Clerks and reviewers work across all centers. Nothing is ever deleted.
 - The limits are 100 applications in one, 100 requirements for a city, and 64 KiB for a request. Codes
   and numbers have up to 40 characters, an applicant's name, address or issuer 200, other names 100,

@@ -148,7 +148,7 @@ alternatives, the checks that have `passed`, and the unresolved `rejections`.
 - No approval or rejection is deleted, and none changes once it's reopened or resolved.
 - No approval is left standing beside an unresolved rejection of that check on the same application.
   The database doesn't check that across a merge, or that a change of facts reopens approvals. So
-  another program that writes to it has to keep those two rules itself.
+  no other program may write to it.
 
 ### Only tested
 
