@@ -11,13 +11,19 @@ There are none.
 2. Nobody repeats a check whose facts still match, unless a reviewer has rejected that check.
 3. Merging keeps the earliest application date.
 4. Nothing hides an unresolved rejection, and nobody who has one is told that they're done.
-5. A shared phone number alone never makes two applicants one.
+5. A shared phone number alone never makes two applicants one or holds anyone back, whatever is ruled.
 6. The checklist is enough for the city's requirements, and no shorter one is.
-7. Only a reviewer decides a check, and an applicant sees nobody's checklist but their own.
+7. Only a reviewer decides a check or makes a ruling, and an applicant sees nobody's checklist but
+   their own. The word `on_hold` is all that they learn about another application.
 8. While an application has an unresolved rejection, no change of its facts and no merge takes it off
    another's list of duplicates.
 9. A merge loses a fact only where the clerk chose against it, and no check that relied on that fact
    still counts.
+10. Nobody is told `ready` while they have an open match with an application that has an unresolved
+    rejection.
+11. A ruling counts only while the names, birth dates and identity documents that its reviewer saw are
+    unchanged. Once it has ended, it takes a new ruling.
+12. No ruling takes anybody or any rejection off a list of duplicates.
 
 ## Other rules that a user would notice
 
@@ -28,8 +34,12 @@ There are none.
 - A rejection that was resolved before a merge plays no part in it. The other application's approval
   of that check is kept if its facts still match, even if it's older than the rejection.
 - A rejection holds an applicant back even if their city doesn't ask for that check.
-- A rejection on a duplicate that nobody has merged is shown to staff, and holds back only its own
-  application.
+- Two rejected applications with an open match hold each other, and both still say `rejected`.
+- `open_matches` counts applications, however many facts or merged sources each shares. `?matches=`
+  with an empty value gets 400.
+- A ruling still stands when its two no longer list each other. A merge that's refused ends no ruling,
+  and one that succeeds ends all of both sides', even if no fact or version changes.
+- A ruling is listed with the two ids that it was made on, even after a merge.
 - A check can't be approved while it counts, or before all of its facts are recorded.
 - Nobody is ready until a vehicle is recorded. Till then the checklist says `needs_vehicle`, and only
   has what's asked of everyone. An application has one vehicle, and one document of each kind.
@@ -42,8 +52,9 @@ There are none.
   Other spellings are refused.
 - An application date may be in the past, and is today in UTC by default. It can't be a day that
   hasn't begun anywhere. A birth date is from 1900 on, and before the application date.
-- Two applicants may be merged if they have the same birth date, and either a shared identity document,
-  or the same name and phone number with no identity document that differs. A merge can't be undone.
+- Where no ruling decides it, two applicants may be merged if they have the same birth date, and either
+  a shared identity document, or the same name and phone number with no identity document that differs.
+  A merge can't be undone.
 - A merge keeps a fact that only one of the two has, unless it's listed for the blank side. Then it's
   dropped, and its checks are reopened. If it's listed for both sides, the merge gets 409 `undecided`.
   `conflicts` only names facts that both have.
@@ -57,7 +68,8 @@ There are none.
   before this rule starts from the facts that its application had at the upgrade.
 - Any other fact that a clerk changes or clears is forgotten, as are those that only resolved
   rejections kept.
-- `is_same_person`, `agrees`, `conflicts` and whether two may be merged go by today's facts alone.
+- `agrees` and `conflicts` go by today's facts alone. So do `is_same_person` and whether two may be
+  merged, where no ruling decides it.
 - A merged application's id and token show the combined one, and a rejection or a new token for that
   id goes to the combined one. Other writes to it get 409.
 - A new token for an applicant ends all of their earlier ones.
