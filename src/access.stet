@@ -191,10 +191,10 @@ FormerClues is tables.Shared {
 }
 
 // Each is forgotten once all of the rejections that it was kept for are resolved.
-pub fn former_clues(employee: Employee) -> sql.Rows<FormerClues> {
+pub fn former_clues(reader: Reader) -> sql.Rows<FormerClues> {
   FormerClues.rows().read_only().where("""
     exists (
-      select 1 from {rejections(employee.reader)} rejected
+      select 1 from {rejections(reader)} rejected
       where rejected.id = any(former_clue.rejection_ids) and rejected.resolved_at is null)
     """)
 }

@@ -13,6 +13,7 @@ import ./application { Application, Approval, Rejection, is_approved, is_rejecte
 import ./checks { Check }
 import ./facts { Code, Fact, Facts }
 import ./identity
+import ./matches
 import ./merging { Choices }
 import ./terms { depends_on, is_recorded }
 
@@ -105,18 +106,31 @@ pub fn Dossier.replace_token(self, edit tx: Tx, clerk: Clerk) -> NewToken {
   token
 }
 
-// What a clerk's change did to the checks that counted before it.
-pub data Outcome { id: Int, version: Int, kept: List<Check>, reopened: List<Check> }
+// What a clerk's change did to the checks that counted before it, and the matches it left open.
+pub data Outcome {
+  id: Int,
+  version: Int,
+  kept: List<Check>,
+  reopened: List<Check>,
+  open_matches: Int,
+}
+
 pub Outcome is Json
 
-fn Outcome.new(id: Int, version: Int, earlier: [Application], now: Application) -> Outcome {
+fn Outcome.new(
+  id: Int,
+  version: Int,
+  earlier: [Application],
+  now: Application,
+  open_matches: Int,
+) -> Outcome {
   proved require every approval in now.approvals {
     earlier.any(each => each.approvals.has(approval))
   }
 
   claim result.describes(earlier, now)
 
-  Outcome { id, version, kept: now.passed(), reopened: now.reopened_since(earlier) }
+  Outcome { id, version, kept: now.passed(), reopened: now.reopened_since(earlier), open_matches }
 }
 
 // Each check that counted in one of `earlier` is in one of the two lists, and no other check is.
@@ -152,7 +166,7 @@ pub fn Dossier.change_facts(self, edit tx: Tx, clerk: Clerk, changed: Facts) -> 
 
   next = @application.with_facts(changed)
   version = @save(edit tx, clerk, next)
-  Outcome(@id, version, [@application], next)
+  Outcome(@id, version, [@application], next, @count_open_matches(edit tx, clerk.reader))
 }
 
 // Replaces both applications with their merge, which takes this one's id.
@@ -191,7 +205,14 @@ pub fn Dossier.absorb(
       merged_by = coalesce(merged_by, {clerk.id}), merged_at = coalesce(merged_at, now())
     where id = any({other.source_ids()})
     """)
-  Outcome(@id, version, [@application, other.application], merged)
+  open_matches = @count_open_matches(edit tx, clerk.reader)
+  Outcome(@id, version, [@application, other.application], merged, open_matches)
+}
+
+// This goes by what's stored, so call it once all of a change has been saved.
+fn Dossier.count_open_matches(self, edit tx: Tx, reader: Reader) -> Int {
+  clues = matches.clues_of(edit tx, reader, @id)
+  matches.count_open(edit tx, reader, @id, clues)
 }
 
 // Returns the new approval's id.

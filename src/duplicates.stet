@@ -10,6 +10,7 @@ import ./api { Paging }
 import ./dossiers { Dossier, Outcome }
 import ./facts { Fact, Facts }
 import ./identity
+import ./matches
 import ./merging { Choices }
 
 pub fn add_routes(edit router: http.Router<Text>) {
@@ -17,7 +18,13 @@ pub fn add_routes(edit router: http.Router<Text>) {
   router.change("POST /applications/:id/merge", merge)
 }
 
-data Candidate is Row { id: Int, version: Int, facts: json.AsText<Facts>, has_rejection: Bool }
+data Candidate is Row {
+  id: Int,
+  version: Int,
+  facts: json.AsText<Facts>,
+  is_match: Bool,
+  has_rejection: Bool,
+}
 
 data Duplicate is Json {
   id: Int,
@@ -26,41 +33,20 @@ data Duplicate is Json {
   agrees: List<Fact>,
   conflicts: List<Fact>,
   has_rejection: Bool,
+  phone_only: Bool,
 }
 
 fn list_duplicates(employee: Employee, edit tx: Tx, id: Int, paging: Paging) -> Page<Duplicate> {
   this = dossiers.load(edit tx, employee.reader, id)
   known = this.application.facts
-  applications = access.applications(employee.reader)
-  former_clues = access.former_clues(employee)
+  clues = matches.clues_of(edit tx, employee.reader, this.id)
 
-  // Both sides go by the clues of all their sources, so that a merge hides no duplicate, and by
-  // their former clues, so that a change of facts hides no rejection.
-  source_ids = this.source_ids()
-  clues = tx.all<Text>("""
-    select unnest(clues) from {applications} where id = any({source_ids})
-    union select clue from {former_clues} where application_id = any({source_ids})
-    """)
-
-  // Without `array` and `offset 0`, Postgres reads the whole table, and not just its indexes. It
-  // would also do that for a long list of clues, so each is looked up by itself.
+  // Without `offset 0`, Postgres may read the whole table.
   candidates: sql.Rows<Candidate> = """
-    select other.id, other.version, other.facts, exists (
-      select 1 from {applications} source
-      join {access.rejections(employee.reader)} rejected on rejected.application_id = source.id
-      where (source.id = other.id or source.merged_into = other.id) and rejected.resolved_at is null
-    ) as has_rejection
-    from {applications} other
-    where other.id <> {this.id} and other.id = any(array(
-      select coalesce(alike.merged_into, alike.id)
-      from unnest((select {clues}::text[])) wanted (clue), lateral (
-        select id, merged_into from {applications} where clues @> array[wanted.clue]
-        union all
-        select source.id, source.merged_into from {former_clues} former
-        join {applications} source on source.id = former.application_id
-        where former.clue = wanted.clue
-        offset 0) alike))
-    offset 0
+    select alike.*, other.* from {matches.duplicates(employee.reader, this.id, clues)} alike,
+      lateral (
+        select stored.version, stored.facts from {access.applications(employee.reader)} stored
+        where stored.id = alike.id offset 0) other
     """
   found = tx.page<Candidate>(candidates, "id", paging.page())
   Page { items: found.items.map(candidate => candidate.compared_with(known)), next: found.next }
@@ -74,6 +60,7 @@ fn Candidate.compared_with(self, known: Facts) -> Duplicate {
     agrees: Fact.all.filter(fact => known.agrees(@facts.value, fact)),
     conflicts: merging.conflicts(known, @facts.value),
     has_rejection: @has_rejection,
+    phone_only: not @is_match,
   }
 }
 

@@ -42,7 +42,7 @@ pub fn clues(known: Facts) -> List<Text> {
   }
 
   var found: List<Text> = [birth_clue(known.birth_date, known.name.key)]
-  if known.phone is some(phone) { found.push("phone {phone}") }
+  if known.phone is some(phone) { found.push("{phone_prefix}{phone}") }
   for document in identity_documents {
     if known.value(document) is some(:document(issuer, number)) {
       found.push(document_clue(document, issuer, number))
@@ -51,6 +51,10 @@ pub fn clues(known: Facts) -> List<Text> {
 
   found
 }
+
+pub const phone_prefix: Str = "phone "
+
+pub fn is_phone_clue(clue: Str) -> Bool { clue.starts_with(phone_prefix) }
 
 fn birth_clue(born: Date, name: Str) -> Text { "born {born} {name}" }
 

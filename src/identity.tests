@@ -30,3 +30,9 @@ test "any two that may be merged share a clue" (same: List<Fact>) {
   other = ann_with_other(Fact.all.filter(fact => not same.has(fact)).map(fact => fact.name))
   if is_same_person(ann(), other) { expect clues(ann()).any(clue => clues(other).has(clue)) }
 }
+
+test "only a phone makes a phone's clue, whatever the other facts say" {
+  passport = facts.Document { issuer: words("phone +351910000001"), number: "PHONE" }
+  known = Facts { ..ann(), name: passport.issuer, passport }
+  expect clues(known).filter(clue => is_phone_clue(clue)) == ["phone +351910000001"]
+}

@@ -7,10 +7,12 @@ import server/db { Page, Tx }
 import server/http { Created }
 import server/verbs { Verbs }
 import ./access { Clerk, Employee }
-import ./api { Added, Paging }
+import ./api { Paging }
 import ./checklist { Checklist }
 import ./dossiers { Outcome, Source }
 import ./facts { Code, Fact, Facts }
+import ./identity
+import ./matches
 import ./places
 
 pub fn add_routes(edit router: http.Router<Text>) {
@@ -23,7 +25,9 @@ pub fn add_routes(edit router: http.Router<Text>) {
 // `applied_on` is for a form that's typed in later. It's today in UTC if it's left out.
 data NewApplication is Json { center: Code, applied_on: Date?, facts: Facts }
 
-fn add_application(clerk: Clerk, edit tx: Tx, new: NewApplication) -> Created<Added> {
+data Recorded is Json { id: Int, open_matches: Int }
+
+fn add_application(clerk: Clerk, edit tx: Tx, new: NewApplication) -> Created<Recorded> {
   now = Clock.now()
   applied_on = new.applied_on else time.date(now)
 
@@ -31,7 +35,11 @@ fn add_application(clerk: Clerk, edit tx: Tx, new: NewApplication) -> Created<Ad
   error.check(applied_on <= time.date(now + 14h), "applied_on is in the future", code: "bad_date")
   places.check_center(edit tx, new.center)
   check_facts(edit tx, new.facts, applied_on)
-  Created(Added { id: dossiers.add(edit tx, clerk, new.center, applied_on, new.facts) })
+  id = dossiers.add(edit tx, clerk, new.center, applied_on, new.facts)
+
+  // Reading its clues back by id would conflict with every other clerk who is recording one.
+  open_matches = matches.count_open(edit tx, clerk.reader, id, identity.clues(new.facts))
+  Created(Recorded { id, open_matches })
 }
 
 fn check_facts(edit tx: Tx, known: Facts, applied_on: Date) {

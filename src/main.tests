@@ -720,6 +720,28 @@ test "a rejection that a merge brings in keeps no fact that the other had lost b
   })
 }
 
+// ## Matches
+
+test "a clerk is told how many applications match, and a shared phone isn't a match" {
+  with_server(() => {
+    office = open_office()
+    housemate = office.record(Facts { ..bo(), phone: ann().phone })
+    replies = List.filled_by(3, _ => office.clerk.post("/applications", form(ann())))
+    expect replies.map(reply => reply.int_at("open_matches")) == [0, 1, 2]
+
+    ids = replies.map(reply => reply.int_at("id"))
+    expect office.merge(ids[0], ids[1]).int_at("open_matches") == 1
+    expect office.change(ids[2], `{}`).int_at("open_matches") == 1
+    expect office.duplicate_ids(ids[2]) == [housemate, ids[0]]
+    listed = office.duplicates(ids[2])
+    expect listed.json_at("items.0.phone_only") == "true"
+    expect listed.json_at("items.1.phone_only") == "false"
+
+    expect office.change(housemate, `{"name":"Ann Lee"}`).int_at("open_matches") == 0
+    expect office.change(housemate, `{"birth_date":"1990-05-17"}`).int_at("open_matches") == 2
+  })
+}
+
 // ## Applicants
 
 test "an applicant sees their own checklist, by either token after a merge" {

@@ -147,11 +147,23 @@ fn Form.remember_details(edit self) {
   for edit rejection in @rejections { rejection.known_as.push_unique(@details) }
 }
 
-fn look_alike(ours: Details, theirs: Details) -> Bool {
-  same = ours.keys().filter(detail => ours.get(detail) == theirs.get(detail))
-  same.has(:phone)
-    or same.any(detail => identity_documents.has(detail))
-    or (same.has(:name) and same.has(:birth_date))
+// The details that are the same, for each pairing of what the two are known as.
+fn Form.overlaps(self, other: Form) -> List<List<Detail>> {
+  if other.id == @id { return [] }
+  @known_as().flat_map(ours => other.known_as().map(theirs => {
+    ours.keys().filter(detail => ours.get(detail) == theirs.get(detail))
+  }))
+}
+
+fn Form.is_match(self, other: Form) -> Bool {
+  @overlaps(other).any(same => {
+    same.any(detail => identity_documents.has(detail))
+      or (same.has(:name) and same.has(:birth_date))
+  })
+}
+
+fn Form.is_duplicate(self, other: Form) -> Bool {
+  @is_match(other) or @overlaps(other).any(same => same.has(:phone))
 }
 
 fn Form.is_same_person(self, other: Form) -> Bool {
@@ -176,19 +188,21 @@ fn Form.expect_outcome(self, reply: Reply, passed_before: Set<Review>) {
   expect reply.json_at("reopened") == json.encode(in_order(passed_before.difference(@passed)))
 }
 
-fn Form.set(edit self, office: Office, detail: Detail, to: Pick?, is_retyped: Bool) {
+// Returns the reply, unless the change was refused.
+fn Form.set(edit self, office: Office, detail: Detail, to: Pick?, is_retyped: Bool) -> Reply? {
   value = if to is some(pick) { detail.json(pick) } else { "null" }
   typed: Text = if is_retyped { retype(value) } else { value }
   reply = office.change(@id, "\{\"{detail.name}\":{typed}}")
   if to is none and detail is :name | :birth_date | :city {
     expect reply.status() == 400
-    return
+    return none
   }
 
   before = copy @passed
   @change(detail, to)
   @remember_details()
   @expect_outcome(reply, before)
+  reply
 }
 
 fn Form.approve(edit self, office: Office, reviews: [Review]) {
@@ -226,14 +240,14 @@ fn Form.resolve(edit self, office: Office, is_first: Bool) {
   expect office.resolve(resolved.id).status() == 204
 }
 
-// Returns whether they were merged.
+// Returns the reply, unless the merge was refused.
 fn Form.absorb(
   edit self,
   office: Office,
   take other: Form,
   from_this: [Detail],
   from_other: [Detail],
-) -> Bool {
+) -> Reply? {
   request = json.object()
     .put("version", office.show(@id).int_at("version"))
     .put("other", other.id)
@@ -243,7 +257,7 @@ fn Form.absorb(
   reply = office.clerk.post("/applications/{@id}/merge", request.finish())
   if not @is_same_person(other) {
     expect reply.text_at("code") == "not_same_person"
-    return false
+    return none
   }
 
   undecided = Detail.all.filter(detail => match (from_this.has(detail), from_other.has(detail)) {
@@ -254,7 +268,7 @@ fn Form.absorb(
 
   if undecided.first() is some(detail) {
     expect reply.text_at("code") == "undecided" and reply.text_at("field") == detail.name
-    return false
+    return none
   }
 
   before = @passed.union(other.passed)
@@ -272,7 +286,7 @@ fn Form.absorb(
   @remember_details()
   @passed = Set.of(@passed.union(other.passed).keys().filter(review => not @is_rejected(review)))
   @expect_outcome(reply, before)
-  true
+  reply
 }
 
 // ## Histories
@@ -391,13 +405,17 @@ pub fn Model.apply(edit self, office: Office, action: Action) {
   match action {
     :set(slot, detail, to, is_retyped) => {
       home = @homes[slot]
-      if @forms[home].rejections.is_empty() {
-        return @forms[home].set(office, detail, to, is_retyped)
+      listed = if @forms[home].rejections.is_empty() {
+        none
+      } else {
+        some(@shown_duplicates(office))
       }
 
-      listed = @shown_duplicates(office)
-      @forms[home].set(office, detail, to, is_retyped)
-      @expect_still_shown(office, listed)
+      reply = @forms[home].set(office, detail, to, is_retyped)
+      if listed is some(before) { @expect_still_shown(office, before) }
+      if reply is some(changed) {
+        expect changed.int_at("open_matches") == @open_matches(home).size
+      }
     }
     :approve(slot, review) => @forms[@homes[slot]].approve(office, [review])
     :approve_all(slot) => @forms[@homes[slot]].approve(office, Review.all)
@@ -409,12 +427,19 @@ pub fn Model.apply(edit self, office: Office, action: Action) {
       other = copy @forms[gone]
       (from_this, from_other) = listing.lists(@forms[kept], other)
       listed = @shown_duplicates(office)
-      if @forms[kept].absorb(office, other, from_this, from_other) {
+      if @forms[kept].absorb(office, other, from_this, from_other) is some(reply) {
         @homes = @homes.map(home => if home == gone { kept } else { home })
+        expect reply.int_at("open_matches") == @open_matches(kept).size
         @expect_still_shown(office, listed)
       }
     }
   }
+}
+
+fn Model.unmerged(self) -> List<Slot> { Set.of(@homes).keys().sorted() }
+
+fn Model.open_matches(self, home: Slot) -> List<Slot> {
+  @unmerged().filter(other => @forms[home].is_match(@forms[other]))
 }
 
 fn Model.shown_duplicates(self, office: Office) -> List<List<ShownDuplicate>> {
@@ -458,10 +483,9 @@ pub fn Model.compare(self, office: Office) {
 }
 
 pub fn Model.compare_duplicates(self, office: Office) {
-  unmerged = Set.of(@homes).keys().sorted()
   for slot, home in @homes {
     expect @forms[slot].shown_duplicates(office)
-      == unmerged.filter_map(other => @forms[home].duplicate(@forms[other]))
+      == @unmerged().filter_map(other => @forms[home].duplicate(@forms[other]))
   }
 }
 
@@ -490,6 +514,7 @@ data ShownDuplicate is Json {
   agrees: List<Detail>,
   conflicts: List<Detail>,
   has_rejection: Bool,
+  phone_only: Bool,
 }
 
 fn Form.shown_duplicates(self, office: Office) -> List<ShownDuplicate> {
@@ -498,14 +523,14 @@ fn Form.shown_duplicates(self, office: Office) -> List<ShownDuplicate> {
 }
 
 fn Form.duplicate(self, other: Form) -> ShownDuplicate? {
-  is_listed = @known_as().any(ours => other.known_as().any(theirs => look_alike(ours, theirs)))
-  if other.id == @id or not is_listed { return none }
+  if not @is_duplicate(other) { return none }
   ShownDuplicate {
     id: other.id,
     is_same_person: @is_same_person(other),
     agrees: Detail.all.filter(detail => @agrees(other, detail)),
     conflicts: Detail.all.filter(detail => @conflicts(other, detail)),
     has_rejection: not other.rejections.is_empty(),
+    phone_only: not @is_match(other),
   }
 }
 

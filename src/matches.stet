@@ -1,0 +1,58 @@
+// Finds the applications that share a clue. Those are duplicates, and they match unless all that
+// they share is a phone. None of this is stored, so it follows every change at once.
+import sql { Row }
+import server/db { Tx }
+import server/row
+import ./access { Reader }
+import ./identity
+
+// An application goes by the clues of all its sources, so that a merge hides no duplicate, and by
+// their former clues, so that a change of facts hides no rejection.
+pub fn clues_of(edit tx: Tx, reader: Reader, id: Int) -> List<Text> {
+  sources = access.applications(reader).where("id = {id} or merged_into = {id}")
+  tx.all<Text>("""
+    select unnest(clues) from {sources}
+    union
+    select clue from {access.former_clues(reader)}
+    where application_id = any(array(select source.id from {sources} source))
+    """)
+}
+
+pub data Alike { id: Int, is_match: Bool, has_rejection: Bool }
+pub Alike is Row
+
+// The duplicates of the unmerged application `id`, which has these clues.
+pub fn duplicates(reader: Reader, id: Int, clues: [Text]) -> sql.Rows<Alike> {
+  applications = access.applications(reader)
+
+  // Without `offset 0`, Postgres reads the whole table, and not just its indexes. It would also do
+  // that for a long list of clues, so each is looked up by itself.
+  """
+    select other.id, other.is_match, exists (
+      select 1 from {applications} source
+      join {access.rejections(reader)} rejected on rejected.application_id = source.id
+      where (source.id = other.id or source.merged_into = other.id) and rejected.resolved_at is null
+    ) as has_rejection
+    from (
+      select coalesce(alike.merged_into, alike.id) as id,
+        bool_or(not starts_with(wanted.clue, {identity.phone_prefix})) is true as is_match
+      from unnest((select {clues}::text[])) wanted (clue), lateral (
+        select id, merged_into from {applications} where clues @> array[wanted.clue]
+        union all
+        select source.id, source.merged_into from {access.former_clues(reader)} former
+        join {applications} source on source.id = former.application_id
+        where former.clue = wanted.clue
+        offset 0) alike
+      group by 1) other
+    where other.id <> {id}
+    """
+}
+
+// Phones aren't even looked up, since a center's own may be on any number of applications.
+fn open_matches(reader: Reader, id: Int, clues: [Text]) -> sql.Rows<Alike> {
+  duplicates(reader, id, clues.filter(clue => not identity.is_phone_clue(clue)))
+}
+
+pub fn count_open(edit tx: Tx, reader: Reader, id: Int, clues: [Text]) -> Int {
+  row.required(tx.one<Int>("select count(*) from {open_matches(reader, id, clues)} other"))
+}
