@@ -22,6 +22,9 @@ pub type Admin = http.Staff<Text>
 // Permission to read every application, or `only` one and those that it's combined with.
 pub check Reader { only: Int? }
 
+// An applicant's hold depends on applications that they can't read. package.stet says who may ask.
+pub fn reader_for_holds() -> Reader { Reader { only: none } }
+
 // Anyone who works here, and so may read every center's applications.
 pub check Employee { pub reader: Reader }
 

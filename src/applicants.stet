@@ -7,6 +7,7 @@ import server/verbs { Verbs }
 import ./access { Applicant, Clerk }
 import ./checklist { Checklist }
 import ./dossiers
+import ./matches
 import ./places
 
 pub fn add_routes(edit router: http.Router<Text>) {
@@ -30,16 +31,20 @@ fn show_checklist(applicant: Applicant, edit tx: Tx) -> OwnChecklist {
       result.id == own.id
         and result.applied_on == own.application.applied_on
         and result.checklist.rejections == own.application.rejections
-        and places.checklist_for(applied: own.application) returned result.checklist
+        and any matches.is_held(_, _, held_id) returned held {
+          held_id == own.id
+            and places.checklist_for(_, own.application, held) returned result.checklist
+        }
     }
   }
 
   dossier = dossiers.load(edit tx, applicant.reader, applicant.application_id)
   applied = dossier.application
+  is_held = matches.is_held(edit tx, applicant.reader, dossier.id)
   OwnChecklist {
     id: dossier.id,
     applied_on: applied.applied_on,
     city: applied.facts.city,
-    checklist: places.checklist_for(edit tx, applied),
+    checklist: places.checklist_for(edit tx, applied, is_held),
   }
 }

@@ -13,7 +13,7 @@ pub type Alternatives = List<Check> where 1 <= it.size <= Check.all.size, "must 
 pub data Requirement { name: Label, any_of: Alternatives, vehicles: List<VehicleKind> = [] }
 pub Requirement is Json
 
-pub type Status = incomplete | rejected | ready
+pub type Status = incomplete | rejected | on_hold | ready
 
 // `missing` is what a clerk has to record before the check can be approved.
 pub data Step { check: Check, missing: List<Fact> }
@@ -29,7 +29,11 @@ pub data Checklist {
 
 pub Checklist is Json
 
-pub fn Checklist.new(applied: Application, requirements: [Requirement]) -> Checklist {
+pub fn Checklist.new(
+  applied: Application,
+  requirements: [Requirement],
+  is_held: Bool,
+) -> Checklist {
   // The list is enough, and no shorter one is.
   claim is_enough(result.remaining.map(step => step.check), applied, requirements)
   claim every other: List<Check> {
@@ -48,11 +52,10 @@ pub fn Checklist.new(applied: Application, requirements: [Requirement]) -> Check
   claim result.rejections == applied.rejections
   claim (result.status == :rejected) == (applied.rejections.size > 0)
 
-  // Nobody is called ready on a stale check, and nobody who has finished is kept waiting.
-  claim (result.status == :ready)
-    == (applied.rejections.is_empty()
-      and applied.facts.vehicle is not none
-      and is_enough([], applied, requirements))
+  // Nobody is called ready on a stale check or while they're held, and only a hold keeps someone
+  // who has finished waiting.
+  claim (result.status == :ready) == (is_finished(applied, requirements) and not is_held)
+  claim (result.status == :on_hold) == (is_finished(applied, requirements) and is_held)
 
   claim result.needs_vehicle == (applied.facts.vehicle is none)
 
@@ -84,6 +87,8 @@ pub fn Checklist.new(applied: Application, requirements: [Requirement]) -> Check
     :rejected
   } else if needs_vehicle or not unmet.is_empty() {
     :incomplete
+  } else if is_held {
+    :on_hold
   } else {
     :ready
   }
@@ -106,6 +111,12 @@ fn Requirement.is_unmet(self, applied: Application) -> Bool {
 
 fn Requirement.applies_to(self, known: Facts) -> Bool {
   @vehicles.is_empty() or (known.vehicle is some(vehicle) and @vehicles.has(vehicle.kind))
+}
+
+spec fn is_finished(applied: Application, requirements: [Requirement]) -> Bool {
+  applied.rejections.is_empty()
+    and applied.facts.vehicle is not none
+    and is_enough([], applied, requirements)
 }
 
 // Whether passing `more` checks would meet every requirement for this applicant's vehicle.

@@ -82,6 +82,7 @@ data View is Json {
   applied_on: Date,
   sources: List<Source>,
   facts: Facts,
+  is_held: Bool,
   checklist: Checklist,
 }
 
@@ -93,19 +94,22 @@ fn show_application(employee: Employee, edit tx: Tx, id: Int) -> View {
         and result.version == found.version
         and result.facts == found.application.facts
         and result.applied_on == found.application.applied_on
-        and places.checklist_for(applied: found.application) returned result.checklist
+        and matches.is_held(id: found.id) returned result.is_held
+        and places.checklist_for(_, found.application, result.is_held) returned result.checklist
     }
   }
 
   dossier = dossiers.load(edit tx, employee.reader, id)
   applied = dossier.application
+  is_held = matches.is_held(edit tx, employee.reader, dossier.id)
   View {
     id: dossier.id,
     version: dossier.version,
     applied_on: applied.applied_on,
     sources: dossier.sources,
     facts: applied.facts,
-    checklist: places.checklist_for(edit tx, applied),
+    is_held,
+    checklist: places.checklist_for(edit tx, applied, is_held),
   }
 }
 

@@ -13,6 +13,7 @@ import ./facts { Fact, Facts }
 import ./model { Action, Model }
 import ./samples { ann, ann_with_other, bare_ann, bo, date, van_driver }
 import ./scenes { Office, add_places, admin, form, hire, open_office, put_city }
+import ./identity
 
 with scenarios
 with Keys, KeyChecks = scenes.server_keys()
@@ -742,6 +743,78 @@ test "a clerk is told how many applications match, and a shared phone isn't a ma
   })
 }
 
+// ## Holds
+
+test "someone who begins again is on hold until their rejection is resolved" {
+  with_server(() => {
+    office = open_office()
+    first = office.clerk.post("/applications", form(van_driver()))
+    a = first.int_at("id")
+    rejection = office.reject(a, "background").int_at("id")
+    second = office.clerk.post("/applications", form(van_driver()))
+    b = second.int_at("id")
+    expect first.int_at("open_matches") == 0 and second.int_at("open_matches") == 1
+    expect office.status(b) == "incomplete" and office.is_held(b)
+    expect office.status(a) == "rejected" and not office.is_held(a)
+
+    office.finish(b)
+    applicant = office.applicant(b)
+    for seen in [office.show(b), applicant.get("/checklist")] {
+      expect seen.text_at("checklist.status") == "on_hold"
+      expect seen.json_at("checklist.remaining") == "[]"
+      expect seen.json_at("checklist.rejections") == "[]"
+    }
+
+    expect office.resolve(rejection).status() == 204
+    expect applicant.get("/checklist").text_at("checklist.status") == "ready"
+    expect office.status(b) == "ready" and not office.is_held(b)
+  })
+}
+
+test "merging a held application with the rejected one turns its hold into the rejection" {
+  with_server(() => {
+    office = open_office()
+    (a, b) = record_held(office, van_driver())
+    merged = office.merge(b, a)
+    expect merged.json_at("kept") == `["passport"]` and merged.int_at("open_matches") == 0
+    expect merged.json_at("reopened") == `["background"]`
+    expect office.status(b) == "rejected" and not office.is_held(b)
+  })
+}
+
+// Returns Ann's application, whose background is rejected, and a finished one with these facts.
+fn record_held(office: Office, known: Facts) -> (Int, Int) {
+  rejected = office.record(van_driver())
+  expect office.reject(rejected, "background").status() == 201
+  held = office.record(known)
+  office.finish(held)
+  expect office.status(held) == "on_hold"
+  (rejected, held)
+}
+
+test "applications that were stored before there were holds are held at once" {
+  (known, clues) = (van_driver(), identity.clues(van_driver()))
+  expect clues == ["born 1990-05-17 ann lee", "passport P1 pt"]
+  rows: [Sql] = [
+    stored_application(known, clues),
+    stored_application(known, clues),
+    """
+      insert into rejection (application_id, kind, reason, rejected_by)
+      values (1, 'background', 'No', 1)
+      """,
+    """
+      insert into approval (application_id, kind, seen, approved_by)
+      select id, unnest(array['passport', 'background']), facts, 1 from application where id = 2
+      """,
+  ]
+
+  before_rulings = 21
+  with_upgraded_server(before_rulings, rows, () => {
+    office = open_office()
+    expect office.status(2) == "on_hold"
+  })
+}
+
 // ## Applicants
 
 test "an applicant sees their own checklist, by either token after a merge" {
@@ -843,6 +916,23 @@ test "an applicant can't tell what happens to anyone else's application" {
     })
 
     for outsider in [twin, anonymous()] { _ = outsider.post("/applications/{id}/merge", request) }
+  })
+}
+
+test "an applicant who is on hold can't tell anything more about the other application" {
+  set_time_limit(5m)
+  two_worlds.run(with_server, worlds => {
+    office = open_office()
+    (rejected, held) = record_held(office, van_driver())
+    applicant = office.applicant(held)
+    request = office.merge_request(held, rejected)
+    _ = worlds.secretly(owner: office.clerk, outsiders: [applicant], () => {
+      expect office.reject(rejected, "passport").status() == 201
+      expect office.change_passport(rejected, "P9").status() == 200
+      office.clerk.post("/applications", form(van_driver()))
+    })
+
+    _ = applicant.post("/applications/{held}/merge", request)
   })
 }
 

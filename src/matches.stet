@@ -56,3 +56,12 @@ fn open_matches(reader: Reader, id: Int, clues: [Text]) -> sql.Rows<Alike> {
 pub fn count_open(edit tx: Tx, reader: Reader, id: Int, clues: [Text]) -> Int {
   row.required(tx.one<Int>("select count(*) from {open_matches(reader, id, clues)} other"))
 }
+
+// This is all that an applicant may learn about other applications. Their own `reader` finds the
+// clues, so they can't ask it about anyone else.
+pub fn is_held(edit tx: Tx, reader: Reader, id: Int) -> Bool {
+  others = open_matches(access.reader_for_holds(), id, clues_of(edit tx, reader, id))
+  row.required(
+    tx.one<Bool>("select exists (select 1 from {others} other where other.has_rejection)")
+  )
+}

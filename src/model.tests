@@ -442,6 +442,10 @@ fn Model.open_matches(self, home: Slot) -> List<Slot> {
   @unmerged().filter(other => @forms[home].is_match(@forms[other]))
 }
 
+fn Model.is_held(self, home: Slot) -> Bool {
+  @open_matches(home).any(other => not @forms[other].rejections.is_empty())
+}
+
 fn Model.shown_duplicates(self, office: Office) -> List<List<ShownDuplicate>> {
   @forms.map(form => form.shown_duplicates(office))
 }
@@ -470,13 +474,16 @@ pub fn Model.compare(self, office: Office) {
     (shown, form) = (office.show(@forms[slot].id), @forms[home])
     expect shown.int_at("id") == form.id and shown.text_at("applied_on") == form.day
     form.compare_facts(shown)
-    form.compare_checklist(json.decode_strict<ShownChecklist>(shown.json_at("checklist")))
+    form.compare_checklist(
+      json.decode_strict<ShownChecklist>(shown.json_at("checklist")),
+      @is_held(home),
+    )
 
     // The applicant sees the same checklist, and no personal detail.
     own = json.decode_strict<OwnChecklist>(@applicants[slot].get("/checklist").body)
     expect own.id == form.id and own.applied_on == form.day
     expect json.encode(own.city) == Detail.city.json(form.details[:city])
-    form.compare_checklist(own.checklist)
+    form.compare_checklist(own.checklist, @is_held(home))
 
     if slot == home { form.compare_approvals(office) }
   }
@@ -484,6 +491,7 @@ pub fn Model.compare(self, office: Office) {
 
 pub fn Model.compare_duplicates(self, office: Office) {
   for slot, home in @homes {
+    expect office.is_held(@forms[slot].id) == @is_held(home)
     expect @forms[slot].shown_duplicates(office)
       == @unmerged().filter_map(other => @forms[home].duplicate(@forms[other]))
   }
@@ -553,7 +561,7 @@ data ShownChecklist is Json {
   rejections: List<ShownRejection>,
 }
 
-fn Form.compare_checklist(self, shown: ShownChecklist) {
+fn Form.compare_checklist(self, shown: ShownChecklist, is_held: Bool) {
   expect shown.passed == in_order(@passed)
   expect shown.rejections.map(each => (each.id, each.check))
     == @rejections.map(each => (each.id, each.review)).sorted_by(each => each.0)
@@ -565,8 +573,9 @@ fn Form.compare_checklist(self, shown: ShownChecklist) {
   for step in shown.remaining { expect Set.of(step.missing) == Set.of(@missing(step.check)) }
 
   expect (shown.status == "rejected") == not @rejections.is_empty()
-  expect (shown.status == "ready")
-    == (@rejections.is_empty() and unmet.is_empty() and @details.has(:vehicle))
+  is_finished = @rejections.is_empty() and unmet.is_empty() and @details.has(:vehicle)
+  expect (shown.status == "ready") == (is_finished and not is_held)
+  expect (shown.status == "on_hold") == (is_finished and is_held)
 }
 
 fn Form.unmet(self) -> List<Need> {

@@ -65,17 +65,17 @@ pub fn check_city(edit tx: Tx, code: Code) {
   error.check(found is not none, "there's no such city", code: "unknown_city")
 }
 
-pub fn checklist_for(edit tx: Tx, applied: Application) -> Checklist {
+pub fn checklist_for(edit tx: Tx, applied: Application, is_held: Bool) -> Checklist {
   // It's under the requirements of the city that the applicant has chosen.
   claim if succeeds {
     any find_city(_, code) returned found {
       code == applied.facts.city
-        and Checklist.new(applied, found.requirements.value) returned result
+        and Checklist.new(applied, found.requirements.value, is_held) returned result
     }
   }
 
   city = find_city(edit tx, applied.facts.city)
-  Checklist(applied, city.requirements.value)
+  Checklist(applied, city.requirements.value, is_held)
 }
 
 fn find_city(edit tx: Tx, code: Code) -> City {

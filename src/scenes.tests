@@ -75,6 +75,8 @@ pub fn Office.passed(self, id: Int) -> Text { @show(id).json_at("checklist.passe
 
 pub fn Office.status(self, id: Int) -> Text { @show(id).text_at("checklist.status") }
 
+pub fn Office.is_held(self, id: Int) -> Bool { json.decode<Bool>(@show(id).json_at("is_held")) }
+
 pub fn Office.approve(self, id: Int, check: Str, version: Int) -> Reply {
   body = json.object().put("check", check).put("version", version).finish()
   @reviewer.post("/applications/{id}/approvals", body)
@@ -84,6 +86,9 @@ pub fn Office.pass(self, id: Int, checks: [Str]) {
   version = @show(id).int_at("version")
   for check in checks { expect @approve(id, check, version).status() == 201 }
 }
+
+// Approves all that Porto asks for.
+pub fn Office.finish(self, id: Int) { @pass(id, ["passport", "background"]) }
 
 pub fn Office.reject(self, id: Int, check: Str) -> Reply {
   body = json.object().put("check", check).put("reason", "It looks forged").finish()
