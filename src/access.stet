@@ -205,3 +205,26 @@ pub fn former_clues(reader: Reader) -> sql.Rows<FormerClues> {
 pub fn former_clues_to_add(_: Clerk) -> sql.Writable<FormerClues, sql.Everyone> {
   FormerClues.rows()
 }
+
+pub type Rulings {}
+
+Rulings is tables.Shared {
+  name = "ruling"
+  fixed = ["application_id", "other", "verdict", "reason"]
+}
+
+// Each names a second application, so an applicant reads none.
+pub fn rulings(reader: Reader) -> sql.Rows<Rulings> {
+  rows = Rulings.rows().read_only()
+  if reader.only is none { rows } else { rows.where("false") }
+}
+
+pub fn rulings_to_change(_: Reviewer) -> sql.Writable<Rulings, sql.Everyone> { Rulings.rows() }
+
+// This is all that a clerk's change can do to a ruling.
+pub fn end_rulings(edit tx: Tx, _: Clerk, id: Int) {
+  tx.execute("""
+    update {Rulings.rows()} set ended_at = now()
+    where (application_id = {id} or other = {id}) and ended_at is null
+    """)
+}

@@ -167,5 +167,28 @@ pub Migrations is db.Schema {
         where clue ~ '[\\u2018\\u2019\\u02bc]'
         """,
     ),
+    // A ruling stands until it has an `ended_at`. An older build would change facts without ending
+    // it, so that mustn't start.
+    db.step(
+      "create_ruling",
+      """
+        create table ruling (
+          id bigserial primary key,
+          application_id bigint not null references application,
+          other bigint not null references application check (other <> application_id),
+          verdict text not null check (verdict in ('same', 'different')),
+          reason text not null,
+          ruled_by bigint not null references account,
+          ruled_at timestamptz not null default now(),
+          ended_at timestamptz);
+        create index ruling_by_application on ruling (application_id, other);
+        create index ruling_by_other on ruling (other);
+        create unique index one_standing_ruling
+          on ruling (least(application_id, other), greatest(application_id, other))
+          where ended_at is null
+        """,
+    ).block_rollback(),
+    db_rules.on_update("ended_for_good", "ruling", "old.ended_at is null"),
+    db_rules.on_delete("ruling_is_kept", "ruling", "false"),
   ]
 }

@@ -1,5 +1,5 @@
-// Loads and saves applications. Every approval is saved here, and so is every change of facts,
-// merge and rejection, together with the approvals that it reopens.
+// Loads and saves applications. Every approval and ruling is saved here, and so is every change of
+// facts, merge and rejection, together with the approvals and rulings that it ends.
 import error
 import json { Json }
 import sql { Row }
@@ -12,7 +12,7 @@ import ./access { Clerk, Reader, Reviewer }
 import ./application { Application, Approval, Rejection, is_approved, is_rejected, is_unchanged }
 import ./checks { Check }
 import ./facts { Code, Fact, Facts }
-import ./identity
+import ./identity { Verdict, is_same_identity }
 import ./matches
 import ./merging { Choices }
 import ./terms { depends_on, is_recorded }
@@ -190,6 +190,11 @@ pub fn Dossier.absorb(
     }
   }
 
+  // No ruling on either outlasts it.
+  claim if succeeds {
+    access.end_rulings(id: @id) returned _ and access.end_rulings(id: other.id) returned _
+  }
+
   merged = merging.merge(@application, other.application, choices)
   applications = access.applications_to_change(clerk)
 
@@ -199,6 +204,8 @@ pub fn Dossier.absorb(
 
   version = @save(edit tx, clerk, merged)
   other.reopen_all_but(edit tx, clerk.reader, merged)
+  access.end_rulings(edit tx, clerk, @id)
+  access.end_rulings(edit tx, clerk, other.id)
   tx.must_change("""
     update {applications}
     set merged_into = {@id},
@@ -251,12 +258,40 @@ pub fn Dossier.reject(self, edit tx: Tx, reviewer: Reviewer, check: Check, reaso
   id
 }
 
+// Ends any ruling that stands between the two, and returns the new one's id.
+pub fn Dossier.rule(
+  self,
+  edit tx: Tx,
+  reviewer: Reviewer,
+  other: Dossier,
+  verdict: Verdict,
+  reason: Str,
+) -> Int {
+  rulings = access.rulings_to_change(reviewer)
+  tx.execute("""
+    update {rulings} set ended_at = now()
+    where (application_id, other) in (({@id}, {other.id}), ({other.id}, {@id})) and ended_at is null
+    """)
+  row.required(tx.execute_one<Int>("""
+    insert into {rulings} (application_id, other, verdict, reason, ruled_by)
+    values ({@id}, {other.id}, {verdict}, {reason}, {reviewer.id})
+    returning id
+    """))
+}
+
 // Replaces the dossier's application with `next`, and returns its version.
 fn Dossier.save(self, edit tx: Tx, clerk: Clerk, next: Application) -> Int {
   claim if succeeds { has_kept_only(self, next) }
 
   // So a decision that was made about the earlier facts is refused.
   claim if succeeds and next.facts != @application.facts { result > @version }
+
+  // Its rulings end just if a fact that their reviewers went by has changed.
+  claim if succeeds and not is_same_identity(@application.facts, next.facts) {
+    access.end_rulings(id: @id) returned _
+  }
+
+  claim if is_same_identity(@application.facts, next.facts) { access.end_rulings never called }
 
   version = if next == @application { @version } else { @version + 1 }
   clues = identity.clues(next.facts)
@@ -268,6 +303,10 @@ fn Dossier.save(self, edit tx: Tx, clerk: Clerk, next: Application) -> Int {
     where id = {@id}
     """)
   @reopen_all_but(edit tx, clerk.reader, next)
+  if identity.has_changed(@application.facts, next.facts) {
+    access.end_rulings(edit tx, clerk, @id)
+  }
+
   version
 }
 

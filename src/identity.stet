@@ -1,7 +1,9 @@
 // Whether two applications are one person's.
+import json { Json }
+import sql { Row }
 import time { Date }
 import ./facts { Fact, Facts }
-import ./terms { is_disputed, is_shared }
+import ./terms { is_disputed, is_recorded, is_shared }
 
 const identity_documents: [Fact] = [:passport, :national_id, :driving_license]
 
@@ -30,6 +32,31 @@ pub fn is_same_person(a: Facts, b: Facts) -> Bool {
     and not identity_documents.any(document => a.conflicts(b, document))
 }
 
+pub type Verdict = same | different
+pub Verdict is Json
+pub Verdict is Row
+
+pub fn may_be_ruled_same(a: Facts, b: Facts, do_match: Bool) -> Bool {
+  do_match and a.agrees(b, :birth_date)
+}
+
+// Whether a change of facts ends the application's rulings.
+pub fn has_changed(before: Facts, after: Facts) -> Bool {
+  claim result == not is_same_identity(before, after)
+
+  ruled_on: List<Fact> = [:name, :birth_date] + identity_documents
+  ruled_on.any(fact => before.value(fact) != after.value(fact))
+}
+
+// No name, birth date or identity document has been changed, added or cleared.
+pub spec fn is_same_identity(before: Facts, after: Facts) -> Bool {
+  every fact: Fact {
+    if fact is :name | :birth_date | :passport | :national_id | :driving_license {
+      is_shared(before, after, fact) or not (is_recorded(before, fact) or is_recorded(after, fact))
+    }
+  }
+}
+
 // Applications that share one of these are worth comparing. That's all that it shows.
 pub fn clues(known: Facts) -> List<Text> {
   claim birth_clue(known.birth_date, known.name.key) returns _
@@ -55,6 +82,8 @@ pub fn clues(known: Facts) -> List<Text> {
 pub const phone_prefix: Str = "phone "
 
 pub fn is_phone_clue(clue: Str) -> Bool { clue.starts_with(phone_prefix) }
+
+pub fn is_match(shared_clues: [Text]) -> Bool { shared_clues.any(clue => not is_phone_clue(clue)) }
 
 fn birth_clue(born: Date, name: Str) -> Text { "born {born} {name}" }
 

@@ -1,8 +1,8 @@
 // A sign-up service for couriers. Any number of copies can share the database.
 // - The rules use no ports: facts, checks, application, identity, merging, checklist and shortest.
-// - The routes are in accounts, places, intake, reviews, duplicates and applicants.
-// - database has the tables, access says who may reach their rows, and dossiers loads and saves
-//   applications.
+// - The routes are in accounts, places, intake, reviews, duplicates, rulings and applicants.
+// - database has the tables, access says who may reach their rows, dossiers loads and saves
+//   applications, and matches finds those that look alike.
 // - terms has the words that the claims are written in.
 
 import cores
@@ -21,9 +21,10 @@ import ./duplicates
 import ./intake
 import ./places
 import ./reviews
+import ./rulings
 
 // Only these functions write to the database. A new route that saves facts, a merge or a rejection
-// has to call dossiers, which reopens the approvals that it drops. Don't list that route here.
+// has to call dossiers, which ends the approvals and rulings that it undoes. Don't list it here.
 claim never uses Db.write except [
   accounts.add_account,
   accounts.replace_token,
@@ -36,6 +37,7 @@ claim never uses Db.write except [
   dossiers.Dossier.absorb,
   dossiers.Dossier.approve,
   dossiers.Dossier.reject,
+  dossiers.Dossier.rule,
   dossiers.Dossier.replace_token,
 ]
 
@@ -45,6 +47,7 @@ fn add_routes(edit router: http.Router<Text>) {
   intake.add_routes(edit router)
   reviews.add_routes(edit router)
   duplicates.add_routes(edit router)
+  rulings.add_routes(edit router)
   applicants.add_routes(edit router)
   router.health("/healthz", () => true)
 }

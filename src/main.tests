@@ -815,6 +815,122 @@ test "applications that were stored before there were holds are held at once" {
   })
 }
 
+// ## Rulings
+
+fn is_conflict(reply: Reply, code: Str) -> Bool {
+  reply.status() == 409 and reply.text_at("code") == code
+}
+
+test "a ruling is listed once for both sides, with the ids that it was made on" {
+  with_server(() => {
+    office = open_office()
+    (a, b, c) = (office.record(ann()), office.record(ann()), office.record(ann()))
+    before = [a, b].map(id => office.show(id).body)
+    made = office.rule(b, a, "same")
+    expect made.status() == 201 and [a, b].map(id => office.show(id).body) == before
+
+    listed = office.rulings(a)
+    expect listed.body == office.rulings(b).body and office.ended(c) == []
+    expect listed.text_at("items.0.ruled_at").starts_with("2027-03-01")
+    expect listed.json_at("items.0")
+      == json.object()
+        .put("id", made.int_at("id"))
+        .put("application_id", b)
+        .put("other", a)
+        .put("verdict", "same")
+        .put("reason", "I met them")
+        .put("ruled_by", 2)
+        .put("ruled_at", listed.text_at("items.0.ruled_at"))
+        .finish()
+
+    for id in [a, b] { expect office.rule(id, c, "different").status() == 201 }
+    expect office.ended(a) == [false, false]
+
+    // This merge changes no fact, and still ends all three.
+    expect office.merge(a, b).int_at("version") == 1
+    for id in [a, b] { expect office.ended(id) == [true, true, true] }
+    path = "/applications/{a}/rulings"
+    rest = admin().get("{path}?after={admin().get("{path}?limit=2").text_at("next")}")
+    expect rest.int_at("items.size") == 1 and rest.int_at("items.0.application_id") == b
+  })
+}
+
+test "a ruling is refused as a merge is, before the two are compared" {
+  with_server(() => {
+    office = open_office()
+    (id, gone, stranger) = (office.record(ann()), office.record(ann()), office.record(bo()))
+    for reason in ["", "\u{200b}", "é".repeat(1001)] {
+      expect office.rule(id, gone, "same", reason).text_at("field") == "reason"
+    }
+
+    expect office.rule(id, gone, "unsure").text_at("field") == "verdict"
+    expect office.rule(id, id, "same").text_at("code") == "same_application"
+    expect office.merge(id, gone).status() == 200
+    expect is_conflict(office.rule(gone, stranger, "different"), "merged")
+    expect is_conflict(office.rule(stranger, gone, "different"), "merged")
+
+    path = "/applications/{id}/rulings"
+    for changed in [id, stranger] {
+      request = office.ruling_request(id, stranger, "same")
+      expect office.change(changed, `{"address":null}`).status() == 200
+      expect is_conflict(office.reviewer.post(path, request), "stale_version")
+      expect office.reviewer.post("/applications/99/rulings", request).status() == 404
+      unknown = request.replace("\"other\":{stranger}", `"other":99`)
+      expect office.reviewer.post(path, unknown).status() == 404
+    }
+
+    expect office.ended(id) == []
+  })
+}
+
+test "a shared phone holds nobody, and isn't enough to rule two the same" {
+  with_server(() => {
+    office = open_office()
+    a = office.record(Facts { ..van_driver(), phone: ann().phone })
+    expect office.reject(a, "background").status() == 201
+    bea = Facts { ..van_driver("Bea Lee", "P2"), phone: ann().phone }
+    recorded = office.clerk.post("/applications", form(bea))
+    b = recorded.int_at("id")
+    expect recorded.int_at("open_matches") == 0 and office.duplicate_ids(b) == [a]
+    expect office.duplicates(b).json_at("items.0.phone_only") == "true"
+    office.finish(b)
+    expect office.status(b) == "ready"
+    expect is_conflict(office.rule(a, b, "same"), "not_same_person")
+    expect office.rule(a, b, "different").status() == 201
+
+    c = office.record(van_driver("Cora Reis", "P3"))
+    for verdict in ["same", "different"] {
+      expect is_conflict(office.rule(a, c, verdict), "not_duplicates")
+    }
+  })
+}
+
+test "two with different birth dates can't be ruled the same, even with one passport" {
+  with_server(() => {
+    office = open_office()
+    (a, b) = (office.record(ann()), office.record(ann_with_other(["birth_date"])))
+    expect is_conflict(office.rule(a, b, "same"), "not_same_person")
+  })
+}
+
+test "of all the facts, only a name, a birth date or an identity document ends a ruling" {
+  with_server(() => {
+    office = open_office()
+    (a, b) = (office.record(ann()), office.record(ann()))
+    side = each(a, b)
+    retyped = json.encode(ann()).replace("Lee", " LEE").replace("PT", "pt")
+    for fact in Fact.all {
+      expect office.rule(a, b, "different").status() == 201
+      expect office.change(side, retyped).status() == 200 and office.ended(a).last() == false
+      for known in [ann_with_other([fact.name]), ann()] {
+        expect office.change(side, json.encode(known)).status() == 200
+        expect office.ended(a).last()
+          == (fact is :name | :birth_date | :passport | :national_id | :driving_license)
+      }
+    }
+  })
+}
+
 // ## Applicants
 
 test "an applicant sees their own checklist, by either token after a merge" {
@@ -861,7 +977,7 @@ test "a checklist follows its city's new requirements" {
 fn set_up_courier(name: Str) -> Customer {
   office = open_office()
   known = Facts { ..ann(), name: samples.words(name) }
-  (id, again, _) = (office.record(known), office.record(known), office.record(known))
+  (id, again, third) = (office.record(known), office.record(known), office.record(known))
   (applicant, clerk, reviewer) = (office.applicant(id), office.clerk, office.reviewer)
   office.pass(id, ["background"])
   expect office.resolve(office.reject(id, "phone").int_at("id")).status() == 204
@@ -870,6 +986,7 @@ fn set_up_courier(name: Str) -> Customer {
   expect office.merge(id, again).status() == 200
   expect office.change(id, `{"address":"1 Rua Nova"}`).status() == 200
   expect office.change_passport(id, "P2").status() == 200
+  expect office.rule(id, third, "same", "Both are {name}").status() == 201
   expect clerk.get("/centers?after={clerk.get("/centers?limit=1").text_at("next")}").status() == 200
 
   Customer {
@@ -879,6 +996,7 @@ fn set_up_courier(name: Str) -> Customer {
     never_changes: [
       ([clerk, admin()], "select id from approval"),
       ([clerk, admin()], "select * from rejection"),
+      ([clerk, admin()], "select id, verdict from ruling"),
       ([reviewer, admin()], "select application::text from application"),
       ([reviewer, admin()], "select * from former_clue"),
       ([clerk, reviewer], "select * from city"),
@@ -969,6 +1087,7 @@ test "nobody does another role's job, not even the admin" {
       ("clerk", "POST", "/applications/{id}/token"),
       ("reviewer", "POST", "/applications/{id}/approvals"),
       ("reviewer", "POST", "/applications/{id}/rejections"),
+      ("reviewer", "POST", "/applications/{id}/rulings"),
       ("reviewer", "POST", "/rejections/{rejection}/resolution"),
       ("applicant", "GET", "/checklist"),
     ] {
@@ -1110,6 +1229,36 @@ test "when two clerks change a rejected application at once, each of its passpor
   })
 }
 
+test "a ruling that races a change of passport is refused or ended" {
+  with_server(() => {
+    office = open_office()
+    (rejected, held) = record_held(office, van_driver(passport: "P2"))
+    request = office.ruling_request(held, rejected, "different")
+    statuses = at_once(
+      () => office.reviewer.post("/applications/{held}/rulings", request),
+      () => office.change_passport(rejected, "P2"),
+    )
+
+    expect statuses is (201, 200) | (409, 200)
+    expect not office.ended(held).has(false) and office.status(held) == "on_hold"
+  })
+}
+
+test "when two reviewers rule on a pair at once, only the later ruling stands" {
+  with_server(() => {
+    (office, rival) = (open_office(), hire("reviewer"))
+    (a, b) = (office.record(ann()), office.record(ann()))
+    (same, different) =
+      (office.ruling_request(a, b, "same"), office.ruling_request(b, a, "different"))
+    statuses = at_once(
+      () => office.reviewer.post("/applications/{a}/rulings", same),
+      () => rival.post("/applications/{b}/rulings", different),
+    )
+
+    expect statuses == (201, 201) and office.ended(a) == [true, false]
+  })
+}
+
 test "a merge that's retried after a lost reply happens once, and outlasts a restart" {
   set_time_limit(5m)
   with_server(() => {
@@ -1156,13 +1305,14 @@ test "the database refuses a write that would break a rule" {
     office.pass(kept, ["passport", "phone"])
     expect office.resolve(office.reject(kept, "passport").int_at("id")).status() == 204
     expect office.reject(kept, "address").status() == 201
+    expect office.rule(kept, gone, "same").status() == 201
     expect office.merge(kept, gone).status() == 200
 
     with db.Pool = db.new_pool(), Db = test_db.of_scene() {
       db.transaction(
         tx => tx.execute("update application set applied_on = '2027-01-09' where id = 3")
       )
-      attempt = each(0..10)
+      attempt = each(0..12)
       expect db.transaction(tx => match attempt {
         0 => tx.execute("update application set applied_on = '2027-02-01' where id = 3")
         1 => tx.execute("update application set applied_on = '2026-01-01' where id = 2")
@@ -1183,6 +1333,8 @@ test "the database refuses a write that would break a rule" {
           "update application set merged_into = null, merged_by = null, merged_at = null"
         )
         8 => tx.execute("delete from approval")
+        9 => tx.execute("update ruling set ended_at = null")
+        10 => tx.execute("delete from ruling")
         else => tx.execute("delete from rejection")
       }) fails error.Error { code: "23R01", .. }
     }

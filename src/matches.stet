@@ -18,6 +18,11 @@ pub fn clues_of(edit tx: Tx, reader: Reader, id: Int) -> List<Text> {
     """)
 }
 
+pub fn shared_clues(edit tx: Tx, reader: Reader, id: Int, other: Int) -> List<Text> {
+  theirs = Set.of(clues_of(edit tx, reader, other))
+  clues_of(edit tx, reader, id).filter(clue => theirs.has(clue))
+}
+
 pub data Alike { id: Int, is_match: Bool, has_rejection: Bool }
 pub Alike is Row
 

@@ -65,7 +65,7 @@ fn list_approvals(employee: Employee, edit tx: Tx, id: Int, paging: Paging) -> P
   tx.page<PastApproval>(rows, "id", paging.page())
 }
 
-type Explanation = Text
+pub type Explanation = Text
   where it.char_count() <= 1000 and not looks_blank(it), "must have 1 to 1000 characters"
 
 fn looks_blank(text: Str) -> Bool {

@@ -125,6 +125,36 @@ pub fn Office.merge(
   @clerk.post("/applications/{id}/merge", @merge_request(id, other, from_this, from_other))
 }
 
+pub fn Office.ruling_request(
+  self,
+  id: Int,
+  other: Int,
+  verdict: Str,
+  reason: Str = "I met them",
+) -> Text {
+  json.object()
+    .put("version", @show(id).int_at("version"))
+    .put("other", other)
+    .put("other_version", @show(other).int_at("version"))
+    .put("verdict", verdict)
+    .put("reason", reason)
+    .finish()
+}
+
+pub fn Office.rule(self, id: Int, other: Int, verdict: Str, reason: Str = "I met them") -> Reply {
+  @reviewer.post("/applications/{id}/rulings", @ruling_request(id, other, verdict, reason))
+}
+
+pub fn Office.rulings(self, id: Int) -> Reply { @clerk.get("/applications/{id}/rulings") }
+
+data ListedRuling is json.Json { ended_at: Text? }
+
+// Whether each of its rulings has ended, oldest first.
+pub fn Office.ended(self, id: Int) -> List<Bool> {
+  json.decode<List<ListedRuling>>(@rulings(id).json_at("items"))
+    .map(each => each.ended_at is not none)
+}
+
 pub fn Office.applicant(self, id: Int) -> TestClient {
   with_token("applicant {id}", @clerk.post("/applications/{id}/token", "").text_at("token"))
 }
