@@ -179,7 +179,11 @@ pub fn Dossier.absorb(
 ) -> Outcome {
   // What's saved is the merge of these two, so all of its claims hold of that.
   claim before Dossier.save(saved, _, _, next) {
-    saved.id == @id and merging.merge(@application, other.application, choices) returned next
+    saved.id == @id and any matches.link_between(_, _, id, other_id) returned found {
+      id == @id
+        and other_id == other.id
+        and merging.merge(@application, other.application, choices, found) returned next
+    }
   }
 
   claim if succeeds {
@@ -195,7 +199,8 @@ pub fn Dossier.absorb(
     access.end_rulings(id: @id) returned _ and access.end_rulings(id: other.id) returned _
   }
 
-  merged = merging.merge(@application, other.application, choices)
+  link = matches.link_between(edit tx, clerk.reader, @id, other.id)
+  merged = merging.merge(@application, other.application, choices, link)
   applications = access.applications_to_change(clerk)
 
   // The other's row is never saved again, so it keeps the clues of the facts that weren't chosen.

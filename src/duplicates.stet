@@ -9,7 +9,7 @@ import ./access { Clerk, Employee }
 import ./api { Paging }
 import ./dossiers { Dossier, Outcome }
 import ./facts { Fact, Facts }
-import ./identity
+import ./identity { Link, Verdict }
 import ./matches
 import ./merging { Choices }
 
@@ -23,6 +23,7 @@ data Candidate is Row {
   version: Int,
   facts: json.AsText<Facts>,
   is_match: Bool,
+  verdict: Verdict?,
   has_rejection: Bool,
 }
 
@@ -34,6 +35,7 @@ data Duplicate is Json {
   conflicts: List<Fact>,
   has_rejection: Bool,
   phone_only: Bool,
+  verdict: Verdict?,
 }
 
 fn list_duplicates(employee: Employee, edit tx: Tx, id: Int, paging: Paging) -> Page<Duplicate> {
@@ -53,14 +55,16 @@ fn list_duplicates(employee: Employee, edit tx: Tx, id: Int, paging: Paging) -> 
 }
 
 fn Candidate.compared_with(self, known: Facts) -> Duplicate {
+  link = Link { is_match: @is_match, verdict: @verdict }
   Duplicate {
     id: @id,
     version: @version,
-    is_same_person: identity.is_same_person(known, @facts.value),
+    is_same_person: identity.may_merge(known, @facts.value, link),
     agrees: Fact.all.filter(fact => known.agrees(@facts.value, fact)),
     conflicts: merging.conflicts(known, @facts.value),
     has_rejection: @has_rejection,
     phone_only: not @is_match,
+    verdict: @verdict,
   }
 }
 

@@ -36,6 +36,29 @@ pub type Verdict = same | different
 pub Verdict is Json
 pub Verdict is Row
 
+// Whether two applications match, and the verdict of any ruling that stands between them.
+pub data Link { is_match: Bool, verdict: Verdict? }
+
+pub fn may_merge(a: Facts, b: Facts, link: Link) -> Bool {
+  claim if link.verdict == :different { not result }
+  claim if link.verdict == :same and link.is_match and a.birth_date == b.birth_date { result }
+  claim if link.verdict is none or (link.verdict == :same and not link.is_match) {
+    result == is_same_person(a, b)
+  }
+
+  // No ruling joins a parent and a child, or twins whom only a phone connects.
+  claim if a.birth_date != b.birth_date { not result }
+  claim if not link.is_match and a.name.key != b.name.key and not has_shared_document(a, b) {
+    not result
+  }
+
+  match link.verdict {
+    some(:different) => false
+    some(:same) if may_be_ruled_same(a, b, link.is_match) => true
+    else => is_same_person(a, b)
+  }
+}
+
 pub fn may_be_ruled_same(a: Facts, b: Facts, do_match: Bool) -> Bool {
   do_match and a.agrees(b, :birth_date)
 }

@@ -931,6 +931,80 @@ test "of all the facts, only a name, a birth date or an identity document ends a
   })
 }
 
+test "a namesake who is ruled different is free, until either one's identity changes" {
+  with_server(() => {
+    office = open_office()
+    (a, b) = record_held(office, van_driver(passport: "P2"))
+    applicant = office.applicant(b)
+    expect office.rule(a, b, "different").status() == 201
+    expect office.status(b) == "ready" and office.duplicate_ids(b) == [a]
+    expect applicant.get("/checklist").text_at("checklist.status") == "ready"
+    listed = office.duplicates(b)
+    expect listed.json_at("items.0.has_rejection") == "true"
+    expect listed.text_at("items.0.verdict") == "different"
+
+    expect office.change(b, `{"name":"ANN LEE","phone":"+351910000001"}`).status() == 200
+    expect office.status(b) == "ready"
+    expect office.change_passport(a, "P3").int_at("open_matches") == 1
+    expect office.change_passport(a, "P1").status() == 200
+    expect office.status(b) == "on_hold" and office.ended(b) == [true]
+  })
+}
+
+test "a courier who has renewed her passport can be merged once she's ruled the same" {
+  with_server(() => {
+    office = open_office()
+    a = office.record(van_driver(), on: "2026-03-01")
+    office.finish(a)
+    b = office.record(van_driver(passport: "P2"))
+    (path, request) = ("/applications/{b}", office.merge_request(b, a, from_this: [:passport]))
+    expect is_conflict(office.clerk.post("{path}/merge", request), "not_same_person")
+    expect office.clerk.post("{path}/rulings", office.ruling_request(b, a, "same")).status() == 403
+    expect office.rule(b, a, "same").status() == 201
+    expect office.duplicates(b).json_at("items.0.is_same_person") == "true"
+    expect is_conflict(office.merge(b, a), "undecided")
+
+    merged = office.clerk.post("{path}/merge", request)
+    expect merged.json_at("kept") == `["background"]`
+    expect merged.json_at("reopened") == `["passport"]`
+    expect office.show(b).text_at("applied_on") == "2026-03-01" and office.ended(b) == [true]
+  })
+}
+
+test "two who are ruled different aren't merged on a shared passport, until that's overruled" {
+  with_server(() => {
+    office = open_office()
+    (a, b) = (office.record(van_driver()), office.record(van_driver()))
+    expect office.rule(a, b, "different").status() == 201
+    for (id, other) in [(a, b), (b, a)] {
+      expect office.duplicates(id).json_at("items.0.is_same_person") == "false"
+      expect is_conflict(office.merge(id, other), "not_same_person")
+    }
+
+    expect office.rule(b, a, "same").status() == 201 and office.ended(a) == [true, false]
+    expect office.merge(b, a).status() == 200
+  })
+}
+
+test "a former passport holds just those who have it, and `same` needs the match to last" {
+  with_server(() => {
+    office = open_office()
+    phone: facts.Phone? = each(none, ann().phone)
+    a = office.record(Facts { ..van_driver(), phone })
+    rejection = office.reject(a, "passport").int_at("id")
+    expect office.change_passport(a, "P9").status() == 200
+    b = office.record(Facts { ..van_driver("Ann Costa"), phone })
+    c = office.record(van_driver("Ann Costa", "P2"))
+    for id in [b, c] { office.finish(id) }
+    expect office.status(b) == "on_hold" and office.status(c) == "ready"
+    expect office.rule(a, b, "same").status() == 201 and office.status(b) == "on_hold"
+
+    expect office.resolve(rejection).status() == 204 and office.status(b) == "ready"
+    expect is_conflict(office.merge(b, a, from_this: [:name, :passport]), "not_same_person")
+    expect office.ended(b) == [false]
+  })
+}
+
 // ## Applicants
 
 test "an applicant sees their own checklist, by either token after a merge" {
@@ -1125,9 +1199,7 @@ test "the server agrees with the plain model over long histories" {
   compare_with_model(model.long_history(seed: each(0..24)))
 }
 
-test "the server finds the same duplicates as the plain model, as rejections come and go" {
-  set_time_limit(5m)
-  actions = model.history_of_duplicates(seed: each(0..12))
+fn compare_duplicates_with_model(actions: [Action]) {
   with_server(() => {
     office = open_office()
     var plain = Model(office)
@@ -1136,6 +1208,16 @@ test "the server finds the same duplicates as the plain model, as rejections com
       plain.compare_duplicates(office)
     }
   })
+}
+
+test "the server finds the same duplicates as the plain model, as rejections come and go" {
+  set_time_limit(5m)
+  compare_duplicates_with_model(model.history_of_duplicates(seed: each(0..12)))
+}
+
+test "the server holds and merges the same applications as the plain model, as rulings come and go" {
+  set_time_limit(5m)
+  compare_duplicates_with_model(model.history_of_rulings(seed: each(0..12)))
 }
 
 // ## Races and failures
@@ -1241,6 +1323,20 @@ test "a ruling that races a change of passport is refused or ended" {
 
     expect statuses is (201, 200) | (409, 200)
     expect not office.ended(held).has(false) and office.status(held) == "on_hold"
+  })
+}
+
+test "of a merge and a ruling that the two are different, only one is saved" {
+  with_server(() => {
+    office = open_office()
+    (a, b) = (office.record(ann()), office.record(ann()))
+    (merge, ruling) = (office.merge_request(a, b), office.ruling_request(a, b, "different"))
+    statuses = at_once(
+      () => office.clerk.post("/applications/{a}/merge", merge),
+      () => office.reviewer.post("/applications/{a}/rulings", ruling),
+    )
+
+    expect statuses is (200, 409) | (409, 201)
   })
 }
 

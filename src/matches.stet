@@ -1,10 +1,11 @@
 // Finds the applications that share a clue. Those are duplicates, and they match unless all that
-// they share is a phone. None of this is stored, so it follows every change at once.
+// they share is a phone. A match is open unless the two are ruled different. Neither matches nor
+// holds are stored, so they follow every change at once.
 import sql { Row }
 import server/db { Tx }
 import server/row
 import ./access { Reader }
-import ./identity
+import ./identity { Link, Verdict }
 
 // An application goes by the clues of all its sources, so that a merge hides no duplicate, and by
 // their former clues, so that a change of facts hides no rejection.
@@ -23,7 +24,27 @@ pub fn shared_clues(edit tx: Tx, reader: Reader, id: Int, other: Int) -> List<Te
   clues_of(edit tx, reader, id).filter(clue => theirs.has(clue))
 }
 
-pub data Alike { id: Int, is_match: Bool, has_rejection: Bool }
+pub fn link_between(edit tx: Tx, reader: Reader, id: Int, other: Int) -> Link {
+  is_match = identity.is_match(shared_clues(edit tx, reader, id, other))
+  verdict = tx.one<Verdict>(
+    "select verdict from {standing_rulings(reader)} ruled where id = {id} and other = {other}"
+  )
+
+  Link { is_match, verdict }
+}
+
+data Standing is Row { id: Int, other: Int, verdict: Verdict }
+
+// Each is here twice, as seen from either side.
+fn standing_rulings(reader: Reader) -> sql.Rows<Standing> {
+  rulings = access.rulings(reader).where("ended_at is null")
+  """
+    select application_id as id, other, verdict from {rulings}
+    union all select other, application_id, verdict from {rulings}
+    """
+}
+
+pub data Alike { id: Int, is_match: Bool, verdict: Verdict?, has_rejection: Bool }
 pub Alike is Row
 
 // The duplicates of the unmerged application `id`, which has these clues.
@@ -33,7 +54,10 @@ pub fn duplicates(reader: Reader, id: Int, clues: [Text]) -> sql.Rows<Alike> {
   // Without `offset 0`, Postgres reads the whole table, and not just its indexes. It would also do
   // that for a long list of clues, so each is looked up by itself.
   """
-    select other.id, other.is_match, exists (
+    select other.id, other.is_match, (
+      select ruled.verdict from {standing_rulings(reader)} ruled
+      where ruled.id = {id} and ruled.other = other.id
+    ) as verdict, exists (
       select 1 from {applications} source
       join {access.rejections(reader)} rejected on rejected.application_id = source.id
       where (source.id = other.id or source.merged_into = other.id) and rejected.resolved_at is null
@@ -56,6 +80,7 @@ pub fn duplicates(reader: Reader, id: Int, clues: [Text]) -> sql.Rows<Alike> {
 // Phones aren't even looked up, since a center's own may be on any number of applications.
 fn open_matches(reader: Reader, id: Int, clues: [Text]) -> sql.Rows<Alike> {
   duplicates(reader, id, clues.filter(clue => not identity.is_phone_clue(clue)))
+    .where("verdict is distinct from 'different'")
 }
 
 pub fn count_open(edit tx: Tx, reader: Reader, id: Int, clues: [Text]) -> Int {

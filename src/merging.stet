@@ -1,7 +1,7 @@
 // Combines two of one person's applications.
 import ./application { Application, is_rejected, is_unchanged }
 import ./facts { Fact, Facts }
-import ./identity { is_same_person }
+import ./identity { Link, may_merge }
 import ./terms { depends_on, is_disputed, is_recorded, is_shared }
 
 // Which application is right about each fact that they disagree on. A clerk has to say, since a
@@ -10,9 +10,9 @@ pub data Choices { from_this: List<Fact> = [], from_other: List<Fact> = [] }
 
 pub type Refusal = not_same_person | undecided(List<Fact>)
 
-pub fn merge(this: Application, other: Application, choices: Choices) -> Application {
+pub fn merge(this: Application, other: Application, choices: Choices, link: Link) -> Application {
   claim succeeds
-    == (is_same_person(this.facts, other.facts) and every fact: Fact {
+    == (may_merge(this.facts, other.facts, link) and every fact: Fact {
       if is_disputed(this.facts, other.facts, fact) {
         choices.from_this.has(fact) != choices.from_other.has(fact)
       } else if is_recorded(this.facts, fact) != is_recorded(other.facts, fact) {
@@ -91,7 +91,7 @@ pub fn merge(this: Application, other: Application, choices: Choices) -> Applica
     }
   }
 
-  if not is_same_person(this.facts, other.facts) { fail Refusal.not_same_person }
+  if not may_merge(this.facts, other.facts, link) { fail Refusal.not_same_person }
   undecided = Fact.all.filter(fact => not choices.decides(fact, this.facts, other.facts))
   if not undecided.is_empty() { fail Refusal.undecided(undecided) }
 

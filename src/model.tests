@@ -166,7 +166,9 @@ fn Form.is_duplicate(self, other: Form) -> Bool {
   @is_match(other) or @overlaps(other).any(same => same.has(:phone))
 }
 
-fn Form.is_same_person(self, other: Form) -> Bool {
+fn Form.is_same_person(self, other: Form, verdict: Verdict?) -> Bool {
+  if verdict == :different { return false }
+  if verdict == :same and @is_match(other) { return true }
   by_document = identity_documents.any(detail => @agrees(other, detail))
   by_name_and_phone = @agrees(other, :name)
     and @agrees(other, :phone)
@@ -245,6 +247,7 @@ fn Form.absorb(
   edit self,
   office: Office,
   take other: Form,
+  verdict: Verdict?,
   from_this: [Detail],
   from_other: [Detail],
 ) -> Reply? {
@@ -255,7 +258,7 @@ fn Form.absorb(
     .put("from_this", from_this)
     .put("from_other", from_other)
   reply = office.clerk.post("/applications/{@id}/merge", request.finish())
-  if not @is_same_person(other) {
+  if not @is_same_person(other, verdict) {
     expect reply.text_at("code") == "not_same_person"
     return none
   }
@@ -289,6 +292,42 @@ fn Form.absorb(
   reply
 }
 
+// ## Rulings
+
+type Verdict = same | different
+Verdict is Json
+
+type Ruling { id: Int, on: Slot, other: Slot, verdict: Verdict, has_ended: Bool = false }
+
+fn Ruling.names(self, slot: Slot) -> Bool { @on == slot or @other == slot }
+
+fn Model.verdict(self, one: Slot, other: Slot) -> Verdict? {
+  @rulings.first_where(
+    each => not each.has_ended and each.names(one) and each.names(other)
+  )?.verdict
+}
+
+fn Model.end_rulings(edit self, should_end: fn(Ruling) -> Bool) {
+  for edit ruling in @rulings {
+    if should_end(ruling) { ruling.has_ended = true }
+  }
+}
+
+fn Model.rule(edit self, office: Office, on: Slot, other: Slot, verdict: Verdict) {
+  (ours, theirs) = (@forms[on], @forms[other])
+  reply = office.rule(ours.id, theirs.id, verdict.name)
+  if on == other {
+    expect reply.text_at("code") == "same_application"
+  } else if not ours.is_duplicate(theirs) {
+    expect reply.text_at("code") == "not_duplicates"
+  } else if verdict == :same and not (ours.is_match(theirs) and ours.agrees(theirs, :birth_date)) {
+    expect reply.text_at("code") == "not_same_person"
+  } else {
+    @end_rulings(each => each.names(on) and each.names(other))
+    @rulings.push(Ruling { id: reply.int_at("id"), on, other, verdict })
+  }
+}
+
 // ## Histories
 
 type Slot = Int where 0 <= it < 4
@@ -300,6 +339,7 @@ pub type Action =
   | reject(Slot, Review)
   | resolve(Slot, is_first: Bool)
   | merge(into: Slot, from: Slot, Listing)
+  | rule(on: Slot, other: Slot, Verdict)
 
 // What a clerk lists for a merge. Any other detail is listed for the side that's kept.
 pub data Listing {
@@ -375,8 +415,30 @@ pub fn history_of_duplicates(seed: Int) -> List<Action> {
   actions
 }
 
+// A reviewer rules on some pair before every other action, and on the very pair before a merge.
+pub fn history_of_rulings(seed: Int) -> List<Action> {
+  var rng = random.new(seed), actions = List<Action>()
+  for action in history_of_duplicates(100 + seed) {
+    (slot, verdict) = (rng.below(4), Verdict.all[rng.below(2)])
+    if action is :merge(into, from, _) {
+      actions.push(:rule(on: from, other: into, verdict))
+    } else if rng.chance(0.5) {
+      actions.push(:rule(on: slot, other: (slot + 1 + rng.below(3)) % 4, verdict))
+    }
+
+    actions.push(action)
+  }
+
+  actions
+}
+
 // `homes` says which form each of the four is now part of. Each has an applicant's token.
-pub type Model { forms: List<Form>, homes: List<Slot>, applicants: List<TestClient> }
+pub type Model {
+  forms: List<Form>,
+  homes: List<Slot>,
+  applicants: List<TestClient>,
+  rulings: List<Ruling> = [],
+}
 
 pub fn Model.new(office: Office) -> Model {
   for city, code in ["lisbon", "porto", "faro"] {
@@ -411,7 +473,10 @@ pub fn Model.apply(edit self, office: Office, action: Action) {
         some(@shown_duplicates(office))
       }
 
+      earlier = copy @forms[home].details
       reply = @forms[home].set(office, detail, to, is_retyped)
+      is_identity = detail is :name | :birth_date or identity_documents.has(detail)
+      if is_identity and @forms[home].details != earlier { @end_rulings(each => each.names(home)) }
       if listed is some(before) { @expect_still_shown(office, before) }
       if reply is some(changed) {
         expect changed.int_at("open_matches") == @open_matches(home).size
@@ -421,13 +486,19 @@ pub fn Model.apply(edit self, office: Office, action: Action) {
     :approve_all(slot) => @forms[@homes[slot]].approve(office, Review.all)
     :reject(slot, review) => @forms[@homes[slot]].reject(office, @forms[slot].id, review)
     :resolve(slot, is_first) => @forms[@homes[slot]].resolve(office, is_first)
+    :rule(on, other, verdict) => {
+      listed = @shown_duplicates(office)
+      @rule(office, @homes[on], @homes[other], verdict)
+      @expect_still_shown(office, listed)
+    }
     :merge(into, from, listing) => {
       (kept, gone) = (@homes[into], @homes[from])
       if kept == gone { return }
-      other = copy @forms[gone]
+      (other, verdict) = (copy @forms[gone], @verdict(kept, gone))
       (from_this, from_other) = listing.lists(@forms[kept], other)
       listed = @shown_duplicates(office)
-      if @forms[kept].absorb(office, other, from_this, from_other) is some(reply) {
+      if @forms[kept].absorb(office, other, verdict, from_this, from_other) is some(reply) {
+        @end_rulings(each => each.names(kept) or each.names(gone))
         @homes = @homes.map(home => if home == gone { kept } else { home })
         expect reply.int_at("open_matches") == @open_matches(kept).size
         @expect_still_shown(office, listed)
@@ -439,7 +510,8 @@ pub fn Model.apply(edit self, office: Office, action: Action) {
 fn Model.unmerged(self) -> List<Slot> { Set.of(@homes).keys().sorted() }
 
 fn Model.open_matches(self, home: Slot) -> List<Slot> {
-  @unmerged().filter(other => @forms[home].is_match(@forms[other]))
+  @unmerged()
+    .filter(other => @forms[home].is_match(@forms[other]) and @verdict(home, other) != :different)
 }
 
 fn Model.is_held(self, home: Slot) -> Bool {
@@ -450,7 +522,7 @@ fn Model.shown_duplicates(self, office: Office) -> List<List<ShownDuplicate>> {
   @forms.map(form => form.shown_duplicates(office))
 }
 
-// Neither a merge nor a change to a rejected application hides a duplicate, or its rejection. This
+// No merge, ruling or change to a rejected application hides a duplicate, or its rejection. This
 // only compares the server with what it said before, so it doesn't rest on the model's rule for
 // finding them.
 fn Model.expect_still_shown(self, office: Office, before: [List<ShownDuplicate>]) {
@@ -491,10 +563,20 @@ pub fn Model.compare(self, office: Office) {
 
 pub fn Model.compare_duplicates(self, office: Office) {
   for slot, home in @homes {
+    @compare_rulings(office, slot)
     expect office.is_held(@forms[slot].id) == @is_held(home)
-    expect @forms[slot].shown_duplicates(office)
-      == @unmerged().filter_map(other => @forms[home].duplicate(@forms[other]))
+    expect @forms[slot].shown_duplicates(office) == @unmerged()
+      .filter_map(other => @forms[home].duplicate(@forms[other], @verdict(home, other)))
   }
+}
+
+data ShownRuling is Json { id: Int, ended_at: Text? }
+
+fn Model.compare_rulings(self, office: Office, slot: Slot) {
+  shown = json.decode<List<ShownRuling>>(office.rulings(@forms[slot].id).json_at("items"))
+  own = @rulings.filter(each => [@homes[each.on], @homes[each.other]].has(@homes[slot]))
+  expect shown.map(each => (each.id, each.ended_at is not none))
+    == own.map(each => (each.id, each.has_ended))
 }
 
 data OwnChecklist is Json { id: Int, applied_on: Text, city: Text, checklist: ShownChecklist }
@@ -523,6 +605,7 @@ data ShownDuplicate is Json {
   conflicts: List<Detail>,
   has_rejection: Bool,
   phone_only: Bool,
+  verdict: Verdict?,
 }
 
 fn Form.shown_duplicates(self, office: Office) -> List<ShownDuplicate> {
@@ -530,15 +613,16 @@ fn Form.shown_duplicates(self, office: Office) -> List<ShownDuplicate> {
   json.decode<List<ShownDuplicate>>(reply.json_at("items"))
 }
 
-fn Form.duplicate(self, other: Form) -> ShownDuplicate? {
+fn Form.duplicate(self, other: Form, verdict: Verdict?) -> ShownDuplicate? {
   if not @is_duplicate(other) { return none }
   ShownDuplicate {
     id: other.id,
-    is_same_person: @is_same_person(other),
+    is_same_person: @is_same_person(other, verdict),
     agrees: Detail.all.filter(detail => @agrees(other, detail)),
     conflicts: Detail.all.filter(detail => @conflicts(other, detail)),
     has_rejection: not other.rejections.is_empty(),
     phone_only: not @is_match(other),
+    verdict,
   }
 }
 
