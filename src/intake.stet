@@ -58,10 +58,19 @@ fn check_facts(edit tx: Tx, known: Facts, applied_on: Date) {
 data Filter { center: Code?, city: Code? }
 Filter is http.Query
 
+// This is apart from Filter, since an empty value is refused here.
+data MatchFilter { matches: matches.Kind? }
+MatchFilter is http.Query { null_is_none = false }
+
 data Summary is Json, Row { id: Int, center: Text, applied_on: Date, facts: json.AsText<Facts> }
 
 // A combined application is listed once, and is found by any center where it was begun.
-fn list_applications(employee: Employee, filter: Filter, paging: Paging) -> Page<Summary> {
+fn list_applications(
+  employee: Employee,
+  filter: Filter,
+  wanted: MatchFilter,
+  paging: Paging,
+) -> Page<Summary> {
   applications = access.applications(employee.reader)
   var rows = applications.where("merged_into is null")
   if filter.center is some(center) {
@@ -73,6 +82,16 @@ fn list_applications(employee: Employee, filter: Filter, paging: Paging) -> Page
   }
 
   if filter.city is some(city) { rows = rows.where("city = {city}") }
+
+  // With `in` or a join here, Postgres may go through all of the matches again for each row.
+  if wanted.matches is some(kind) {
+    rows = applications.where("""
+      id = any(array(
+        select matched.id from {matches.all_with(employee, kind)} matched
+        intersect select listed.id from {rows} listed))
+      """)
+  }
+
   db.page<Summary>(rows, "id", paging.page())
 }
 

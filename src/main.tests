@@ -765,7 +765,9 @@ test "someone who begins again is on hold until their rejection is resolved" {
       expect seen.json_at("checklist.rejections") == "[]"
     }
 
+    expect office.matched("open") == [a, b] and office.matched("held") == [b]
     expect office.resolve(rejection).status() == 204
+    expect office.matched("open") == [a, b] and office.matched("held") == []
     expect applicant.get("/checklist").text_at("checklist.status") == "ready"
     expect office.status(b) == "ready" and not office.is_held(b)
   })
@@ -779,6 +781,7 @@ test "merging a held application with the rejected one turns its hold into the r
     expect merged.json_at("kept") == `["passport"]` and merged.int_at("open_matches") == 0
     expect merged.json_at("reopened") == `["background"]`
     expect office.status(b) == "rejected" and not office.is_held(b)
+    expect office.matched("open") == [] and office.matched("held") == []
   })
 }
 
@@ -811,7 +814,7 @@ test "applications that were stored before there were holds are held at once" {
   before_rulings = 21
   with_upgraded_server(before_rulings, rows, () => {
     office = open_office()
-    expect office.status(2) == "on_hold"
+    expect office.status(2) == "on_hold" and office.matched("held") == [2]
   })
 }
 
@@ -938,6 +941,7 @@ test "a namesake who is ruled different is free, until either one's identity cha
     applicant = office.applicant(b)
     expect office.rule(a, b, "different").status() == 201
     expect office.status(b) == "ready" and office.duplicate_ids(b) == [a]
+    expect office.matched("open") == [] and office.matched("held") == []
     expect applicant.get("/checklist").text_at("checklist.status") == "ready"
     listed = office.duplicates(b)
     expect listed.json_at("items.0.has_rejection") == "true"
@@ -1005,6 +1009,44 @@ test "a former passport holds just those who have it, and `same` needs the match
   })
 }
 
+// ## Lists of matches
+
+test "both lists of matches work with a center, a city and paging" {
+  with_server(() => {
+    office = open_office()
+    (rejected, _) = (office.record(ann()), office.record(bo(), "south"))
+    expect office.reject(rejected, "phone").status() == 201
+    (south, porto) = (office.record(ann(), "south"), office.record(van_driver()))
+    (both, gone) = (office.record(van_driver()), office.record(van_driver(), "south"))
+    expect office.merge(both, gone).status() == 200
+
+    for kind in ["open", "held"] {
+      expect office.matched("{kind}&center=south") == [south, both]
+      expect office.matched("{kind}&city=porto&center=") == [porto, both]
+      expect office.matched("{kind}&city=porto&center=south") == [both]
+      next = office.clerk.get("/applications?matches={kind}&city=porto&limit=1").text_at("next")
+      expect office.matched("{kind}&city=porto&after={next}") == [both]
+    }
+
+    for kind in ["all", "OPEN", ""] {
+      expect office.clerk.get("/applications?matches={kind}").status() == 400
+    }
+  })
+}
+
+test "a ruling closes the match between its two alone" {
+  with_server(() => {
+    office = open_office()
+    (a, b) = record_held(office, van_driver())
+    c = office.record(van_driver())
+    expect office.rule(b, c, "different").status() == 201
+    expect office.matched("open") == [a, b, c] and office.matched("held") == [b, c]
+    expect office.rule(a, b, "different").status() == 201
+    expect office.matched("open") == [a, c] and office.matched("held") == [c]
+    expect not office.is_held(b) and office.is_held(c)
+  })
+}
+
 // ## Applicants
 
 test "an applicant sees their own checklist, by either token after a merge" {
@@ -1051,16 +1093,16 @@ test "a checklist follows its city's new requirements" {
 fn set_up_courier(name: Str) -> Customer {
   office = open_office()
   known = Facts { ..ann(), name: samples.words(name) }
-  (id, again, third) = (office.record(known), office.record(known), office.record(known))
+  (id, again, _) = (office.record(known), office.record(known), office.record(known))
   (applicant, clerk, reviewer) = (office.applicant(id), office.clerk, office.reviewer)
   office.pass(id, ["background"])
   expect office.resolve(office.reject(id, "phone").int_at("id")).status() == 204
   rejection = json.object().put("check", "passport").put("reason", "It isn't {name}'s").finish()
   expect reviewer.post("/applications/{again}/rejections", rejection).status() == 201
+  expect office.rule(id, again, "same", "Both are {name}").status() == 201
   expect office.merge(id, again).status() == 200
   expect office.change(id, `{"address":"1 Rua Nova"}`).status() == 200
   expect office.change_passport(id, "P2").status() == 200
-  expect office.rule(id, third, "same", "Both are {name}").status() == 201
   expect clerk.get("/centers?after={clerk.get("/centers?limit=1").text_at("next")}").status() == 200
 
   Customer {

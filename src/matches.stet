@@ -4,7 +4,7 @@
 import sql { Row }
 import server/db { Tx }
 import server/row
-import ./access { Reader }
+import ./access { Employee, Reader }
 import ./identity { Link, Verdict }
 
 // An application goes by the clues of all its sources, so that a merge hides no duplicate, and by
@@ -94,4 +94,48 @@ pub fn is_held(edit tx: Tx, reader: Reader, id: Int) -> Bool {
   row.required(
     tx.one<Bool>("select exists (select 1 from {others} other where other.has_rejection)")
   )
+}
+
+// Whether any open match will do, or only one that holds the application.
+pub type Kind = open | held
+
+pub data Matched { id: Int }
+pub Matched is Row
+
+// Every unmerged application that has such a match, perhaps more than once. Looking each one up
+// would be too slow, and so would pairing up all who share a clue. So this counts the others who
+// have each of its clues, and leaves a clue out if just that many have been ruled different.
+pub fn all_with(employee: Employee, kind: Kind) -> sql.Rows<Matched> {
+  reader = employee.reader
+  applications = access.applications(reader)
+  """
+    with rejected as (
+      select distinct coalesce(source.merged_into, source.id) as id from {applications} source
+      join {access.rejections(reader)} made on made.application_id = source.id
+      where made.resolved_at is null
+    ), known as (
+      select unnest(clues) collate "C" as clue, coalesce(merged_into, id) as id from {applications}
+      union
+      select former.clue, coalesce(source.merged_into, source.id)
+      from {access.former_clues(reader)} former
+      join {applications} source on source.id = former.application_id
+    ), counted as (
+      select clue, id, sum(counts) over (partition by clue) - counts as others
+      from (
+        select clue, id, ({kind == :open} or id in (select id from rejected))::int as counts
+        from known where not starts_with(clue, {identity.phone_prefix})) holder
+    )
+    select id from (
+      select clue, id, others from counted where others > 0
+      except
+      select theirs.clue, ruled.id, count(*) from {standing_rulings(reader)} ruled, lateral (
+        select distinct unnest(source.clues || array(
+          select former.clue from {access.former_clues(reader)} former
+          where former.application_id = source.id)) as clue
+        from {applications} source
+        where source.id = ruled.other or source.merged_into = ruled.other) theirs
+      where ruled.verdict = 'different'
+        and ({kind == :open} or ruled.other in (select id from rejected))
+      group by 1, 2) unsettled
+    """
 }

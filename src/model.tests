@@ -562,6 +562,9 @@ pub fn Model.compare(self, office: Office) {
 }
 
 pub fn Model.compare_duplicates(self, office: Office) {
+  open = @unmerged().filter(home => not @open_matches(home).is_empty())
+  expect office.matched("open") == open.map(home => @forms[home].id)
+  expect office.matched("held") == open.filter(home => @is_held(home)).map(home => @forms[home].id)
   for slot, home in @homes {
     @compare_rulings(office, slot)
     expect office.is_held(@forms[slot].id) == @is_held(home)

@@ -66,8 +66,14 @@ pub fn Office.change_passport(self, id: Int, number: Str) -> Reply {
 
 pub fn Office.duplicates(self, id: Int) -> Reply { @clerk.get("/applications/{id}/duplicates") }
 
-pub fn Office.duplicate_ids(self, id: Int) -> List<Int> {
-  listed = @duplicates(id)
+pub fn Office.duplicate_ids(self, id: Int) -> List<Int> { ids_in(@duplicates(id)) }
+
+// `kind` may have more of the query after it.
+pub fn Office.matched(self, kind: Str) -> List<Int> {
+  ids_in(@clerk.get("/applications?matches={kind}"))
+}
+
+fn ids_in(listed: Reply) -> List<Int> {
   List.filled_by(listed.int_at("items.size"), at => listed.int_at("items.{at}.id"))
 }
 
