@@ -193,12 +193,14 @@ FormerClues is tables.Shared {
   fixed = ["application_id", "clue", "rejection_ids"]
 }
 
-// Each is forgotten once all of the rejections that it was kept for are resolved.
+// Each is forgotten once all of the rejections that it was kept for are resolved. Those are looked
+// up one at a time, since with a join Postgres may compare each clue with every rejection.
 pub fn former_clues(reader: Reader) -> sql.Rows<FormerClues> {
   FormerClues.rows().read_only().where("""
     exists (
-      select 1 from {rejections(reader)} rejected
-      where rejected.id = any(former_clue.rejection_ids) and rejected.resolved_at is null)
+      select 1 from unnest(former_clue.rejection_ids) kept (id) where (
+        select rejected.resolved_at is null from {rejections(reader)} rejected
+        where rejected.id = kept.id))
     """)
 }
 

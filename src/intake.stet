@@ -82,17 +82,17 @@ fn list_applications(
   }
 
   if filter.city is some(city) { rows = rows.where("city = {city}") }
+  kind = wanted.matches else return db.page<Summary>(rows, "id", paging.page())
 
-  // With `in` or a join here, Postgres may go through all of the matches again for each row.
-  if wanted.matches is some(kind) {
-    rows = applications.where("""
-      id = any(array(
-        select matched.id from {matches.all_with(employee, kind)} matched
-        intersect select listed.id from {rows} listed))
-      """)
-  }
-
-  db.page<Summary>(rows, "id", paging.page())
+  // With `in`, `any` or a plain join, Postgres may go through all of the matches for each row.
+  matched: sql.Rows<Summary> = """
+    select found.id, stored.center, stored.applied_on, stored.facts
+    from (
+      select id from {matches.all_with(employee, kind)} matched intersect select id from {rows}
+      order by id) found,
+      lateral (select * from {applications} where application.id = found.id offset 0) stored
+    """
+  db.page<Summary>(matched, "id", paging.page())
 }
 
 data View is Json {

@@ -51,7 +51,7 @@ pub Alike is Row
 pub fn duplicates(reader: Reader, id: Int, clues: [Text]) -> sql.Rows<Alike> {
   applications = access.applications(reader)
 
-  // Without `offset 0`, Postgres reads the whole table, and not just its indexes. It would also do
+  // Without `offset 0`, Postgres reads whole tables, and not just their indexes. It would also do
   // that for a long list of clues, so each is looked up by itself.
   """
     select other.id, other.is_match, (
@@ -59,8 +59,9 @@ pub fn duplicates(reader: Reader, id: Int, clues: [Text]) -> sql.Rows<Alike> {
       where ruled.id = {id} and ruled.other = other.id
     ) as verdict, exists (
       select 1 from {applications} source
-      join {access.rejections(reader)} rejected on rejected.application_id = source.id
-      where (source.id = other.id or source.merged_into = other.id) and rejected.resolved_at is null
+      where (source.id = other.id or source.merged_into = other.id) and exists (
+        select 1 from {access.rejections(reader)} rejected
+        where rejected.application_id = source.id and rejected.resolved_at is null offset 0)
     ) as has_rejection
     from (
       select coalesce(alike.merged_into, alike.id) as id,
@@ -115,7 +116,7 @@ pub fn all_with(employee: Employee, kind: Kind) -> sql.Rows<Matched> {
       where made.resolved_at is null
     ), known as (
       select unnest(clues) collate "C" as clue, coalesce(merged_into, id) as id from {applications}
-      union
+      union all
       select former.clue, coalesce(source.merged_into, source.id)
       from {access.former_clues(reader)} former
       join {applications} source on source.id = former.application_id
@@ -123,7 +124,7 @@ pub fn all_with(employee: Employee, kind: Kind) -> sql.Rows<Matched> {
       select clue, id, sum(counts) over (partition by clue) - counts as others
       from (
         select clue, id, ({kind == :open} or id in (select id from rejected))::int as counts
-        from known where not starts_with(clue, {identity.phone_prefix})) holder
+        from known where not starts_with(clue, {identity.phone_prefix}) group by clue, id) holder
     )
     select id from (
       select clue, id, others from counted where others > 0
