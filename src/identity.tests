@@ -36,3 +36,26 @@ test "only a phone makes a phone's clue, whatever the other facts say" {
   known = Facts { ..ann(), name: passport.issuer, passport }
   expect clues(known).filter(clue => is_phone_clue(clue)) == ["phone +351910000001"]
 }
+
+test "two match just by an identity document, or by name and birth date" (same: List<Fact>) {
+  other = ann_with_other(Fact.all.filter(fact => not same.has(fact)).map(fact => fact.name))
+  do_match = is_match(clues(ann()).filter(clue => clues(other).has(clue)))
+  expect do_match
+    == (same.any(fact => fact is :passport | :national_id | :driving_license)
+      or (same.has(:name) and same.has(:birth_date)))
+
+  // No others are merged, whatever is ruled.
+  for verdict in [none, some(Verdict.same), some(Verdict.different)] {
+    expect do_match or not may_merge(ann(), other, Link { is_match: false, verdict })
+  }
+}
+
+test "adding or clearing an identity document changes who someone is" {
+  for known in [
+    Facts { ..ann(), passport: none },
+    Facts { ..ann(), national_id: none },
+    Facts { ..ann(), driving_license: none },
+  ] {
+    expect has_changed(ann(), known) and has_changed(known, ann()) and not has_changed(known, known)
+  }
+}

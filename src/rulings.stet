@@ -36,6 +36,16 @@ fn rule(reviewer: Reviewer, edit tx: Tx, id: Int, new: NewRuling) -> Created<Add
       and verdict == new.verdict
   }
 
+  // Nobody is ruled to be someone with another birth date, or with whom they only share a phone.
+  claim before Dossier.rule(this, _, _, other, verdict, _) {
+    verdict == :different or any matches.shared_clues(_, _, this_id, other_id) returned clues {
+      this_id == this.id
+        and other_id == other.id
+        and this.application.facts.birth_date == other.application.facts.birth_date
+        and any clue in clues { not identity.is_phone_clue(clue) }
+    }
+  }
+
   error.check(id != new.other, "it can't be compared with itself", code: "same_application")
   this = dossiers.load_unmerged(edit tx, reviewer.reader, id)
   other = dossiers.load_unmerged(edit tx, reviewer.reader, new.other)
