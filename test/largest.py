@@ -94,6 +94,26 @@ def run():
     with ThreadPoolExecutor(4) as pool:
         *ids, spare = pool.map(apply, range(201))
 
+    def rule(id, other):
+        ruling = {"version": 1, "other": other, "other_version": 1, "verdict": "different"}
+        call(reviewer, "POST", f"/applications/{id}/rulings", {**ruling, "reason": longest(1000)}, 201)
+
+    def standing_rulings(id):
+        listed, after = [], ""
+        while after is not None:
+            page = call(clerk, "GET", f"/applications/{id}/rulings?after={after}")
+            listed, after = listed + page["items"], page.get("next")
+        assert len(listed) == 200
+        return sum("ended_at" not in ruling for ruling in listed)
+
+    # The spare is held until it's set apart from every rejected one. Each pair gets two at once.
+    with ThreadPoolExecutor(2) as pool:
+        for id in ids[0::2]:
+            assert call(clerk, "GET", f"/applications/{spare}")["is_held"]
+            list(pool.map(rule, [spare, id], [id, spare]))
+    assert standing_rulings(spare) == 100 and not call(clerk, "GET", f"/applications/{spare}")["is_held"]
+    assert len(call(clerk, "GET", "/applications?matches=held")["items"]) == 100
+
     def merge(id, other, status=200):
         request = {"version": 1, "other": other["id"], "other_version": other["version"]}
         return call(clerk, "POST", f"/applications/{id}/merge", request, status)
@@ -139,6 +159,9 @@ def run():
     later = call(clerk, "POST", "/applications", {"center": "north", "facts": history[0]}, 201)["id"]
     assert duplicate_ids(later) == [rejected_id]
     assert duplicate_ids(rejected_id) == sorted([ids[1::2][-1], spare, later])
+    assert standing_rulings(spare) == 0
+    for kind in ["open", "held"]:
+        assert len(call(clerk, "GET", f"/applications?matches={kind}")["items"]) == 4
 
 
 with open("server.log", "w") as log:
