@@ -62,10 +62,11 @@ Each takes a bearer token. "Staff" is clerks, reviewers and the admin. No role i
 | Reviewer | `POST /applications/:id/approvals` | Approves a `check` of the `version` that they looked at |
 | Reviewer | `POST /applications/:id/rejections` | Rejects a `check`, with a `reason` that the applicant sees |
 | Reviewer | `POST /rejections/:id/resolution` | Resolves a rejection, with a `resolution` that says why |
-| Staff | `GET /applications` | Lists them, by `?center=` and `?city=` if given |
-| Staff | `GET /applications/:id` | Shows its facts, version, date, sources and checklist |
-| Staff | `GET /applications/:id/duplicates` | Lists those that share its phone, an identity document, or its name and birth date, and says which may be merged |
-| Staff | `GET /applications/:id/approvals`, `/rejections` | Lists every decision, including reopened and resolved ones |
+| Reviewer | `POST /applications/:id/rulings` | Gives a `verdict` of `same` or `different` on it and `other`, with the `version` and `other_version` that they looked at, and a `reason` |
+| Staff | `GET /applications` | Lists them, by `?center=`, `?city=` and `?matches=open` or `held` if given |
+| Staff | `GET /applications/:id` | Shows its facts, version, date, sources and checklist, and whether it `is_held` |
+| Staff | `GET /applications/:id/duplicates` | Lists those that share its phone, an identity document, or its name and birth date, and says which may be merged, which are `phone_only`, and any standing `verdict` |
+| Staff | `GET /applications/:id/approvals`, `/rejections`, `/rulings` | Lists every decision, including reopened, resolved and ended ones |
 | Applicant | `GET /checklist` | Shows their own checklist |
 
 `GET /healthz` needs no token. A list, apart from the checks, has up to 100 `items`, and a `next` to
@@ -73,7 +74,17 @@ pass as `?after=`. A write that's repeated with the same `Idempotency-Key` heade
 it issues a token. A refusal has an `error`, and often a `code` or a `field`.
 
 Duplicates are also found by the facts that either side of a merge had, and by all that an application
-has had since a rejection that's still unresolved. Only today's facts say who may be merged.
+has had since a rejection that's still unresolved.
+
+Duplicates *match* unless all that they share is a phone, and a match is *open* unless they stand ruled
+`different`. Recording, changing facts and merging each reply with the number of `open_matches`. An
+application is *held* while it has an open match with one that has an unresolved rejection. Its
+checklist then says `on_hold` where it would say `ready`.
+
+Two that stand ruled `different` can't be merged. Two that match and have one birth date can be ruled
+`same`, and may then be merged while they still match. Otherwise today's facts say who may be merged.
+A ruling ends for good when either side's name, birth date or identity documents change, when either
+takes part in a merge, or when the two are ruled on again.
 
 An application's facts are `name`, `birth_date` and `city`, and any of `phone`, `address`, `vehicle`
 and six documents: `passport`, `national_id`, `driving_license` (these three are identity documents),
@@ -100,8 +111,8 @@ reopens checks.
 | `city_permit` | Name, city and vehicle |
 
 A requirement is met by `any_of` its checks, and applies to the `vehicles` that it lists, or else to
-everyone. A checklist's `status` is `incomplete`, `rejected` or `ready`. It has the fewest `remaining`
-checks, each with the facts that are `missing` for it, the `unmet` requirements with their
+everyone. A checklist's `status` is `incomplete`, `rejected`, `on_hold` or `ready`. It has the fewest
+`remaining` checks, each with the facts that are `missing` for it, the `unmet` requirements with their
 alternatives, the checks that have `passed`, and the unresolved `rejections`.
 
 ## What's proved, and what's tested
@@ -121,21 +132,30 @@ alternatives, the checks that have `passed`, and the unresolved `rejections`.
   and the merge is refused if it's listed for both. No other fact is lost or made up, and no approval
   that relied on a lost one still counts. A merge has the earlier of the two dates, and all of the
   unresolved rejections of both. A change of facts alters neither of those.
-- **Identity.** Two applicants are one just if they have the same birth date, and either a shared
-  identity document, or the same name and phone with no identity document that differs. No others
-  are merged. Any two that may be merged share a key that the search for duplicates goes by.
+- **Identity.** Without a ruling, two applicants are one just if they have the same birth date, and
+  either a shared identity document, or the same name and phone with no identity document that
+  differs. Any such two share a key that the search for duplicates goes by. The only others that are
+  merged have one birth date, and were found to match and to stand ruled `same`. Two that were found
+  to stand ruled `different` are never merged.
+- **Rulings.** One is saved only for the versions that the reviewer names, and `same` only for two with
+  one birth date that were found to match. A change of facts tells the database to end the
+  application's rulings just if a name, birth date or identity document is changed, added or cleared.
+  A merge always tells it to end both sides'.
 - **The shortest list.** The `remaining` checks would meet the requirements, and no shorter list
   would. None of them counts already, and no list as short has fewer that are waiting for a fact.
 - **The rest of a checklist.** `passed`, `unmet`, `missing` and `rejections` have all that belongs in
-  them, and nothing else. It says `ready` exactly when there's no unresolved rejection, a vehicle is
-  recorded, and checks that count meet every requirement for that vehicle. Staff and applicants are
-  sent that very checklist, for the application's own city.
+  them, and nothing else. It says `ready` or `on_hold` exactly when there's no unresolved rejection, a
+  vehicle is recorded, and checks that count meet every requirement for that vehicle. Of those, it
+  says `on_hold` just if the application was found to be held. Staff and applicants are sent that very
+  checklist, for the application's own city.
 
 ### Where the proofs stop
 
 - They start from an application as it was loaded and the requirements as they were found, and end
   at the reply, or at the function that writes to the database. They don't know which values that
   puts in its statement, or what the statement does.
+- Finding matches, holds and standing rulings is only tested, and so is that a shared phone alone
+  makes no match.
 - Which facts each check relies on is proved to match a second table, in src/terms.stet. That both
   match the table above is only tested.
 - Names, addresses and issuers are compared by a key. That it ignores just case, extra spaces,
@@ -146,9 +166,10 @@ alternatives, the checks that have `passed`, and the unresolved `rejections`.
 - No application date moves later. A merged application stays merged, and points to an unmerged one
   whose date is no later.
 - No approval or rejection is deleted, and none changes once it's reopened or resolved.
+- No ruling is deleted, none changes once it has ended, and at most one stands between any two.
 - No approval is left standing beside an unresolved rejection of that check on the same application.
-  The database doesn't check that across a merge, or that a change of facts reopens approvals. So
-  no other program may write to it.
+  The database doesn't check that across a merge, or that a change of facts reopens approvals and
+  ends rulings. So no other program may write to it.
 
 ### Only tested
 
@@ -156,11 +177,15 @@ alternatives, the checks that have `passed`, and the unresolved `rejections`.
   rejections are found, and that duplicates are found. The server is compared with a plain model of
   four applications after each step of generated histories, which have every check and fact, blanks,
   and people who mustn't be merged. It's also run with races, lost replies, a restart and an outage.
-- All that the list of duplicates says, including which former facts it goes by, and that neither a
-  merge nor a change to a rejected application takes anybody or any rejection off it.
+- All that the list of duplicates says, including which former facts it goes by, and that no merge,
+  ruling or change to a rejected application takes anybody or any rejection off it.
+- Who is held, `open_matches`, both lists of matches and the list of rulings. The model has these too.
 - That a valid approval is accepted and a repeated one isn't, and the rules about dates and spellings.
 - Who may call each route, and that an applicant's token leads to their own application.
-- That an applicant's replies don't change with anyone else's application, or with the values of
-  their own personal details, apart from their city and their kind of vehicle. Ids are consecutive,
-  so an applicant's own do show how many applications and rejections came before.
+- That an applicant's replies don't change with anyone else's application, apart from the word
+  `on_hold`, or with the values of their own personal details, apart from their city, their kind of
+  vehicle and that word. Ids are consecutive, so an applicant's own do show how many applications and
+  rejections came before.
 - The largest inputs that the limits allow, on the built server.
+- Speed among 200,000 applications. Recording one or reading a checklist takes a few milliseconds. A
+  page of either list of matches reads every application, and takes one to three seconds.
