@@ -415,7 +415,7 @@ pub fn history_of_duplicates(seed: Int) -> List<Action> {
   actions
 }
 
-// A reviewer rules on some pair before every other action, and on the very pair before a merge.
+// A reviewer rules on the two sides before each merge, and on any two before half of the rest.
 pub fn history_of_rulings(seed: Int) -> List<Action> {
   var rng = random.new(seed), actions = List<Action>()
   for action in history_of_duplicates(100 + seed) {
