@@ -2,14 +2,18 @@
 
 ## Open questions for the owner
 
-There are none.
+- **How should a date be mended once its application has been merged into another?** If it's too early,
+  it can't be yet. Its own id gets 409 `merged`, as in a change of facts, and rule 3 keeps a correction
+  of the combined one from passing it. So clerks should correct dates before they merge. Accepting the
+  merged id wouldn't be enough, since a merge overwrites the later date of the one that keeps its id.
 
 ## Rules that must always hold
 
 1. A check counts only while every fact that it relied on is unchanged. Once it has been reopened, it
    takes a new approval.
 2. Nobody repeats a check whose facts still match, unless a reviewer has rejected that check.
-3. Merging keeps the earliest application date.
+3. Merging keeps the earliest application date. Correcting one application's date never loses the
+   earlier date of another that was merged into it.
 4. Nothing hides an unresolved rejection, and nobody who has one is told that they're done.
 5. A shared phone number alone never makes two applicants one or holds anyone back, whatever is ruled.
 6. The checklist is enough for the city's requirements, and no shorter one is.
@@ -24,6 +28,9 @@ There are none.
 11. A ruling counts only while the names, birth dates and identity documents that its reviewer saw are
     unchanged. Once it has ended, it takes a new ruling.
 12. No ruling takes anybody or any rejection off a list of duplicates.
+13. Only a clerk corrects a date, and only on the version that they looked at.
+14. Correcting a date changes no fact, reopens or revives no check, and leaves every rejection, hold and
+    ruling as it was.
 
 ## Other rules that a user would notice
 
@@ -35,6 +42,8 @@ There are none.
   of that check is kept if its facts still match, even if it's older than the rejection.
 - A rejection holds an applicant back even if their city doesn't ask for that check.
 - Two rejected applications with an open match hold each other, and both still say `rejected`.
+- A clerk can end a hold by changing the held application's own name and passport, unless it's rejected
+  itself. That's how a mistyped passport gets mended.
 - `open_matches` counts applications, however many facts or merged sources each shares. `?matches=`
   with an empty value gets 400.
 - A ruling still stands when its two no longer list each other. A merge that's refused ends no ruling,
@@ -52,6 +61,9 @@ There are none.
   Other spellings are refused.
 - An application date may be in the past, and is today in UTC by default. It can't be a day that
   hasn't begun anywhere. A birth date is from 1900 on, and before the application date.
+- A correction's limits apply to the date that's sent, even if a merged application's earlier date is
+  the one that's shown. The mistyped date isn't kept. A body that can't be read gets 400 after the id
+  has been checked, and before the version is.
 - Where no ruling decides it, two applicants may be merged if they have the same birth date, and either
   a shared identity document, or the same name and phone number with no identity document that differs.
   A merge can't be undone.
