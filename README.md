@@ -163,8 +163,9 @@ alternatives, the checks that have `passed`, and the unresolved `rejections`.
 
 ### Checked by the database at each commit
 
-- No application date moves later. A merged application stays merged, and points to an unmerged one
-  whose date is no later.
+- A date only moves later as a correction moves it: on an unmerged application, with a new version and
+  the same facts. A merged application stays merged, and points to an unmerged one whose date is no
+  later.
 - No approval or rejection is deleted, and none changes once it's reopened or resolved.
 - No ruling is deleted, none changes once it has ended, and at most one stands between any two.
 - No approval is left standing beside an unresolved rejection of that check on the same application.

@@ -190,5 +190,15 @@ pub Migrations is db.Schema {
     ).block_rollback(),
     db_rules.on_update("ended_for_good", "ruling", "old.ended_at is null"),
     db_rules.on_delete("ruling_is_kept", "ruling", "false"),
+    // Only a correction moves a date later. It raises the version, and changes no fact.
+    db_rules.on_update(
+      "later_date_is_a_correction",
+      "application",
+      """
+        new.applied_on <= old.applied_on
+          or (new.merged_into is null and new.version > old.version and new.facts = old.facts)
+        """,
+    ).ignorable(),
+    db_rules.drop("date_never_slips").ignorable(),
   ]
 }

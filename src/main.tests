@@ -1450,7 +1450,12 @@ test "the database refuses a write that would break a rule" {
       db.transaction(
         tx => tx.execute("update application set applied_on = '2027-01-09' where id = 3")
       )
-      attempt = each(0..12)
+      db.transaction(
+        tx => tx.execute(
+          "update application set applied_on = '2027-01-10', version = 2 where id = 3"
+        )
+      )
+      attempt = each(0..15)
       expect db.transaction(tx => match attempt {
         0 => tx.execute("update application set applied_on = '2027-02-01' where id = 3")
         1 => tx.execute("update application set applied_on = '2026-01-01' where id = 2")
@@ -1473,6 +1478,16 @@ test "the database refuses a write that would break a rule" {
         8 => tx.execute("delete from approval")
         9 => tx.execute("update ruling set ended_at = null")
         10 => tx.execute("delete from ruling")
+        11 => tx.execute(
+          "update application set applied_on = '2027-02-01', version = 9 where id = 1"
+        )
+        12 => tx.execute(
+          "update application set applied_on = '2027-02-01', version = 9 where id = 2"
+        )
+        13 => tx.execute("""
+          update application set applied_on = '2027-02-01', version = 9, facts = facts - 'phone'
+          where id = 3
+          """)
         else => tx.execute("delete from rejection")
       }) fails error.Error { code: "23R01", .. }
     }
