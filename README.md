@@ -57,6 +57,7 @@ Each takes a bearer token. "Staff" is clerks, reviewers and the admin. No role i
 | All | `GET /centers`, `/cities`, `/checks` | Lists them |
 | Clerk | `POST /applications` | Records an application |
 | Clerk | `PATCH /applications/:id/facts` | Changes the fields that are sent, at any depth. Null clears a fact |
+| Clerk | `PUT /applications/:id/applied_on` | Corrects the date of its own form to `applied_on`, on the `version` that they looked at. Replies with the `id`, `version` and `applied_on` that are then shown |
 | Clerk | `POST /applications/:id/merge` | Merges `other` into it. Each fact that conflicts goes in `from_this` or `from_other`. A fact that only one has is kept, unless it's listed for the blank side |
 | Clerk | `POST /applications/:id/token` | Replaces the applicant's token |
 | Reviewer | `POST /applications/:id/approvals` | Approves a `check` of the `version` that they looked at |
@@ -85,6 +86,11 @@ Two that stand ruled `different` can't be merged. Two that match and have one bi
 `same`, and may then be merged while they still match. Otherwise today's facts say who may be merged.
 A ruling ends for good when either side's name, birth date or identity documents change, when either
 takes part in a merge, or when the two are ruled on again.
+
+A corrected date may be earlier or later, and has the same limits as a recorded one. A combined
+application still shows the earliest date of all its forms, which may not be the one that was sent. The
+version rises only if the date that's shown changes. Correct dates before a merge, since an application
+that has been merged into another can't be corrected.
 
 An application's facts are `name`, `birth_date` and `city`, and any of `phone`, `address`, `vehicle`
 and six documents: `passport`, `national_id`, `driving_license` (these three are identity documents),

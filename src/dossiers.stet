@@ -169,6 +169,36 @@ pub fn Dossier.change_facts(self, edit tx: Tx, clerk: Clerk, changed: Facts) -> 
   Outcome(@id, version, [@application], next, @count_open_matches(edit tx, clerk.reader))
 }
 
+// The version and the date that an application is shown with.
+pub data Dated { id: Int, version: Int, applied_on: Date }
+pub Dated is Json
+
+// Replaces the date of this application's own form. Those that were merged into it keep theirs, and
+// the earliest of them all is still the one that's shown.
+pub fn Dossier.correct_date(self, edit tx: Tx, clerk: Clerk, own_date: Date) -> Dated {
+  merged_dates = @load_merged_dates(edit tx, clerk.reader)
+  applied_on = min(own_date, merged_dates.min() else own_date)
+  if applied_on == @application.applied_on {
+    return Dated { id: @id, version: @version, applied_on }
+  }
+
+  version = @version + 1
+  @save_date(edit tx, clerk, version, applied_on)
+  Dated { id: @id, version, applied_on }
+}
+
+fn Dossier.load_merged_dates(self, edit tx: Tx, reader: Reader) -> List<Date> {
+  tx.all<Date>("select applied_on from {access.applications(reader)} where merged_into = {@id}")
+}
+
+// `save` would also respell the clues that an early build stored, which could end a hold.
+fn Dossier.save_date(self, edit tx: Tx, clerk: Clerk, version: Int, applied_on: Date) {
+  tx.must_change("""
+    update {access.applications_to_change(clerk)}
+    set version = {version}, applied_on = {applied_on} where id = {@id}
+    """)
+}
+
 // Replaces both applications with their merge, which takes this one's id.
 pub fn Dossier.absorb(
   self,

@@ -1,4 +1,4 @@
-// Clerks record applications and change their facts, and any employee may read them.
+// Clerks record applications and mend their facts and dates, and any employee may read them.
 import error
 import json { Json }
 import sql { Row }
@@ -9,7 +9,7 @@ import server/verbs { Verbs }
 import ./access { Clerk, Employee }
 import ./api { Paging }
 import ./checklist { Checklist }
-import ./dossiers { Outcome, Source }
+import ./dossiers { Dated, Dossier, Outcome, Source }
 import ./facts { Code, Fact, Facts }
 import ./identity
 import ./matches
@@ -20,6 +20,7 @@ pub fn add_routes(edit router: http.Router<Text>) {
   router.read("GET /applications", list_applications)
   router.query("GET /applications/:id", show_application)
   router.change("PATCH /applications/:id/facts", change_facts)
+  router.change("PUT /applications/:id/applied_on", correct_date)
 }
 
 // `applied_on` is for a form that's typed in later. It's today in UTC if it's left out.
@@ -30,9 +31,7 @@ data Recorded is Json { id: Int, open_matches: Int }
 fn add_application(clerk: Clerk, edit tx: Tx, new: NewApplication) -> Created<Recorded> {
   now = Clock.now()
   applied_on = new.applied_on else time.date(now)
-
-  // A center's own date may be up to 14 hours ahead of UTC.
-  error.check(applied_on <= time.date(now + 14h), "applied_on is in the future", code: "bad_date")
+  check_has_begun(applied_on, now)
   places.check_center(edit tx, new.center)
   check_facts(edit tx, new.facts, applied_on)
   id = dossiers.add(edit tx, clerk, new.center, applied_on, new.facts)
@@ -40,6 +39,11 @@ fn add_application(clerk: Clerk, edit tx: Tx, new: NewApplication) -> Created<Re
   // Reading its clues back by id would conflict with every other clerk who is recording one.
   open_matches = matches.count_open(edit tx, clerk.reader, id, identity.clues(new.facts))
   Created(Recorded { id, open_matches })
+}
+
+// A center's own date may be up to 14 hours ahead of UTC.
+fn check_has_begun(applied_on: Date, now: Moment) {
+  error.check(applied_on <= time.date(now + 14h), "applied_on is in the future", code: "bad_date")
 }
 
 fn check_facts(edit tx: Tx, known: Facts, applied_on: Date) {
@@ -138,4 +142,20 @@ fn change_facts(clerk: Clerk, edit tx: Tx, id: Int, patch: http.Patch<Facts>) ->
   changed = patch.applied_to(before.facts)
   check_facts(edit tx, changed, before.applied_on)
   dossier.change_facts(edit tx, clerk, changed)
+}
+
+// `version` is the one that the clerk looked at, and `applied_on` is from that application's form.
+data Correction is Json { version: Int, applied_on: Date }
+
+fn correct_date(clerk: Clerk, edit tx: Tx, id: Int, body: http.Later<Correction>) -> Dated {
+  dossier = dossiers.load_unmerged(edit tx, clerk.reader, id)
+  correction = body.read()
+  dossier.check_version(correction.version)
+  check_has_begun(correction.applied_on, Clock.now())
+  error.check(
+    dossier.application.facts.birth_date < correction.applied_on,
+    "applied_on must be after birth_date",
+    code: "bad_date",
+  )
+  dossier.correct_date(edit tx, clerk, correction.applied_on)
 }

@@ -34,6 +34,7 @@ claim never uses Db.write except [
   reviews.resolve,
   dossiers.add,
   dossiers.Dossier.change_facts,
+  dossiers.Dossier.save_date,
   dossiers.Dossier.absorb,
   dossiers.Dossier.approve,
   dossiers.Dossier.reject,

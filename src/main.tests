@@ -12,7 +12,7 @@ import server/two_worlds
 import ./facts { Fact, Facts }
 import ./model { Action, Model }
 import ./samples { ann, ann_with_other, bare_ann, bo, date, van_driver }
-import ./scenes { Office, add_places, admin, form, hire, open_office, put_city }
+import ./scenes { Office, add_places, admin, correction, form, hire, open_office, put_city }
 import ./identity
 
 with scenarios
@@ -451,6 +451,7 @@ test "a merged application takes no change but a rejection, which goes to the co
       office.merge(kept, gone),
       office.merge(gone, kept),
       office.change(gone, `{}`),
+      office.correct(gone, "2026-11-05"),
       office.approve(gone, "phone", 1),
     ] {
       expect reply.text_at("code") == "merged"
@@ -1044,6 +1045,193 @@ test "a ruling closes the match between its two alone" {
     expect office.rule(a, b, "different").status() == 201
     expect office.matched("open") == [a, c] and office.matched("held") == [c]
     expect not office.is_held(b) and office.is_held(c)
+  })
+}
+
+// ## Corrected dates
+
+fn is_dated(reply: Reply, version: Int, day: Str) -> Bool {
+  reply.status() == 200
+    and reply.int_at("version") == version
+    and reply.text_at("applied_on") == day
+}
+
+fn is_bad_date(reply: Reply) -> Bool {
+  reply.status() == 400 and reply.text_at("code") == "bad_date"
+}
+
+test "a corrected date is shown everywhere at once, and the applicant is still ready" {
+  with_server(() => {
+    office = open_office()
+    a = office.record(van_driver(), on: "2016-11-05")
+    office.finish(a)
+    applicant = office.applicant(a)
+    expect office.correct(a, "2026-11-05", 1).body
+      == `{"id":1,"version":2,"applied_on":"2026-11-05"}`
+    expect is_dated(office.show(a), 2, "2026-11-05")
+    expect office.clerk.get("/applications").text_at("items.0.applied_on") == "2026-11-05"
+    expect applicant.get("/checklist").text_at("applied_on") == "2026-11-05"
+    expect office.status(a) == "ready" and office.passed(a) == `["passport","background"]`
+  })
+}
+
+test "a date can be corrected again, and its version only rises if it changes" {
+  with_server(() => {
+    office = open_office()
+    undated = json.object().put("center", "north").put("facts", van_driver()).finish()
+    a = office.clerk.post("/applications", undated).int_at("id")
+    expect is_dated(office.correct(a, "2026-03-01", 1), 2, "2026-03-01")
+    expect is_conflict(office.correct(a, "2026-03-01", 1), "stale_version")
+    expect is_dated(office.correct(a, "2026-03-01", 2), 2, "2026-03-01")
+    expect is_dated(office.correct(a, "2026-03-10", 2), 3, "2026-03-10")
+  })
+}
+
+test "a correction needs a known id, then the current version, and then a possible date" {
+  with_server(() => {
+    office = open_office()
+    a = office.record(van_driver(), on: "2026-11-05")
+    for day in ["2999-01-01", "1990-05-17"] { expect is_bad_date(office.correct(a, day, 1)) }
+    for body in [
+      correction(1, "2026-02-30"),
+      `{"version":1,"applied_on":null}`,
+      `{"version":1}`,
+      `{"applied_on":"2026-03-01"}`,
+    ] {
+      expect office.clerk.put("/applications/{a}/applied_on", body).status() == 400
+      expect office.clerk.put("/applications/99/applied_on", body).status() == 404
+    }
+
+    expect is_conflict(office.correct(a, "2999-01-01", 7), "stale_version")
+    expect office.correct(99, "2999-01-01", 7).status() == 404
+    expect office.change(a, `{"applied_on":"2026-03-01"}`).status() == 400
+    expect is_dated(office.show(a), 1, "2026-11-05")
+    expect is_dated(office.correct(a, "1990-05-18", 1), 2, "1990-05-18")
+
+    // It's just after 09:00 UTC, and the next day first begins at 10:00.
+    move_clock(55m)
+    expect is_bad_date(office.correct(a, "2027-03-02"))
+    move_clock(5m)
+    expect is_dated(office.correct(a, "2027-03-02"), 3, "2027-03-02")
+  })
+}
+
+test "only a clerk corrects a date" {
+  with_server(() => {
+    office = open_office()
+    a = office.record(van_driver(), on: "2026-11-05")
+    (path, body) = ("/applications/{a}/applied_on", correction(1, "2026-03-01"))
+    for caller in [office.reviewer, admin(), office.applicant(a)] {
+      expect caller.put(path, body).status() == 403
+    }
+
+    expect anonymous().put(path, body).status() == 401
+    expect is_dated(office.show(a), 1, "2026-11-05")
+  })
+}
+
+test "a correction leaves a rejection, a hold and a ruling as they were" {
+  with_server(() => {
+    office = open_office()
+    a = office.record(van_driver(), on: "2026-11-05")
+    expect office.reject(a, "background").status() == 201
+    b = office.record(van_driver(passport: "P2"), on: "2026-11-05")
+    office.finish(b)
+    for id in [a, b] {
+      expect is_dated(office.correct(id, "2026-12-01"), 2, "2026-12-01")
+    }
+
+    expect office.status(a) == "rejected" and office.status(b) == "on_hold"
+
+    expect office.rule(a, b, "different").status() == 201
+    for id in [a, b] {
+      expect is_dated(office.correct(id, "2026-10-01"), 3, "2026-10-01")
+    }
+
+    expect office.ended(a) == [false] and office.status(b) == "ready"
+  })
+}
+
+test "a birth date is checked against the corrected date" {
+  with_server(() => {
+    office = open_office()
+    a = office.record(van_driver(), on: "1996-11-05")
+    expect is_bad_date(office.change(a, `{"birth_date":"1999-05-17"}`))
+    expect office.correct(a, "2026-11-05").status() == 200
+    expect office.change(a, `{"birth_date":"1999-05-17"}`).status() == 200
+  })
+}
+
+test "a date that was stored before there were corrections can be corrected" {
+  rows: [Sql] = [
+    stored_application(van_driver(), identity.clues(van_driver())),
+    "update application set applied_on = '2016-11-05'",
+    """
+      insert into approval (application_id, kind, seen, approved_by)
+      select id, unnest(array['passport', 'background']), facts, 1 from application
+      """,
+  ]
+
+  before_corrections = 24
+  with_upgraded_server(before_corrections, rows, () => {
+    office = open_office()
+    expect is_dated(office.correct(1, "2026-11-05", 1), 2, "2026-11-05")
+    expect is_dated(office.show(1), 2, "2026-11-05") and office.status(1) == "ready"
+  })
+}
+
+// An early build took an invisible issuer, whose stored clue isn't the one that it would get today.
+test "a correction keeps a hold that rests on an early build's clue" {
+  passport = facts.Document { issuer: samples.words("\u{200b}"), number: "P1" }
+  rows: [Sql] = [
+    stored_application(Facts { ..ann(), passport }, ["passport P1"]),
+    stored_application(Facts { ..bo(), passport }, ["passport P1"]),
+    "insert into rejection (application_id, kind, reason, rejected_by) values (1, 'phone', 'No', 1)",
+  ]
+
+  before_former_clues = 19
+  with_upgraded_server(before_former_clues, rows, () => {
+    office = open_office()
+    expect is_dated(office.correct(2, "2027-02-01"), 2, "2027-02-01") and office.is_held(2)
+  })
+}
+
+test "a combined application's corrected date is shown only while it's the earliest" {
+  with_server(() => {
+    office = open_office()
+    mistyped = office.record(van_driver(), on: "2016-11-05")
+    (march, june) =
+      (office.record(van_driver(), on: "2026-03-01"), office.record(van_driver(), on: "2026-06-01"))
+    (kept, gone) = each((march, june), (june, march))
+    applicant = office.applicant(gone)
+    expect office.merge(kept, gone).status() == 200 and office.merge(mistyped, kept).status() == 200
+
+    for (sent, version, shown) in [
+      ("2026-11-05", 2, "2026-03-01"),
+      ("2026-12-01", 2, "2026-03-01"),
+      ("2026-03-01", 2, "2026-03-01"),
+      ("2026-01-01", 3, "2026-01-01"),
+      ("2026-02-28", 4, "2026-02-28"),
+      ("2026-03-02", 5, "2026-03-01"),
+    ] {
+      expect is_dated(office.correct(mistyped, sent), version, shown)
+      expect is_dated(office.show(gone), version, shown)
+      expect applicant.get("/checklist").text_at("applied_on") == shown
+    }
+
+    expect is_bad_date(office.correct(mistyped, "2999-01-01"))
+  })
+}
+
+// NOTES.md asks the owner about this.
+test "a date that's too early can't be corrected once it's merged into another application" {
+  with_server(() => {
+    office = open_office()
+    mistyped = office.record(van_driver(), on: "2016-11-05")
+    kept = office.record(van_driver(), on: "2026-12-01")
+    expect office.merge(kept, mistyped).int_at("version") == 2
+    expect is_conflict(office.correct(mistyped, "2026-11-05", 1), "merged")
+    expect is_dated(office.correct(kept, "2026-11-05"), 2, "2016-11-05")
   })
 }
 

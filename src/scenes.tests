@@ -64,6 +64,16 @@ pub fn Office.change_passport(self, id: Int, number: Str) -> Reply {
   @change(id, `{"passport":{"issuer":"PT","number":"` + number + `"}}`)
 }
 
+pub fn correction(version: Int, day: Str) -> Text {
+  json.object().put("version", version).put("applied_on", day).finish()
+}
+
+// With no `version`, the clerk looks at the application first.
+pub fn Office.correct(self, id: Int, day: Str, version: Int? = none) -> Reply {
+  seen = version else @show(id).int_at("version")
+  @clerk.put("/applications/{id}/applied_on", correction(seen, day))
+}
+
 pub fn Office.duplicates(self, id: Int) -> Reply { @clerk.get("/applications/{id}/duplicates") }
 
 pub fn Office.duplicate_ids(self, id: Int) -> List<Int> { ids_in(@duplicates(id)) }
