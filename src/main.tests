@@ -1291,6 +1291,7 @@ fn set_up_courier(name: Str) -> Customer {
   expect office.merge(id, again).status() == 200
   expect office.change(id, `{"address":"1 Rua Nova"}`).status() == 200
   expect office.change_passport(id, "P2").status() == 200
+  expect office.correct(id, "2027-01-10").status() == 200
   expect clerk.get("/centers?after={clerk.get("/centers?limit=1").text_at("next")}").status() == 200
 
   Customer {
@@ -1387,6 +1388,7 @@ test "nobody does another role's job, not even the admin" {
     for (role, method, path) in [
       ("clerk", "POST", "/applications"),
       ("clerk", "PATCH", "/applications/{id}/facts"),
+      ("clerk", "PUT", "/applications/{id}/applied_on"),
       ("clerk", "POST", "/applications/{id}/merge"),
       ("clerk", "POST", "/applications/{id}/token"),
       ("reviewer", "POST", "/applications/{id}/approvals"),
@@ -1427,6 +1429,11 @@ test "the server agrees with a plain model" (actions: Actions) {
 test "the server agrees with the plain model over long histories" {
   set_time_limit(5m)
   compare_with_model(model.long_history(seed: each(0..24)))
+}
+
+test "the server agrees with the plain model as dates are corrected" {
+  set_time_limit(5m)
+  compare_with_model(model.history_of_corrections(seed: each(0..8)))
 }
 
 fn compare_duplicates_with_model(actions: [Action]) {
@@ -1582,6 +1589,53 @@ test "when two reviewers rule on a pair at once, only the later ruling stands" {
     )
 
     expect statuses == (201, 201) and office.ended(a) == [true, false]
+  })
+}
+
+test "when two clerks correct one version at once, only one date is saved" {
+  with_server(() => {
+    (office, rival) = (open_office(), open_office())
+    id = office.record(ann())
+    statuses =
+      at_once(() => office.correct(id, "2026-11-05", 1), () => rival.correct(id, "2027-02-01", 1))
+
+    expect statuses is (200, 409) | (409, 200)
+    expect is_dated(office.show(id), 2, if statuses.0 == 200 { "2026-11-05" } else { "2027-02-01" })
+  })
+}
+
+test "a correction that races a merge comes wholly before it or after it" {
+  with_server(() => {
+    (office, rival) = (open_office(), open_office())
+    (mistyped, other) =
+      (office.record(ann(), on: "2016-11-05"), office.record(ann(), on: "2026-03-01"))
+    (kept, gone) = each((mistyped, other), (other, mistyped))
+    request = office.merge_request(kept, gone)
+    statuses = at_once(
+      () => office.correct(mistyped, "2026-11-05", 1),
+      () => rival.clerk.post("/applications/{kept}/merge", request),
+    )
+
+    // A merge into the mistyped one leaves its version, so the correction can still follow it.
+    outcome = (statuses, office.show(mistyped).text_at("applied_on"))
+    if kept == mistyped {
+      expect outcome is ((200, 409), "2026-11-05") | ((200, 200), "2026-03-01")
+    } else {
+      expect outcome is ((200, 409), "2026-11-05") | ((409, 200), "2016-11-05")
+    }
+  })
+}
+
+test "a correction that races a change of birth date doesn't end up before it" {
+  with_server(() => {
+    (office, rival) = (open_office(), open_office())
+    id = office.record(ann())
+    statuses = at_once(
+      () => office.correct(id, "1996-11-05", 1),
+      () => rival.change(id, `{"birth_date":"1999-05-17"}`),
+    )
+
+    expect statuses is (200, 400) | (409, 200)
   })
 }
 

@@ -108,9 +108,10 @@ type Details = Map<Detail, Pick>
 // `known_as` has the form's details when it was rejected, and after each change since.
 type Unresolved { id: Int, review: Review, known_as: List<Details> }
 
+// `days` has the date on this form, and then those of the forms that were merged into it.
 type Form {
   id: Int,
-  day: Text,
+  days: List<Text>,
   details: Details,
   before_merges: List<Details> = [],
   passed: Set<Review> = Set(),
@@ -122,8 +123,10 @@ fn Form.new(office: Office, day: Str, first: [Detail], second: [Detail]) -> Form
   for detail in second { details[detail] = :second }
   fields = details.map((detail, pick) => "\"{detail.name}\":{detail.json(pick)}").join(",")
   body = `{"center":"north","applied_on":"` + day + `","facts":{` + fields + "}}"
-  Form { id: office.clerk.post("/applications", body).int_at("id"), day, details }
+  Form { id: office.clerk.post("/applications", body).int_at("id"), days: [day], details }
 }
+
+fn Form.day(self) -> Text { @days.sorted()[0] }
 
 fn Form.is_rejected(self, review: Review) -> Bool { @rejections.any(each => each.review == review) }
 
@@ -207,6 +210,16 @@ fn Form.set(edit self, office: Office, detail: Detail, to: Pick?, is_retyped: Bo
   reply
 }
 
+fn Form.correct(edit self, office: Office, day: Str) {
+  (version, before) = (office.show(@id).int_at("version"), @day())
+  reply = office.correct(@id, day, version)
+  @days[0] = day
+  expect reply.int_at("id") == @id and reply.text_at("applied_on") == @day()
+  for shown in [reply, office.show(@id)] {
+    expect shown.int_at("version") == if @day() == before { version } else { version + 1 }
+  }
+}
+
 fn Form.approve(edit self, office: Office, reviews: [Review]) {
   version = office.show(@id).int_at("version")
   for review in reviews {
@@ -284,7 +297,7 @@ fn Form.absorb(
     }
   }
 
-  if other.day < @day { @day = other.day }
+  @days.extend(other.days)
   @rejections.extend(other.rejections)
   @remember_details()
   @passed = Set.of(@passed.union(other.passed).keys().filter(review => not @is_rejected(review)))
@@ -332,6 +345,9 @@ fn Model.rule(edit self, office: Office, on: Slot, other: Slot, verdict: Verdict
 
 type Slot = Int where 0 <= it < 4
 
+// A day in January 2027, among the four forms' own or just after them.
+type Day = Int where 1 <= it <= 5
+
 pub type Action =
   | set(Slot, Detail, Pick?, is_retyped: Bool)
   | approve(Slot, Review)
@@ -340,6 +356,7 @@ pub type Action =
   | resolve(Slot, is_first: Bool)
   | merge(into: Slot, from: Slot, Listing)
   | rule(on: Slot, other: Slot, Verdict)
+  | correct(Slot, Day)
 
 // What a clerk lists for a merge. Any other detail is listed for the side that's kept.
 pub data Listing {
@@ -432,6 +449,18 @@ pub fn history_of_rulings(seed: Int) -> List<Action> {
   actions
 }
 
+// A clerk corrects a date after half of a history's actions.
+pub fn history_of_corrections(seed: Int) -> List<Action> {
+  var rng = random.new(seed), actions = List<Action>()
+  others = if seed % 2 == 0 { long_history(100 + seed) } else { history_of_rulings(100 + seed) }
+  for action in others.first_items(50) {
+    actions.push(action)
+    if rng.chance(0.5) { actions.push(:correct(rng.below(4), 1 + rng.below(5))) }
+  }
+
+  actions
+}
+
 // `homes` says which form each of the four is now part of. Each has an applicant's token.
 pub type Model {
   forms: List<Form>,
@@ -486,6 +515,7 @@ pub fn Model.apply(edit self, office: Office, action: Action) {
     :approve_all(slot) => @forms[@homes[slot]].approve(office, Review.all)
     :reject(slot, review) => @forms[@homes[slot]].reject(office, @forms[slot].id, review)
     :resolve(slot, is_first) => @forms[@homes[slot]].resolve(office, is_first)
+    :correct(slot, day) => @forms[@homes[slot]].correct(office, "2027-01-0{day}")
     :rule(on, other, verdict) => {
       listed = @shown_duplicates(office)
       @rule(office, @homes[on], @homes[other], verdict)
@@ -544,7 +574,7 @@ pub fn Model.compare(self, office: Office) {
   @compare_duplicates(office)
   for slot, home in @homes {
     (shown, form) = (office.show(@forms[slot].id), @forms[home])
-    expect shown.int_at("id") == form.id and shown.text_at("applied_on") == form.day
+    expect shown.int_at("id") == form.id and shown.text_at("applied_on") == form.day()
     form.compare_facts(shown)
     form.compare_checklist(
       json.decode_strict<ShownChecklist>(shown.json_at("checklist")),
@@ -553,7 +583,7 @@ pub fn Model.compare(self, office: Office) {
 
     // The applicant sees the same checklist, and no personal detail.
     own = json.decode_strict<OwnChecklist>(@applicants[slot].get("/checklist").body)
-    expect own.id == form.id and own.applied_on == form.day
+    expect own.id == form.id and own.applied_on == form.day()
     expect json.encode(own.city) == Detail.city.json(form.details[:city])
     form.compare_checklist(own.checklist, @is_held(home))
 
