@@ -449,10 +449,21 @@ pub fn history_of_rulings(seed: Int) -> List<Action> {
   actions
 }
 
-// A clerk corrects a date after half of a history's actions.
+// A clerk corrects a date after half of the actions. Those seldom combine three applications, so
+// every second history begins by merging all of Ann's.
 pub fn history_of_corrections(seed: Int) -> List<Action> {
   var rng = random.new(seed), actions = List<Action>()
-  others = if seed % 2 == 0 { long_history(100 + seed) } else { history_of_rulings(100 + seed) }
+  merges: List<Action> = [1, 2].map(slot => {
+    (into, from) = if rng.chance(0.5) { (0, slot) } else { (slot, 0) }
+    :merge(into, from, Listing { from_other: if from == 0 { Detail.all } else { [] } })
+  })
+
+  others = if seed % 2 == 0 {
+    merges + long_history(100 + seed)
+  } else {
+    history_of_rulings(100 + seed)
+  }
+
   for action in others.first_items(50) {
     actions.push(action)
     if rng.chance(0.5) { actions.push(:correct(rng.below(4), 1 + rng.below(5))) }
