@@ -138,6 +138,11 @@ alternatives, the checks that have `passed`, and the unresolved `rejections`.
   and the merge is refused if it's listed for both. No other fact is lost or made up, and no approval
   that relied on a lost one still counts. A merge has the earlier of the two dates, and all of the
   unresolved rejections of both. A change of facts alters neither of those.
+- **Corrections.** A date is corrected only on the version that the clerk names, and only if the one
+  that they sent is after the birth date. The reply has the earliest of that date and those that were
+  found for the applications merged into it. If that differs from the old date it's saved, and the
+  version rises by one. Otherwise nothing is saved. A correction calls none of the functions that save
+  facts, approvals, rejections or rulings.
 - **Identity.** Without a ruling, two applicants are one just if they have the same birth date, and
   either a shared identity document, or the same name and phone with no identity document that
   differs. Any such two share a key that the search for duplicates goes by. The only others that are
@@ -160,8 +165,8 @@ alternatives, the checks that have `passed`, and the unresolved `rejections`.
 - They start from an application as it was loaded and the requirements as they were found, and end
   at the reply, or at the function that writes to the database. They don't know which values that
   puts in its statement, or what the statement does.
-- Finding matches, holds and standing rulings is only tested, and so is that a shared phone alone
-  makes no match.
+- Finding matches, holds, standing rulings and merged applications' dates is only tested, and so is
+  that a shared phone alone makes no match.
 - Which facts each check relies on is proved to match a second table, in src/terms.stet. That both
   match the table above is only tested.
 - Names, addresses and issuers are compared by a key. That it ignores just case, extra spaces,
@@ -187,6 +192,8 @@ alternatives, the checks that have `passed`, and the unresolved `rejections`.
 - All that the list of duplicates says, including which former facts it goes by, and that no merge,
   ruling or change to a rejected application takes anybody or any rejection off it.
 - Who is held, `open_matches`, both lists of matches and the list of rulings. The model has these too.
+- That a valid correction is accepted, and that saving its date leaves every fact, check, rejection,
+  hold and ruling as it was. The model has corrections too.
 - That a valid approval is accepted and a repeated one isn't, and the rules about dates and spellings.
 - Who may call each route, and that an applicant's token leads to their own application.
 - That an applicant's replies don't change with anyone else's application, apart from the word

@@ -6,7 +6,7 @@ import sql { Row }
 import time { Date }
 import client/new_token { NewToken }
 import server/auth
-import server/db { Tx }
+import server/db { Db, Tx }
 import server/row
 import ./access { Clerk, Reader, Reviewer }
 import ./application { Application, Approval, Rejection, is_approved, is_rejected, is_unchanged }
@@ -176,6 +176,32 @@ pub Dated is Json
 // Replaces the date of this application's own form. Those that were merged into it keep theirs, and
 // the earliest of them all is still the one that's shown.
 pub fn Dossier.correct_date(self, edit tx: Tx, clerk: Clerk, own_date: Date) -> Dated {
+  // Nobody loses the place in line that one of their forms gives them, or gains one that none does.
+  claim if succeeds {
+    any Dossier.load_merged_dates(asked, _, _) returned others {
+      asked.id == @id
+        and result.applied_on <= own_date
+        and (every other in others { result.applied_on <= other })
+        and (result.applied_on == own_date or others.has(result.applied_on))
+    }
+  }
+
+  // A new date is saved as the reply has it, with the next version. The same date saves nothing.
+  claim if succeeds {
+    result.id == @id
+      and if result.applied_on == @application.applied_on {
+        result.version == @version and Dossier.save_date never called
+      } else {
+        result.version == @version + 1
+          and any Dossier.save_date(saved, _, _, next, date) returned _ {
+            saved.id == @id and next == result.version and date == result.applied_on
+          }
+      }
+  }
+
+  // So it calls nothing that saves a fact, an approval, a rejection or a ruling.
+  claim never uses Db.write except [Dossier.save_date]
+
   merged_dates = @load_merged_dates(edit tx, clerk.reader)
   applied_on = min(own_date, merged_dates.min() else own_date)
   if applied_on == @application.applied_on {

@@ -148,6 +148,20 @@ fn change_facts(clerk: Clerk, edit tx: Tx, id: Int, patch: http.Patch<Facts>) ->
 data Correction is Json { version: Int, applied_on: Date }
 
 fn correct_date(clerk: Clerk, edit tx: Tx, id: Int, body: http.Later<Correction>) -> Dated {
+  // What's corrected is the very version that the clerk looked at, and to the date that they sent.
+  claim before Dossier.correct_date(corrected, _, _, date) {
+    corrected.id == id and any http.Later<Correction>.read(_) returned sent {
+      corrected.version == sent.version and date == sent.applied_on
+    }
+  }
+
+  claim if succeeds { Dossier.correct_date(_, _, _, _) returned result }
+
+  // Nobody is corrected to have applied before they were born.
+  claim before Dossier.correct_date(corrected, _, _, date) {
+    corrected.application.facts.birth_date < date
+  }
+
   dossier = dossiers.load_unmerged(edit tx, clerk.reader, id)
   correction = body.read()
   dossier.check_version(correction.version)
