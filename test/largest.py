@@ -135,6 +135,13 @@ def run():
         history = [call(clerk, "GET", f"{path}/{kind}") for kind in ["approvals", "rejections"]]
         assert sum(len(page["items"]) for page in history) == 100
 
+        # Its own date gives way to the earliest of the other 99 once it's later than that.
+        version = call(clerk, "GET", path)["version"]
+        for sent, shown in [("2001-01-01", "2001-01-01"), ("2025-01-01", "2014-01-01")]:
+            dated = call(clerk, "PUT", f"{path}/applied_on", {"version": version, "applied_on": sent})
+            version += 1
+            assert dated == {"id": combined["id"], "version": version, "applied_on": shown}
+
         seen = call(call(clerk, "POST", f"{path}/token", status=201)["token"], "GET", "/checklist")
         assert seen["applied_on"] == "2014-01-01"
         return seen["checklist"]
