@@ -200,6 +200,7 @@ alternatives, the checks that have `passed`, and the unresolved `rejections`.
   `on_hold`, or with the values of their own personal details, apart from their city, their kind of
   vehicle and that word. Ids are consecutive, so an applicant's own do show how many applications and
   rejections came before.
-- The largest inputs that the limits allow, on the built server.
+- The largest inputs that the limits allow, on the built server. `slow/run` does that, and the gate
+  doesn't.
 - Speed among 200,000 applications. Recording one or reading a checklist takes a few milliseconds. A
   page of either list of matches reads every application, and takes one to three seconds.

@@ -1,0 +1,14 @@
+#!/bin/sh
+# Builds the server, and runs largest.py beside an empty database. The gate doesn't run this.
+set -e
+cd "$(dirname "$0")/.."
+stet build
+top=$PWD
+export PROGRAM="$top/tmp/main" PORT="${PORT:-8090}"
+export URL="http://127.0.0.1:$PORT"
+unset DATABASE_URL DATA
+
+scratch=$(mktemp -d)
+trap 'rm -rf "$scratch"' EXIT
+cd "$scratch"
+"$top/kit/bin/with-database" "$top/slow/largest.py"
