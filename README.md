@@ -127,7 +127,7 @@ alternatives, the checks that have `passed`, and the unresolved `rejections`.
 
 - **Checks.** A check counts only if every fact that it relies on is as the reviewer saw it, and the
   check has no unresolved rejection. A change of facts or a merge keeps every check for which that
-  still holds, and adds none. Its `kept` and `reopened` say exactly which.
+  still holds, and adds none. It works out exactly which were `kept` and which were `reopened`.
 - **Approvals.** One is saved only for the version that the reviewer names, and only if the check's
   facts are recorded and it has no unresolved rejection.
 - **Reopening.** Each change of facts, merge and rejection also tells the database to reopen every
@@ -138,33 +138,36 @@ alternatives, the checks that have `passed`, and the unresolved `rejections`.
   and the merge is refused if it's listed for both. No other fact is lost or made up, and no approval
   that relied on a lost one still counts. A merge has the earlier of the two dates, and all of the
   unresolved rejections of both. A change of facts alters neither of those.
-- **Corrections.** A date is corrected only on the version that the clerk names, and only if the one
-  that they sent is after the birth date. The reply has the earliest of that date and those that were
-  found for the applications merged into it. If that differs from the old date it's saved, and the
-  version rises by one. Otherwise nothing is saved. A correction calls none of the functions that save
-  facts, approvals, rejections or rulings.
+- **Corrections.** A date is corrected only on the version that the clerk names, and only to a day after
+  the birth date. The reply has the date that was sent, or the earliest date of a merged application if
+  that's earlier. If the reply's date differs from the old one, it's saved and the version rises by
+  one. Otherwise the reply has the old version.
 - **Identity.** Without a ruling, two applicants are one just if they have the same birth date, and
   either a shared identity document, or the same name and phone with no identity document that
-  differs. Any such two share a key that the search for duplicates goes by. The only others that are
-  merged have one birth date, and were found to match and to stand ruled `same`. Two that were found
-  to stand ruled `different` are never merged.
-- **Rulings.** One is saved only for the versions that the reviewer names, and `same` only for two with
-  one birth date that were found to match. A change of facts tells the database to end the
-  application's rulings just if a name, birth date or identity document is changed, added or cleared.
-  A merge always tells it to end both sides'.
+  differs. Any such two share a fact that the search for duplicates goes by. Two others are merged only
+  if they have one birth date, match, and stand ruled `same`. Two aren't merged while they stand ruled
+  `different`, though a clerk's merge or change of facts can end that ruling.
+- **Rulings.** One is saved only for the versions that the reviewer names, and `same` only for two that
+  match and have one birth date. Changing, adding or clearing a name, birth date or identity document
+  tells the database to end the application's rulings. A merge tells it to end both sides'.
 - **The shortest list.** The `remaining` checks would meet the requirements, and no shorter list
   would. None of them counts already, and no list as short has fewer that are waiting for a fact.
 - **The rest of a checklist.** `passed`, `unmet`, `missing` and `rejections` have all that belongs in
   them, and nothing else. It says `ready` or `on_hold` exactly when there's no unresolved rejection, a
   vehicle is recorded, and checks that count meet every requirement for that vehicle. Of those, it
-  says `on_hold` just if the application was found to be held. Staff and applicants are sent that very
+  says `on_hold` just if the application is held. Staff and applicants are sent that very
   checklist, for the application's own city.
 
 ### Where the proofs stop
 
-- They start from an application as it was loaded and the requirements as they were found, and end
-  at the reply, or at the function that writes to the database. They don't know which values that
-  puts in its statement, or what the statement does.
+- They don't cover loading or saving. They take what was loaded as true, and stop at the function that
+  writes to the database. What its SQL does, and with which values, is only tested.
+- It's only tested that a change of facts or a rejection uses the application and the values that were
+  sent, and that `kept` and `reopened` reach the reply unaltered.
+- It's only tested that a correction changes nothing but the date and the version, and that changing
+  other facts, such as a phone, ends no ruling.
+- The same version doesn't mean that nothing has happened. No reviewer's decision raises it, and nor
+  does a merge that changes no fact or date and brings in no approval or rejection.
 - Finding matches, holds, standing rulings and merged applications' dates is only tested, and so is
   that a shared phone alone makes no match.
 - Which facts each check relies on is proved to match a second table, in src/terms.stet. That both
@@ -192,8 +195,8 @@ alternatives, the checks that have `passed`, and the unresolved `rejections`.
 - All that the list of duplicates says, including which former facts it goes by, and that no merge,
   ruling or change to a rejected application takes anybody or any rejection off it.
 - Who is held, `open_matches`, both lists of matches and the list of rulings. The model has these too.
-- That a valid correction is accepted, and that saving its date leaves every fact, check, rejection,
-  hold and ruling as it was. The model has corrections too.
+- That a valid correction is accepted, and leaves every fact, check, rejection, hold and ruling as it
+  was. The model has corrections too.
 - That a valid approval is accepted and a repeated one isn't, and the rules about dates and spellings.
 - Who may call each route, and that an applicant's token leads to their own application.
 - That an applicant's replies don't change with anyone else's application, apart from the word
