@@ -82,3 +82,75 @@ I made these five slips in a copy, and all 99 claims were still proved. I didn't
 - The route for a merge replies with an empty `reopened`.
 - The route for a rejection rejects another check than the one that was named.
 - Every change of facts ends the application's rulings.
+
+## 2027-01-08, at a9926f2
+
+I looked where the review above didn't, and found one very minor bug. The code hasn't changed since
+that review, so its two bugs and seven questions are still open.
+
+### What I tried, on the built server
+
+- Upgrades with real older builds: from ea3dcd4 at once, and through 89a0a1f, 020487a, 4a056d7 and
+  15bb26e in turn, with random writes on each. Every application kept its facts, checks, history and
+  duplicates, and its date could be corrected. Old tokens worked. Afterwards 15bb26e still starts, and
+  4a056d7 is refused.
+- 3,000 applications that older builds stored with odd Unicode, each typed in again after the upgrade.
+- 1,200 writes with an `Idempotency-Key`, while the database's connections were cut 874 times, often
+  at the reply to a commit. Each was saved just once. Also one key from two clerks, and across an upgrade.
+- Four clerks recording one person at once, 40 times. `open_matches` was always 0, 1, 2 and 3. Up to 48
+  callers writing to a nearly empty database, and eight who all used one passport. No request failed.
+- 200,000 applications with approvals, merges and 40 centers, and also just after a dump and restore.
+  A checklist took under 20 ms, and a page of matches 1 to 2 s. With 24 such pages at once, none failed,
+  but another read waited 7 s.
+- Misspelled fields, partial patches, another list's `after`, 100 of the largest cities, and full pages
+  of applications and duplicates in the costliest text.
+
+I didn't try another Postgres than 15, or a database that doesn't sort by bytes.
+
+### Bugs
+
+**1. After an upgrade, a few Greek names no longer match themselves.** This is very minor. It takes an
+early build's data, and an invisible character between an iota subscript and an accent.
+
+- Input: on 89a0a1f, record X, named `"Θρ\u1fb3\u200b\u0301κη"`, and reject its background. Record and
+  finish A, with that name and birth date and another passport. Upgrade. Then record and finish B in the
+  same way, with a third passport, and send `{}` as a change of A's facts.
+- Right answer: A and B are both `on_hold`, by rule 10 in NOTES.md, since they have X's very name and
+  birth date. On a new database, B is.
+- What happened: B was `ready`, with no duplicates. A was `on_hold` until the empty change, and then
+  `ready`, still at version 1.
+
+### For the owner to decide
+
+I saw each of these. They're numbered on from the seven above, and the first three matter most.
+
+8. **Should a ruling of `same` keep someone on hold by itself?** X's passport P1 is rejected. A clerk
+   changes her name and passport, and then her background is rejected too. She begins again as A, with
+   her old name and P1, is held, and is ruled `same`. The passport's rejection is then resolved. A becomes
+   `ready`, though the ruling stands and the background is still rejected. Her list of duplicates is
+   empty, and a merge gets 409 `not_same_person`.
+9. **Should a hold pass through a third application?** A shares a passport with B, and B shares a national
+   ID with X, who is rejected and has another surname. A reviewer rules both pairs `same`. A is still
+   `ready`, and her one duplicate, B, is listed with `has_rejection` false.
+10. **Should a change of facts take a `version`?** One clerk opens A, in Porto. Another moves her to
+    Lisbon, where she's finished. The first adds a phone, and sends back all of the facts that they read.
+    That gets 200, moves her back to Porto, and reopens her background check for good. Likewise, one
+    clerk's new passport and another's mended number made a passport that neither had typed.
+11. **Must every older copy be stopped before an upgrade?** README.md doesn't say so. A copy of 4a056d7
+    that was already running kept serving beside today's. It said `ready` for someone who was held. It
+    also gave her the rejected applicant's passport without ending her ruling of `different`, so once
+    that passport was approved, today's build said `ready` too.
+12. **Should restoring a backup end the tokens in it?** A reviewer's token that was revoked after the
+    dump worked again after the restore. README.md says nothing on backups.
+13. **Should a name with a direction mark be accepted?** Pasted Hebrew or Arabic can have an invisible
+    U+200E or U+200F. README.md says that invisible characters are ignored, but those get 400, "must be
+    one line of 1 to 200 characters", which doesn't tell the clerk what to mend.
+14. **Should half-width and full-width letters match?** "ヤマダ タロウ" is rejected, and begins again as
+    "ﾔﾏﾀﾞ ﾀﾛｳ" with a new passport. He isn't held, and becomes `ready`. This is like question 5.
+15. **Should the checklist avoid a check that stands rejected?** Where a city takes a passport or a
+    national ID, both are recorded and the passport is rejected, `remaining` still names the passport,
+    which can't be approved until that's resolved.
+
+You've already accepted that a stored rejection starts from its facts at the upgrade. That goes for
+early merges too: the name and passport that a merge on 89a0a1f replaced find no duplicate today, so
+someone who begins again with them becomes `ready`. NOTES.md's line on merges doesn't give that limit.
