@@ -38,6 +38,17 @@ fn stored_application(known: Facts, clues: [Text]) -> Sql {
     """
 }
 
+// The first application's background is rejected, and the second is finished.
+const first_rejected: Sql = """
+  insert into rejection (application_id, kind, reason, rejected_by)
+  values (1, 'background', 'No', 1)
+  """
+
+const second_finished: Sql = """
+  insert into approval (application_id, kind, seen, approved_by)
+  select id, unnest(array['passport', 'background']), facts, 1 from application where id = 2
+  """
+
 // ## Accounts
 
 test "only the admin hands out tokens, and a replaced or revoked one stops working" {
@@ -802,20 +813,111 @@ test "applications that were stored before there were holds are held at once" {
   rows: [Sql] = [
     stored_application(known, clues),
     stored_application(known, clues),
-    """
-      insert into rejection (application_id, kind, reason, rejected_by)
-      values (1, 'background', 'No', 1)
-      """,
-    """
-      insert into approval (application_id, kind, seen, approved_by)
-      select id, unnest(array['passport', 'background']), facts, 1 from application where id = 2
-      """,
+    first_rejected,
+    second_finished,
   ]
 
   before_rulings = 21
   with_upgraded_server(before_rulings, rows, () => {
     office = open_office()
     expect office.status(2) == "on_hold" and office.matched("held") == [2]
+  })
+}
+
+// ## Other spellings of an issuer
+
+fn with_issuer(known: Facts, issuer: Str) -> Facts {
+  json.decode<Facts>(json.encode(known).replace(`"PT"`, json.quote(issuer)))
+}
+
+test "another spelling of an issuer hides no rejection, but takes a ruling to merge" {
+  with_server(() => {
+    office = open_office()
+    x = office.record(van_driver())
+    expect office.reject(x, "background").status() == 201
+    recorded =
+      office.clerk.post("/applications", form(with_issuer(van_driver("Ann M Lee"), "Portugal")))
+    expect recorded.int_at("open_matches") == 1
+    a = recorded.int_at("id")
+    office.finish(a)
+    expect office.status(a) == "on_hold" and office.matched("held") == [a]
+
+    listed = office.duplicates(a)
+    expect office.duplicate_ids(a) == [x] and listed.json_at("items.0.has_rejection") == "true"
+    expect listed.json_at("items.0.phone_only") == "false"
+    expect listed.json_at("items.0.is_same_person") == "false"
+    expect listed.json_at("items.0.conflicts") == `["name","passport"]`
+
+    expect is_conflict(office.merge(a, x, from_this: [:name, :passport]), "not_same_person")
+    expect office.rule(a, x, "same").status() == 201
+    expect office.merge(a, x, from_this: [:name, :passport]).status() == 200
+    expect office.status(a) == "rejected"
+  })
+}
+
+test "a former number goes with its kind of document, and the birth date it was recorded with" {
+  with_server(() => {
+    office = open_office()
+    x = office.record(van_driver())
+    rejection = office.reject(x, "background").int_at("id")
+    expect office.change(x, `{"birth_date":"1991-05-17","passport":{"number":"P2"}}`).status()
+      == 200
+
+    bea = with_issuer(van_driver("Bea Dias"), "Portugal")
+    cora = Facts {
+      ..with_issuer(van_driver("Cora Reis"), "Brazil"),
+      birth_date: date("1991-05-17"),
+    }
+
+    dina = Facts { ..van_driver("Dina Luz"), passport: none, national_id: samples.document("P1") }
+    replies = [bea, cora, dina].map(known => office.clerk.post("/applications", form(known)))
+    expect replies.map(reply => reply.int_at("open_matches")) == [1, 0, 0]
+
+    expect office.resolve(rejection).status() == 204
+    expect office.duplicate_ids(replies[0].int_at("id")) == []
+  })
+}
+
+const before_number_clues = 26
+
+test "an application that was stored with another spelling of the issuer is held at once" {
+  rows: [Sql] = [
+    stored_application(van_driver(), ["born 1990-05-17 ann lee", "passport P1 pt"]),
+    stored_application(with_issuer(van_driver("Ann M Lee"), "Portugal"), [
+      "born 1990-05-17 ann m lee",
+      "passport P1 portugal",
+    ]),
+    first_rejected,
+    second_finished,
+  ]
+
+  with_upgraded_server(before_number_clues, rows, () => {
+    office = open_office()
+    expect office.status(2) == "on_hold" and office.matched("held") == [2]
+  })
+}
+
+test "each number that a stored merge kept is found under any issuer, even once it's changed" {
+  born = "born 1990-05-17 ann lee"
+  clues: List<Text> = [born, "passport P1 pt", "national_id N1 pt", "driving_license D1 pt"]
+  rows: [Sql] = [
+    stored_application(ann(), clues),
+    stored_application(van_driver(passport: "P7"), clues + [born, "passport P7 pt"]),
+    "update application set merged_into = 1, merged_by = 1, merged_at = now() where id = 2",
+  ]
+
+  with_upgraded_server(before_number_clues, rows, () => {
+    office = open_office()
+    expect office.change(1, json.encode(bo())).status() == 200
+    for at, known in [
+      Facts { ..bare_ann(), passport: ann().passport },
+      Facts { ..bare_ann(), passport: samples.document("P7") },
+      Facts { ..bare_ann(), national_id: ann().national_id },
+      Facts { ..bare_ann(), driving_license: ann().driving_license },
+    ] {
+      renamed = Facts { ..with_issuer(known, "Portugal"), name: samples.words("Ann {at}") }
+      expect office.duplicate_ids(office.record(renamed)) == [1]
+    }
   })
 }
 
