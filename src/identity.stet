@@ -2,7 +2,7 @@
 import json { Json }
 import sql { Row }
 import time { Date }
-import ./facts { Fact, Facts }
+import ./facts { Document, Fact, Facts }
 import ./terms { is_disputed, is_recorded, is_shared }
 
 const identity_documents: [Fact] = [:passport, :national_id, :driving_license]
@@ -119,6 +119,26 @@ pub proof fn same_person_shares_a_clue(a: Facts, b: Facts) {
   claim if is_same_person(a, b) and clues(a) returns ours and clues(b) returns theirs {
     any clue in ours { theirs.has(clue) }
   }
+}
+
+// However a clerk spells the issuer or the name, whoever shows the same document again is found.
+pub proof fn same_number_shares_a_clue(a: Facts, b: Facts) {
+  claim if a.birth_date == b.birth_date
+      and has_shared_number(a, b)
+      and clues(a) returns ours
+      and clues(b) returns theirs {
+    any clue in ours { theirs.has(clue) }
+  }
+}
+
+spec fn has_shared_number(a: Facts, b: Facts) -> Bool {
+  is_same_number(a.passport, b.passport)
+    or is_same_number(a.national_id, b.national_id)
+    or is_same_number(a.driving_license, b.driving_license)
+}
+
+spec fn is_same_number(a: Document?, b: Document?) -> Bool {
+  a is some(one) and b is some(other) and one.number == other.number
 }
 
 spec fn has_shared_document(a: Facts, b: Facts) -> Bool {

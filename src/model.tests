@@ -150,23 +150,33 @@ fn Form.remember_details(edit self) {
   for edit rejection in @rejections { rejection.known_as.push_unique(@details) }
 }
 
-// The details that are the same, for each pairing of what the two are known as.
-fn Form.overlaps(self, other: Form) -> List<List<Detail>> {
-  if other.id == @id { return [] }
-  @known_as().flat_map(ours => other.known_as().map(theirs => {
-    ours.keys().filter(detail => ours.get(detail) == theirs.get(detail))
-  }))
+// Tries each pairing of what the two are known as.
+fn Form.overlaps(self, other: Form, are_alike: fn(Details, Details) -> Bool) -> Bool {
+  other.id != @id
+    and @known_as().any(ours => other.known_as().any(theirs => are_alike(ours, theirs)))
 }
 
-fn Form.is_match(self, other: Form) -> Bool {
-  @overlaps(other).any(same => {
-    same.any(detail => identity_documents.has(detail))
-      or (same.has(:name) and same.has(:birth_date))
-  })
+// A document's first and third values have one number, from two issuers.
+fn number_on(details: Details, document: Detail) -> Pick? {
+  details.get(document).map(pick => if pick == :third { Pick.first } else { pick })
 }
+
+fn do_match(ours: Details, theirs: Details) -> Bool {
+  documents = identity_documents.filter(detail => ours.has(detail))
+  if documents.any(detail => ours.get(detail) == theirs.get(detail)) { return true }
+  ours[:birth_date] == theirs[:birth_date]
+    and (ours[:name] == theirs[:name]
+      or documents.any(detail => number_on(ours, detail) == number_on(theirs, detail)))
+}
+
+fn Form.is_match(self, other: Form) -> Bool { @overlaps(other, do_match) }
 
 fn Form.is_duplicate(self, other: Form) -> Bool {
-  @is_match(other) or @overlaps(other).any(same => same.has(:phone))
+  @is_match(other)
+    or @overlaps(
+      other,
+      (ours, theirs) => ours.has(:phone) and ours.get(:phone) == theirs.get(:phone),
+    )
 }
 
 fn Form.is_same_person(self, other: Form, verdict: Verdict?) -> Bool {
