@@ -76,8 +76,9 @@
   chosen or have since changed.
 - While a rejection is unresolved, duplicates are also found by the facts that its application had when
   it was rejected, or has had since. That works in both directions, through merges, and for later
-  applications. A name goes with the birth date that it was recorded with. A rejection that was stored
-  before this rule starts from the facts that its application had at the upgrade.
+  applications. A name or a number goes with the birth date that it was recorded with. A rejection that
+  was stored before this rule starts from the facts that its application had at the upgrade.
+- A document that a clerk replaced before numbers were matched is only found under the same issuer.
 - Any other fact that a clerk changes or clears is forgotten, as are those that only resolved
   rejections kept.
 - `agrees` and `conflicts` go by today's facts alone. So do `is_same_person` and whether two may be

@@ -66,13 +66,16 @@ Each takes a bearer token. "Staff" is clerks, reviewers and the admin. No role i
 | Reviewer | `POST /applications/:id/rulings` | Gives a `verdict` of `same` or `different` on it and `other`, with the `version` and `other_version` that they looked at, and a `reason` |
 | Staff | `GET /applications` | Lists them, by `?center=`, `?city=` and `?matches=open` or `held` if given |
 | Staff | `GET /applications/:id` | Shows its facts, version, date, sources and checklist, and whether it `is_held` |
-| Staff | `GET /applications/:id/duplicates` | Lists those that share its phone, an identity document, or its name and birth date, and says which may be merged, which are `phone_only`, and any standing `verdict` |
+| Staff | `GET /applications/:id/duplicates` | Lists those that share its phone, an identity document, or its birth date and either its name or an identity document's number, and says which may be merged, which are `phone_only`, and any standing `verdict` |
 | Staff | `GET /applications/:id/approvals`, `/rejections`, `/rulings` | Lists every decision, including reopened, resolved and ended ones |
 | Applicant | `GET /checklist` | Shows their own checklist |
 
 `GET /healthz` needs no token. A list, apart from the checks, has up to 100 `items`, and a `next` to
 pass as `?after=`. A write that's repeated with the same `Idempotency-Key` header is done once, unless
 it issues a token. A refusal has an `error`, and often a `code` or a `field`.
+
+A number counts on the same kind of document, whatever its issuer. The issuer still counts in checks,
+`agrees`, `conflicts`, and who may be merged without a ruling.
 
 Duplicates are also found by the facts that either side of a merge had, and by all that an application
 has had since a rejection that's still unresolved.

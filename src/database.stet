@@ -200,5 +200,16 @@ pub Migrations is db.Schema {
         """,
     ).ignorable(),
     db_rules.drop("date_never_slips").ignorable(),
+    // This goes by clues and not by facts, since a merged row also has those of the other side,
+    // whose birth date was the same. An older build would save facts without these.
+    db.step(
+      "add_number_clues",
+      """
+        update application set clues = clues || array(
+          select distinct words[2] || ' ' || words[1] || ' ' || (facts ->> 'birth_date')
+          from unnest(clues) clue, string_to_array(clue, ' ') words
+          where words[1] in ('passport', 'national_id', 'driving_license'))
+        """,
+    ).block_rollback(),
   ]
 }

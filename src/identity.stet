@@ -88,6 +88,8 @@ pub fn clues(known: Facts) -> List<Text> {
     if known.value(document) is some(:document(issuer, number)) {
       document_clue(document, issuer, number) returns _
         and result.has(document_clue(document, issuer, number))
+        and number_clue(known.birth_date, document, number) returns _
+        and result.has(number_clue(known.birth_date, document, number))
     }
   }
 
@@ -96,6 +98,7 @@ pub fn clues(known: Facts) -> List<Text> {
   for document in identity_documents {
     if known.value(document) is some(:document(issuer, number)) {
       found.push(document_clue(document, issuer, number))
+      found.push(number_clue(known.birth_date, document, number))
     }
   }
 
@@ -112,6 +115,12 @@ fn birth_clue(born: Date, name: Str) -> Text { "born {born} {name}" }
 
 fn document_clue(document: Fact, issuer: Str, number: Str) -> Text {
   "{document.name} {number} {issuer}"
+}
+
+// This leaves out the issuer, which clerks spell in many ways. Two issuers may use one number, so
+// it has the birth date instead.
+fn number_clue(born: Date, document: Fact, number: Str) -> Text {
+  "{number} {document.name} {born}"
 }
 
 // So whoever may be merged with an applicant can be found among their duplicates.

@@ -808,8 +808,9 @@ fn record_held(office: Office, known: Facts) -> (Int, Int) {
 }
 
 test "applications that were stored before there were holds are held at once" {
-  (known, clues) = (van_driver(), identity.clues(van_driver()))
-  expect clues == ["born 1990-05-17 ann lee", "passport P1 pt"]
+  known = van_driver()
+  clues: List<Text> = ["born 1990-05-17 ann lee", "passport P1 pt"]
+  expect identity.clues(known) == clues + ["P1 passport 1990-05-17"]
   rows: [Sql] = [
     stored_application(known, clues),
     stored_application(known, clues),

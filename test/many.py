@@ -23,7 +23,8 @@ select 'north', 1, '2026-01-01',
     'name', md5(person), 'birth_date', '1990-05-17', 'city', 'porto', 'phone', '+351910000001',
     'vehicle', jsonb_build_object('kind', 'van', 'number', 'V1'),
     'passport', jsonb_build_object('issuer', 'PT', 'number', person)),
-  array['born 1990-05-17 ' || md5(person), 'phone +351910000001', 'passport ' || person || ' pt']
+  array['born 1990-05-17 ' || md5(person), 'phone +351910000001', 'passport ' || person || ' pt',
+    person || ' passport 1990-05-17']
 from generate_series(1, 200000) n, cast(n - (n % 10 = 0)::int as text) person order by n;
 insert into rejection (application_id, kind, reason, rejected_by)
 select id, 'background', 'No', 1 from application where id % 20 = 0;
