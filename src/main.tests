@@ -1113,6 +1113,84 @@ test "a former passport holds just those who have it, and `same` needs the match
   })
 }
 
+// Returns X, whose background is rejected, and the finished A, who is ruled the same as her. They
+// no longer have a fact in common that would make them duplicates.
+fn record_ruled_same(office: Office) -> (Int, Int) {
+  x = office.record(van_driver())
+  passport = office.reject(x, "passport").int_at("id")
+  expect office.change(x, json.encode(van_driver("Bea Dias", "P2"))).status() == 200
+  expect office.reject(x, "background").status() == 201
+  a = office.record(van_driver())
+  office.finish(a)
+  expect office.rule(a, x, "same").status() == 201 and office.resolve(passport).status() == 204
+  (x, a)
+}
+
+test "someone who was ruled to be a rejected applicant is held until they're ruled different" {
+  with_server(() => {
+    office = open_office()
+    (x, a) = record_ruled_same(office)
+    expect office.status(a) == "on_hold" and office.duplicate_ids(a) == [x]
+    expect office.applicant(a).get("/checklist").text_at("checklist.status") == "on_hold"
+    standing = office.duplicates(a)
+    expect standing.json_at("items.0.has_rejection") == "true"
+    expect standing.json_at("items.0.phone_only") == "false"
+    expect standing.json_at("items.0.is_same_person") == "true"
+    expect standing.text_at("items.0.verdict") == "same"
+    expect office.matched("open") == [x, a] and office.matched("held") == [a]
+
+    expect office.change_passport(x, "P3").int_at("open_matches") == 1 and office.ended(a) == [true]
+    expect office.status(a) == "on_hold" and office.duplicate_ids(a) == [x]
+    ended = office.duplicates(a)
+    expect not ended.contains("verdict") and ended.json_at("items.0.is_same_person") == "false"
+    expect is_conflict(office.merge(a, x, from_this: [:name, :passport]), "not_same_person")
+
+    expect office.rule(a, x, "different").status() == 201
+    expect office.status(a) == "ready" and office.duplicate_ids(a) == [x]
+  })
+}
+
+test "two who stand ruled the same can be merged once nothing else connects them" {
+  with_server(() => {
+    office = open_office()
+    (x, a) = record_ruled_same(office)
+    expect office.merge(a, x, from_this: [:name, :passport]).status() == 200
+    expect office.status(a) == "rejected"
+  })
+}
+
+test "two who were ruled the same still match after one is merged into a third" {
+  with_server(() => {
+    office = open_office()
+    (x, a) = record_ruled_same(office)
+    y = office.record(van_driver("Bea Dias", "P2"))
+    expect office.merge(y, x).int_at("open_matches") == 1
+    expect office.status(a) == "on_hold" and office.duplicate_ids(a) == [y]
+    expect not office.duplicates(a).contains("verdict")
+  })
+}
+
+test "a stored ruling of `same` holds at once, whether or not it has ended" {
+  rows: [Sql] = [
+    stored_application(van_driver("Bea Dias", "P2"), [
+      "born 1990-05-17 bea dias",
+      "passport P2 pt",
+    ]),
+    stored_application(van_driver(), ["born 1990-05-17 ann lee", "passport P1 pt"]),
+    first_rejected,
+    second_finished,
+    """
+      insert into ruling (application_id, other, verdict, reason, ruled_by, ended_at)
+      values (2, 1, 'same', 'I met them', 1, case when {each(false, true)} then now() end)
+      """,
+  ]
+
+  with_upgraded_server(before_number_clues, rows, () => {
+    office = open_office()
+    expect office.status(2) == "on_hold" and office.matched("held") == [2]
+  })
+}
+
 // ## Lists of matches
 
 test "both lists of matches work with a center, a city and paging" {
