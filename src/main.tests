@@ -1617,6 +1617,11 @@ test "the server agrees with the plain model as dates are corrected" {
   compare_with_model(model.history_of_corrections(seed: each(0..8)))
 }
 
+test "the server agrees with the plain model when only rulings connect applications" {
+  set_time_limit(5m)
+  compare_with_model(model.history_of_lost_matches(seed: each(0..8)))
+}
+
 fn compare_duplicates_with_model(actions: [Action]) {
   with_server(() => {
     office = open_office()

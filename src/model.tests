@@ -169,19 +169,12 @@ fn do_match(ours: Details, theirs: Details) -> Bool {
       or documents.any(detail => number_on(ours, detail) == number_on(theirs, detail)))
 }
 
-fn Form.is_match(self, other: Form) -> Bool { @overlaps(other, do_match) }
-
-fn Form.is_duplicate(self, other: Form) -> Bool {
-  @is_match(other)
-    or @overlaps(
-      other,
-      (ours, theirs) => ours.has(:phone) and ours.get(:phone) == theirs.get(:phone),
-    )
+fn share_a_phone(ours: Details, theirs: Details) -> Bool {
+  ours.has(:phone) and ours.get(:phone) == theirs.get(:phone)
 }
 
 fn Form.is_same_person(self, other: Form, verdict: Verdict?) -> Bool {
-  if verdict == :different { return false }
-  if verdict == :same and @is_match(other) { return true }
+  if verdict is some(ruled) { return ruled == :same }
   by_document = identity_documents.any(detail => @agrees(other, detail))
   by_name_and_phone = @agrees(other, :name)
     and @agrees(other, :phone)
@@ -324,6 +317,21 @@ type Ruling { id: Int, on: Slot, other: Slot, verdict: Verdict, has_ended: Bool 
 
 fn Ruling.names(self, slot: Slot) -> Bool { @on == slot or @other == slot }
 
+fn Model.were_ruled_same(self, one: Slot, other: Slot) -> Bool {
+  one != other and @rulings.any(each => {
+    homes = [@homes[each.on], @homes[each.other]]
+    each.verdict == :same and homes.has(one) and homes.has(other)
+  })
+}
+
+fn Model.is_match(self, one: Slot, other: Slot) -> Bool {
+  @were_ruled_same(one, other) or @forms[one].overlaps(@forms[other], do_match)
+}
+
+fn Model.is_duplicate(self, one: Slot, other: Slot) -> Bool {
+  @is_match(one, other) or @forms[one].overlaps(@forms[other], share_a_phone)
+}
+
 fn Model.verdict(self, one: Slot, other: Slot) -> Verdict? {
   @rulings.first_where(
     each => not each.has_ended and each.names(one) and each.names(other)
@@ -341,9 +349,9 @@ fn Model.rule(edit self, office: Office, on: Slot, other: Slot, verdict: Verdict
   reply = office.rule(ours.id, theirs.id, verdict.name)
   if on == other {
     expect reply.text_at("code") == "same_application"
-  } else if not ours.is_duplicate(theirs) {
+  } else if not @is_duplicate(on, other) {
     expect reply.text_at("code") == "not_duplicates"
-  } else if verdict == :same and not (ours.is_match(theirs) and ours.agrees(theirs, :birth_date)) {
+  } else if verdict == :same and not (@is_match(on, other) and ours.agrees(theirs, :birth_date)) {
     expect reply.text_at("code") == "not_same_person"
   } else {
     @end_rulings(each => each.names(on) and each.names(other))
@@ -459,6 +467,37 @@ pub fn history_of_rulings(seed: Int) -> List<Action> {
   actions
 }
 
+// In the histories above, two who are ruled the same nearly always go on sharing a fact. Here two
+// pairs are ruled the same and then set apart, so that only those rulings connect them.
+pub fn history_of_lost_matches(seed: Int) -> List<Action> {
+  var rng = random.new(seed)
+  var actions: List<Action> = [:rule(on: 0, other: 1, :same), :rule(on: 2, other: 0, :same)]
+  actions.push(:set(1, :passport, :second, is_retyped: false))
+  for slot in 0..4 {
+    // The third city asks for nothing, so whoever has a vehicle is ready unless they're held.
+    actions.push(:set(slot, :city, :third, is_retyped: false))
+    actions.push(:set(slot, :vehicle, :first, is_retyped: false))
+    actions.push(:set(slot, :name, Pick.all[min(slot, 2)], is_retyped: false))
+  }
+
+  for _ in 0..16 {
+    slot: Slot = rng.below(4)
+    other = (slot + 1 + rng.below(3)) % 4
+    match rng.below(10) {
+      0..=2 => actions.push(:reject(slot, :background))
+      3 => actions.push(:resolve(slot, is_first: true))
+      4..=5 => actions.push(:set(slot, :national_id, Pick.all.get(rng.below(4)), is_retyped: false))
+      6..=7 => actions.push(:rule(on: slot, other, :different))
+      else => {
+        actions.push(:rule(on: slot, other, :same))
+        actions.push(:merge(into: slot, from: other, Listing { from_other: [] }))
+      }
+    }
+  }
+
+  actions
+}
+
 // A clerk corrects a date after half of the actions. Those seldom combine three applications, so
 // every second history begins by merging all of Ann's.
 pub fn history_of_corrections(seed: Int) -> List<Action> {
@@ -561,8 +600,7 @@ pub fn Model.apply(edit self, office: Office, action: Action) {
 fn Model.unmerged(self) -> List<Slot> { Set.of(@homes).keys().sorted() }
 
 fn Model.open_matches(self, home: Slot) -> List<Slot> {
-  @unmerged()
-    .filter(other => @forms[home].is_match(@forms[other]) and @verdict(home, other) != :different)
+  @unmerged().filter(other => @is_match(home, other) and @verdict(home, other) != :different)
 }
 
 fn Model.is_held(self, home: Slot) -> Bool {
@@ -592,6 +630,7 @@ fn Form.expect_still_shown(self, office: Office, before: [ShownDuplicate]) {
 // ## Comparing
 
 pub fn Model.compare(self, office: Office) {
+  @expect_none_evades_a_ruling(office)
   @compare_duplicates(office)
   for slot, home in @homes {
     (shown, form) = (office.show(@forms[slot].id), @forms[home])
@@ -619,8 +658,22 @@ pub fn Model.compare_duplicates(self, office: Office) {
   for slot, home in @homes {
     @compare_rulings(office, slot)
     expect office.is_held(@forms[slot].id) == @is_held(home)
-    expect @forms[slot].shown_duplicates(office) == @unmerged()
-      .filter_map(other => @forms[home].duplicate(@forms[other], @verdict(home, other)))
+    expect @forms[slot].shown_duplicates(office)
+      == @unmerged().filter_map(other => @duplicate(home, other))
+  }
+}
+
+// Nobody is told `ready` while someone they were ruled the same as has an unresolved rejection,
+// unless `different` stands between the two. This doesn't rest on the model's rule for matches.
+fn Model.expect_none_evades_a_ruling(self, office: Office) {
+  for ruling in @rulings.filter(each => each.verdict == :same) {
+    (one, other) = (@homes[ruling.on], @homes[ruling.other])
+    if one == other or @verdict(one, other) == :different { continue }
+    for (rejected, held) in [(one, other), (other, one)] {
+      if @forms[rejected].rejections.is_empty() { continue }
+      expect office.status(@forms[held].id) != "ready"
+      expect @applicants[held].get("/checklist").text_at("checklist.status") != "ready"
+    }
   }
 }
 
@@ -667,15 +720,16 @@ fn Form.shown_duplicates(self, office: Office) -> List<ShownDuplicate> {
   json.decode<List<ShownDuplicate>>(reply.json_at("items"))
 }
 
-fn Form.duplicate(self, other: Form, verdict: Verdict?) -> ShownDuplicate? {
-  if not @is_duplicate(other) { return none }
+fn Model.duplicate(self, home: Slot, other: Slot) -> ShownDuplicate? {
+  if not @is_duplicate(home, other) { return none }
+  (ours, theirs, verdict) = (@forms[home], @forms[other], @verdict(home, other))
   ShownDuplicate {
-    id: other.id,
-    is_same_person: @is_same_person(other, verdict),
-    agrees: Detail.all.filter(detail => @agrees(other, detail)),
-    conflicts: Detail.all.filter(detail => @conflicts(other, detail)),
-    has_rejection: not other.rejections.is_empty(),
-    phone_only: not @is_match(other),
+    id: theirs.id,
+    is_same_person: ours.is_same_person(theirs, verdict),
+    agrees: Detail.all.filter(detail => ours.agrees(theirs, detail)),
+    conflicts: Detail.all.filter(detail => ours.conflicts(theirs, detail)),
+    has_rejection: not theirs.rejections.is_empty(),
+    phone_only: not @is_match(home, other),
     verdict,
   }
 }
