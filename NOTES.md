@@ -31,6 +31,8 @@
 13. Only a clerk corrects a date, and only on the version that they looked at.
 14. Correcting a date changes no fact, reopens or revives no check, and leaves every rejection, hold and
     ruling as it was.
+15. Nobody is told `ready` while someone they were ruled `same` as has an unresolved rejection, unless
+    `different` stands between the two.
 
 ## Other rules that a user would notice
 
@@ -46,8 +48,10 @@
   itself. That's how a mistyped passport gets mended.
 - `open_matches` counts applications, however many facts or merged sources each shares. `?matches=`
   with an empty value gets 400.
-- A ruling still stands when its two no longer list each other. A merge that's refused ends no ruling,
-  and one that succeeds ends all of both sides', even if no fact or version changes.
+- A ruling of `different` still stands when its two no longer list each other. If they were once ruled
+  `same`, their match opens again when it ends, and they can be ruled on again.
+- A merge that's refused ends no ruling, and one that succeeds ends all of both sides', even if no fact
+  or version changes.
 - A ruling is listed with the two ids that it was made on, even after a merge.
 - A check can't be approved while it counts, or before all of its facts are recorded.
 - Nobody is ready until a vehicle is recorded. Till then the checklist says `needs_vehicle`, and only

@@ -78,7 +78,8 @@ A number counts on the same kind of document, whatever its issuer. The issuer st
 `agrees`, `conflicts`, and who may be merged without a ruling.
 
 Duplicates are also found by the facts that either side of a merge had, and by all that an application
-has had since a rejection that's still unresolved.
+has had since a rejection that's still unresolved. Two that have ever been ruled `same` are duplicates
+and match from then on, even once that ruling has ended, and through later merges.
 
 Duplicates *match* unless all that they share is a phone, and a match is *open* unless they stand ruled
 `different`. Recording, changing facts and merging each reply with the number of `open_matches`. An
@@ -86,7 +87,7 @@ application is *held* while it has an open match with one that has an unresolved
 checklist then says `on_hold` where it would say `ready`.
 
 Two that stand ruled `different` can't be merged. Two that match and have one birth date can be ruled
-`same`, and may then be merged while they still match. Otherwise today's facts say who may be merged.
+`same`, and may then be merged while that stands. Otherwise today's facts say who may be merged.
 A ruling ends for good when either side's name, birth date or identity documents change, when either
 takes part in a merge, or when the two are ruled on again.
 

@@ -221,6 +221,21 @@ pub fn rulings(reader: Reader) -> sql.Rows<Rulings> {
   if reader.only is none { rows } else { rows.where("false") }
 }
 
+pub data OwnClue { application_id: Int, clue: Text }
+pub OwnClue is Row
+
+// A ruling of `same` gives its two a clue that nobody else has, and they keep it once it has ended.
+// It names neither of them, so an applicant may read their own. `ruling_by_clue` has its spelling.
+pub fn ruling_clues(reader: Reader) -> sql.Rows<OwnClue> {
+  same = Rulings.rows().read_only().where("verdict = 'same'")
+  rows: sql.Rows<OwnClue> = """
+    select application_id, 'ruling ' || id::text as clue from {same}
+    union all select other, 'ruling ' || id::text from {same}
+    """
+  if reader.only is none { return rows }
+  rows.where("application_id in (select source.id from {applications(reader)} source)")
+}
+
 pub fn rulings_to_change(_: Reviewer) -> sql.Writable<Rulings, sql.Everyone> { Rulings.rows() }
 
 // This is all that a clerk's change can do to a ruling.

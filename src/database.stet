@@ -211,5 +211,9 @@ pub Migrations is db.Schema {
           where words[1] in ('passport', 'national_id', 'driving_license'))
         """,
     ).block_rollback(),
+    db.step(
+      "index_ruling_by_clue",
+      "create index ruling_by_clue on ruling (('ruling ' || id::text))",
+    ),
   ]
 }

@@ -1094,7 +1094,7 @@ test "two who are ruled different aren't merged on a shared passport, until that
   })
 }
 
-test "a former passport holds just those who have it, and `same` needs the match to last" {
+test "a former passport holds just those who have it, and `same` outlasts it" {
   with_server(() => {
     office = open_office()
     phone: facts.Phone? = each(none, ann().phone)
@@ -1108,8 +1108,8 @@ test "a former passport holds just those who have it, and `same` needs the match
     expect office.rule(a, b, "same").status() == 201 and office.status(b) == "on_hold"
 
     expect office.resolve(rejection).status() == 204 and office.status(b) == "ready"
-    expect is_conflict(office.merge(b, a, from_this: [:name, :passport]), "not_same_person")
     expect office.ended(b) == [false]
+    expect office.merge(b, a, from_this: [:name, :passport]).status() == 200
   })
 }
 

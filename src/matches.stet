@@ -4,17 +4,24 @@
 import sql { Row }
 import server/db { Tx }
 import server/row
-import ./access { Employee, Reader }
+import ./access { Employee, OwnClue, Reader }
 import ./identity { Link, Verdict }
 
-// An application goes by the clues of all its sources, so that a merge hides no duplicate, and by
-// their former clues, so that a change of facts hides no rejection.
+// The clues that outlast a change of facts, so that none hides a rejection.
+fn lasting_clues(reader: Reader) -> sql.Rows<OwnClue> {
+  """
+    select application_id, clue from {access.former_clues(reader)}
+    union all select application_id, clue from {access.ruling_clues(reader)} ruled
+    """
+}
+
+// An application goes by the clues of all its sources, so that a merge hides no duplicate.
 pub fn clues_of(edit tx: Tx, reader: Reader, id: Int) -> List<Text> {
   sources = access.applications(reader).where("id = {id} or merged_into = {id}")
   tx.all<Text>("""
     select unnest(clues) from {sources}
     union
-    select clue from {access.former_clues(reader)}
+    select clue from {lasting_clues(reader)} lasting
     where application_id = any(array(select source.id from {sources} source))
     """)
 }
@@ -69,9 +76,9 @@ pub fn duplicates(reader: Reader, id: Int, clues: [Text]) -> sql.Rows<Alike> {
       from unnest((select {clues}::text[])) wanted (clue), lateral (
         select id, merged_into from {applications} where clues @> array[wanted.clue]
         union all
-        select source.id, source.merged_into from {access.former_clues(reader)} former
-        join {applications} source on source.id = former.application_id
-        where former.clue = wanted.clue
+        select source.id, source.merged_into from {lasting_clues(reader)} lasting
+        join {applications} source on source.id = lasting.application_id
+        where lasting.clue = wanted.clue
         offset 0) alike
       group by 1) other
     where other.id <> {id}
@@ -117,9 +124,9 @@ pub fn all_with(employee: Employee, kind: Kind) -> sql.Rows<Matched> {
     ), known as (
       select unnest(clues) collate "C" as clue, coalesce(merged_into, id) as id from {applications}
       union all
-      select former.clue, coalesce(source.merged_into, source.id)
-      from {access.former_clues(reader)} former
-      join {applications} source on source.id = former.application_id
+      select lasting.clue, coalesce(source.merged_into, source.id)
+      from {lasting_clues(reader)} lasting
+      join {applications} source on source.id = lasting.application_id
     ), counted as (
       select clue, id, sum(counts) over (partition by clue) - counts as others
       from (
@@ -131,8 +138,8 @@ pub fn all_with(employee: Employee, kind: Kind) -> sql.Rows<Matched> {
       except
       select theirs.clue, ruled.id, count(*) from {standing_rulings(reader)} ruled, lateral (
         select distinct unnest(source.clues || array(
-          select former.clue from {access.former_clues(reader)} former
-          where former.application_id = source.id)) as clue
+          select lasting.clue from {lasting_clues(reader)} lasting
+          where lasting.application_id = source.id)) as clue
         from {applications} source
         where source.id = ruled.other or source.merged_into = ruled.other) theirs
       where ruled.verdict = 'different'

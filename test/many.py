@@ -16,6 +16,7 @@ INSTANT, A_FEW_SECONDS = 0.1, 15
 
 # Every tenth is the same person as the one before, and every twentieth is rejected and has a former
 # passport. All of the pairs up to 199,000 are ruled different, so a list has to look past them.
+# Every rejected one was once ruled the same as its pair, and the last as application 199001 too.
 ROWS = """
 insert into application (center, recorded_by, applied_on, facts, clues)
 select 'north', 1, '2026-01-01',
@@ -32,6 +33,9 @@ insert into former_clue (application_id, clue, rejection_ids)
 select application_id, 'passport OLD' || application_id || ' pt', array[id] from rejection;
 insert into ruling (application_id, other, verdict, reason, ruled_by)
 select id, id - 1, 'different', 'Namesakes', 1 from application where id % 10 = 0 and id <= 199000;
+insert into ruling (application_id, other, verdict, reason, ruled_by, ended_at)
+select application_id, application_id - 1, 'same', 'One face', 1, now() from rejection
+union all values (200000, 199001, 'same', 'One face', 1, now());
 analyze application, rejection, former_clue, ruling;
 """
 
@@ -74,14 +78,14 @@ def run():
     subprocess.run(["psql", "-qX", "-d", os.environ["DATABASE_URL"], "-c", ROWS], check=True)
 
     for kind, ids in [
-        ("open", [id for id in range(199001, 200001) if id % 10 in (9, 0)]),
-        ("held", list(range(199019, 200001, 20))),
+        ("open", [199001] + [id for id in range(199001, 200001) if id % 10 in (9, 0)]),
+        ("held", [199001] + list(range(199019, 200001, 20))),
     ]:
         path = f"/applications?matches={kind}&center=north&city=porto"
         page = timed(A_FEW_SECONDS, 1, clerk, "GET", path)
         assert [each["id"] for each in page["items"]] == ids[:100]
 
-    for id, status in [(5, "ready"), (19, "ready"), (199019, "on_hold")]:
+    for id, status in [(5, "ready"), (19, "ready"), (199001, "on_hold"), (199019, "on_hold")]:
         applicant = call(clerk, "POST", f"/applications/{id}/token")["token"]
         assert timed(INSTANT, 15, applicant, "GET", "/checklist")["checklist"]["status"] == status
 
