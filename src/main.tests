@@ -1191,6 +1191,23 @@ test "a stored ruling of `same` holds at once, whether or not it has ended" {
   })
 }
 
+test "a ruling is refused after a merge that its reviewer never saw, even if no fact changed" {
+  with_server(() => {
+    office = open_office()
+    x = office.record(van_driver(passport: "P2"))
+    expect office.reject(x, "background").status() == 201
+    a = office.record(Facts { ..van_driver(), national_id: ann().national_id })
+    office.finish(a)
+    b = office.record(Facts { ..van_driver(passport: "P2"), national_id: ann().national_id })
+
+    request = office.ruling_request(a, x, "different")
+    merged = office.merge(a, b, from_this: [:passport])
+    expect is_conflict(office.reviewer.post("/applications/{a}/rulings", request), "stale_version")
+    expect merged.int_at("version") == 2 and office.status(a) == "on_hold"
+    expect office.rule(a, x, "different").status() == 201 and office.status(a) == "ready"
+  })
+}
+
 // ## Lists of matches
 
 test "both lists of matches work with a center, a city and paging" {
