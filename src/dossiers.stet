@@ -250,6 +250,8 @@ pub fn Dossier.absorb(
     }
   }
 
+  claim if succeeds { result.version == @version + 1 }
+
   // No ruling on either outlasts it.
   claim if succeeds {
     access.end_rulings(id: @id) returned _ and access.end_rulings(id: other.id) returned _

@@ -91,6 +91,9 @@ fn merge(clerk: Clerk, edit tx: Tx, id: Int, request: MergeRequest) -> Outcome {
       and choices.from_other == request.from_other
   }
 
+  // So a decision that was made before the merge is refused after it.
+  claim if succeeds { result.version == request.version + 1 }
+
   error.check(id != request.other, "it can't be merged with itself", code: "same_application")
   this = dossiers.load_unmerged(edit tx, clerk.reader, id)
   other = dossiers.load_unmerged(edit tx, clerk.reader, request.other)

@@ -267,8 +267,9 @@ fn Form.absorb(
   from_this: [Detail],
   from_other: [Detail],
 ) -> Reply? {
+  version = office.show(@id).int_at("version")
   request = json.object()
-    .put("version", office.show(@id).int_at("version"))
+    .put("version", version)
     .put("other", other.id)
     .put("other_version", office.show(other.id).int_at("version"))
     .put("from_this", from_this)
@@ -288,6 +289,11 @@ fn Form.absorb(
   if undecided.first() is some(detail) {
     expect reply.text_at("code") == "undecided" and reply.text_at("field") == detail.name
     return none
+  }
+
+  for shown in [reply, office.show(@id)] { expect shown.int_at("version") == version + 1 }
+  for late in [office.approve(@id, "background", version), office.correct(@id, @day(), version)] {
+    expect late.text_at("code") == "stale_version"
   }
 
   before = @passed.union(other.passed)
