@@ -33,6 +33,7 @@
     ruling as it was.
 15. Nobody is told `ready` while someone they were ruled `same` as has an unresolved rejection, unless
     `different` stands between the two.
+16. No decision that names a version from before a merge is accepted after it.
 
 ## Other rules that a user would notice
 
@@ -51,7 +52,7 @@
 - A ruling of `different` still stands when its two no longer list each other. If they were once ruled
   `same`, their match opens again when it ends, and they can be ruled on again.
 - A merge that's refused ends no ruling, and one that succeeds ends all of both sides', even if no fact
-  or version changes.
+  changes.
 - A ruling is listed with the two ids that it was made on, even after a merge.
 - A check can't be approved while it counts, or before all of its facts are recorded.
 - Nobody is ready until a vehicle is recorded. Till then the checklist says `needs_vehicle`, and only

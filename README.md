@@ -58,7 +58,7 @@ Each takes a bearer token. "Staff" is clerks, reviewers and the admin. No role i
 | Clerk | `POST /applications` | Records an application |
 | Clerk | `PATCH /applications/:id/facts` | Changes the fields that are sent, at any depth. Null clears a fact |
 | Clerk | `PUT /applications/:id/applied_on` | Corrects the date of its own form to `applied_on`, on the `version` that they looked at. Replies with the `id`, `version` and `applied_on` that are then shown |
-| Clerk | `POST /applications/:id/merge` | Merges `other` into it. Each fact that conflicts goes in `from_this` or `from_other`. A fact that only one has is kept, unless it's listed for the blank side |
+| Clerk | `POST /applications/:id/merge` | Merges `other` into it. Each fact that conflicts goes in `from_this` or `from_other`. A fact that only one has is kept, unless it's listed for the blank side. Its version rises by one |
 | Clerk | `POST /applications/:id/token` | Replaces the applicant's token |
 | Reviewer | `POST /applications/:id/approvals` | Approves a `check` of the `version` that they looked at |
 | Reviewer | `POST /applications/:id/rejections` | Rejects a `check`, with a `reason` that the applicant sees |
@@ -137,7 +137,8 @@ alternatives, the checks that have `passed`, and the unresolved `rejections`.
 - **Reopening.** Each change of facts, merge and rejection also tells the database to reopen every
   approval but those that still count. A route that writes in another way doesn't compile, unless
   it's added to the list in src/main.stet.
-- **Merges.** A merge is of the versions that the clerk compared. Where facts conflict, it has the one
+- **Merges.** A merge is of the versions that the clerk compared, and raises the version of the one
+  that keeps its id by exactly one. Where facts conflict, it has the one
   that the clerk chose. A fact that only one has is dropped just if it's listed for the blank side,
   and the merge is refused if it's listed for both. No other fact is lost or made up, and no approval
   that relied on a lost one still counts. A merge has the earlier of the two dates, and all of the
@@ -170,8 +171,7 @@ alternatives, the checks that have `passed`, and the unresolved `rejections`.
   sent, and that `kept` and `reopened` reach the reply unaltered.
 - It's only tested that a correction changes nothing but the date and the version, and that changing
   other facts, such as a phone, ends no ruling.
-- The same version doesn't mean that nothing has happened. No reviewer's decision raises it, and nor
-  does a merge that changes no fact or date and brings in no approval or rejection.
+- The same version doesn't mean that nothing has happened. No reviewer's decision raises it.
 - Finding matches, holds, standing rulings and merged applications' dates is only tested, and so is
   that a shared phone alone makes no match.
 - Which facts each check relies on is proved to match a second table, in src/terms.stet. That both

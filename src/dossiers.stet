@@ -148,14 +148,14 @@ spec fn still_matches(check: Check, applied: Application, now: Facts) -> Bool {
 }
 
 pub fn Dossier.change_facts(self, edit tx: Tx, clerk: Clerk, changed: Facts) -> Outcome {
-  claim before Dossier.save(saved, _, _, next) {
+  claim before Dossier.save(saved, _, _, _, next) {
     saved.id == @id and next.facts == changed and next.applied_on == @application.applied_on
   }
 
   // Each check that counted is kept if its facts still match, and is otherwise reported as
   // reopened.
   claim if succeeds {
-    any Dossier.save(_, _, _, next) returned _ { result.describes([@application], next) }
+    any Dossier.save(_, _, _, _, next) returned _ { result.describes([@application], next) }
   }
 
   claim every check: Check {
@@ -165,7 +165,8 @@ pub fn Dossier.change_facts(self, edit tx: Tx, clerk: Clerk, changed: Facts) -> 
   }
 
   next = @application.with_facts(changed)
-  version = @save(edit tx, clerk, next)
+  version = if next == @application { @version } else { @version + 1 }
+  @save(edit tx, clerk, version, next)
   Outcome(@id, version, [@application], next, @count_open_matches(edit tx, clerk.reader))
 }
 
@@ -234,7 +235,7 @@ pub fn Dossier.absorb(
   choices: Choices,
 ) -> Outcome {
   // What's saved is the merge of these two, so all of its claims hold of that.
-  claim before Dossier.save(saved, _, _, next) {
+  claim before Dossier.save(saved, _, _, _, next) {
     saved.id == @id and any matches.link_between(_, _, id, other_id) returned found {
       id == @id
         and other_id == other.id
@@ -243,14 +244,17 @@ pub fn Dossier.absorb(
   }
 
   claim if succeeds {
-    any Dossier.save(_, _, _, merged) returned _ {
+    any Dossier.save(_, _, _, _, merged) returned _ {
       has_kept_only(self, merged)
         and has_kept_only(other, merged)
         and result.describes([@application, other.application], merged)
     }
   }
 
-  claim if succeeds { result.version == @version + 1 }
+  // Even a merge that changes no fact brings in a form that nobody has seen as part of this one.
+  claim if succeeds {
+    result.version == @version + 1 and Dossier.save(version: result.version) returned _
+  }
 
   // No ruling on either outlasts it.
   claim if succeeds {
@@ -265,7 +269,8 @@ pub fn Dossier.absorb(
   clues = tx.all<Text>("select unnest(clues) from {applications} where id in ({@id}, {other.id})")
   tx.must_change("update {applications} set clues = {clues}::text[] where id = {other.id}")
 
-  version = @save(edit tx, clerk, merged)
+  version = @version + 1
+  @save(edit tx, clerk, version, merged)
   other.reopen_all_but(edit tx, clerk.reader, merged)
   access.end_rulings(edit tx, clerk, @id)
   access.end_rulings(edit tx, clerk, other.id)
@@ -342,12 +347,12 @@ pub fn Dossier.rule(
     """))
 }
 
-// Replaces the dossier's application with `next`, and returns its version.
-fn Dossier.save(self, edit tx: Tx, clerk: Clerk, next: Application) -> Int {
-  claim if succeeds { has_kept_only(self, next) }
-
+// Replaces the dossier's application with `next`.
+fn Dossier.save(self, edit tx: Tx, clerk: Clerk, version: Int, next: Application) {
   // So a decision that was made about the earlier facts is refused.
-  claim if succeeds and next.facts != @application.facts { result > @version }
+  proved require version > @version or (version == @version and next.facts == @application.facts)
+
+  claim if succeeds { has_kept_only(self, next) }
 
   // Its rulings end just if a fact that their reviewers went by has changed.
   claim if succeeds and not is_same_identity(@application.facts, next.facts) {
@@ -356,7 +361,6 @@ fn Dossier.save(self, edit tx: Tx, clerk: Clerk, next: Application) -> Int {
 
   claim if is_same_identity(@application.facts, next.facts) { access.end_rulings never called }
 
-  version = if next == @application { @version } else { @version + 1 }
   clues = identity.clues(next.facts)
   @keep_former_clues(edit tx, clerk, clues)
   tx.must_change("""
@@ -369,8 +373,6 @@ fn Dossier.save(self, edit tx: Tx, clerk: Clerk, next: Application) -> Int {
   if identity.has_changed(@application.facts, next.facts) {
     access.end_rulings(edit tx, clerk, @id)
   }
-
-  version
 }
 
 // Call this before the stored clues are replaced, so that no change hides a rejection from a

@@ -954,7 +954,7 @@ test "a ruling is listed once for both sides, with the ids that it was made on" 
     expect office.ended(a) == [false, false]
 
     // This merge changes no fact, and still ends all three.
-    expect office.merge(a, b).int_at("version") == 1
+    expect office.merge(a, b).int_at("version") == 2
     for id in [a, b] { expect office.ended(id) == [true, true, true] }
     path = "/applications/{a}/rulings"
     rest = admin().get("{path}?after={admin().get("{path}?limit=2").text_at("next")}")
@@ -1405,12 +1405,12 @@ test "a combined application's corrected date is shown only while it's the earli
     expect office.merge(kept, gone).status() == 200 and office.merge(mistyped, kept).status() == 200
 
     for (sent, version, shown) in [
-      ("2026-11-05", 2, "2026-03-01"),
-      ("2026-12-01", 2, "2026-03-01"),
-      ("2026-03-01", 2, "2026-03-01"),
-      ("2026-01-01", 3, "2026-01-01"),
-      ("2026-02-28", 4, "2026-02-28"),
-      ("2026-03-02", 5, "2026-03-01"),
+      ("2026-11-05", 3, "2026-03-01"),
+      ("2026-12-01", 3, "2026-03-01"),
+      ("2026-03-01", 3, "2026-03-01"),
+      ("2026-01-01", 4, "2026-01-01"),
+      ("2026-02-28", 5, "2026-02-28"),
+      ("2026-03-02", 6, "2026-03-01"),
     ] {
       expect is_dated(office.correct(mistyped, sent), version, shown)
       expect is_dated(office.show(gone), version, shown)
@@ -1766,6 +1766,22 @@ test "a ruling that races a change of passport is refused or ended" {
   })
 }
 
+test "a ruling that races a merge with a third application is refused or ended" {
+  with_server(() => {
+    office = open_office()
+    (rejected, held) = record_held(office, van_driver(passport: "P2"))
+    merge = office.merge_request(held, office.record(van_driver(passport: "P2")))
+    ruling = office.ruling_request(held, rejected, "different")
+    statuses = at_once(
+      () => office.reviewer.post("/applications/{held}/rulings", ruling),
+      () => office.clerk.post("/applications/{held}/merge", merge),
+    )
+
+    expect statuses is (201, 200) | (409, 200)
+    expect not office.ended(held).has(false) and office.status(held) == "on_hold"
+  })
+}
+
 test "of a merge and a ruling that the two are different, only one is saved" {
   with_server(() => {
     office = open_office()
@@ -1807,7 +1823,7 @@ test "when two clerks correct one version at once, only one date is saved" {
   })
 }
 
-test "a correction that races a merge comes wholly before it or after it" {
+test "of a correction and a merge on one version, only one is saved" {
   with_server(() => {
     (office, rival) = (open_office(), open_office())
     (mistyped, other) =
@@ -1819,13 +1835,8 @@ test "a correction that races a merge comes wholly before it or after it" {
       () => rival.clerk.post("/applications/{kept}/merge", request),
     )
 
-    // A merge into the mistyped one leaves its version, so the correction can still follow it.
     outcome = (statuses, office.show(mistyped).text_at("applied_on"))
-    if kept == mistyped {
-      expect outcome is ((200, 409), "2026-11-05") | ((200, 200), "2026-03-01")
-    } else {
-      expect outcome is ((200, 409), "2026-11-05") | ((409, 200), "2016-11-05")
-    }
+    expect outcome is ((200, 409), "2026-11-05") | ((409, 200), "2016-11-05")
   })
 }
 
