@@ -1421,15 +1421,38 @@ test "a combined application's corrected date is shown only while it's the earli
   })
 }
 
-// NOTES.md asks the owner about this.
-test "a date that's too early can't be corrected once it's merged into another application" {
+test "a mistyped date can be corrected once it's merged into another application" {
   with_server(() => {
     office = open_office()
-    mistyped = office.record(van_driver(), on: "2016-11-05")
-    kept = office.record(van_driver(), on: "2026-12-01")
-    expect office.merge(kept, mistyped).int_at("version") == 2
-    expect is_conflict(office.correct(mistyped, "2026-11-05", 1), "merged")
-    expect is_dated(office.correct(kept, "2026-11-05"), 2, "2016-11-05")
+    a = office.record(van_driver(), on: "2016-11-05")
+    b = office.record(van_driver(), on: "2026-12-01")
+    office.finish(b)
+    expect office.merge(b, a).int_at("version") == 2
+    expect is_conflict(office.correct(a, "2026-11-05", 1), "stale_version")
+    for day in ["2999-01-01", "1990-05-17"] { expect is_bad_date(office.correct(a, day, 2)) }
+    expect office.correct(a, "2026-11-05", 2).body
+      == `{"id":2,"version":3,"applied_on":"2026-11-05"}`
+    expect is_dated(office.correct(b, "2026-11-20"), 3, "2026-11-05")
+    expect is_dated(office.correct(a, "2026-12-10"), 4, "2026-11-20")
+    expect office.form_dates(b) == [(a, "2026-12-10"), (b, "2026-11-20")]
+    expect office.status(b) == "ready" and is_conflict(office.change(a, `{}`), "merged")
+  })
+}
+
+test "a date that a stored merge overwrote stays until that form is corrected too" {
+  stored = stored_application(van_driver(), ["born 1990-05-17 ann lee", "passport P1 pt"])
+  rows: [Sql] = [
+    stored,
+    stored,
+    "update application set applied_on = '2016-11-05', version = id",
+    "update application set merged_into = 2, merged_by = 1, merged_at = now() where id = 1",
+  ]
+
+  with_upgraded_server(before_number_clues, rows, () => {
+    office = open_office()
+    expect is_dated(office.correct(1, "2026-11-05", 2), 2, "2016-11-05")
+    expect office.form_dates(2) == [(1, "2026-11-05"), (2, "2016-11-05")]
+    expect is_dated(office.correct(2, "2026-12-01", 2), 3, "2026-11-05")
   })
 }
 
