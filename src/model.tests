@@ -108,10 +108,10 @@ type Details = Map<Detail, Pick>
 // `known_as` has the form's details when it was rejected, and after each change since.
 type Unresolved { id: Int, review: Review, known_as: List<Details> }
 
-// `days` has the date on this form, and then those of the forms that were merged into it.
+// `days` has the date on this form and on each that was merged into it, by their ids.
 type Form {
   id: Int,
-  days: List<Text>,
+  days: Map<Int, Text>,
   details: Details,
   before_merges: List<Details> = [],
   passed: Set<Review> = Set(),
@@ -123,10 +123,11 @@ fn Form.new(office: Office, day: Str, first: [Detail], second: [Detail]) -> Form
   for detail in second { details[detail] = :second }
   fields = details.map((detail, pick) => "\"{detail.name}\":{detail.json(pick)}").join(",")
   body = `{"center":"north","applied_on":"` + day + `","facts":{` + fields + "}}"
-  Form { id: office.clerk.post("/applications", body).int_at("id"), days: [day], details }
+  id = office.clerk.post("/applications", body).int_at("id")
+  Form { id, days: Map.of_pairs([(id, copy day)]), details }
 }
 
-fn Form.day(self) -> Text { @days.sorted()[0] }
+fn Form.day(self) -> Text { @days.values().sorted()[0] }
 
 fn Form.is_rejected(self, review: Review) -> Bool { @rejections.any(each => each.review == review) }
 
@@ -213,10 +214,10 @@ fn Form.set(edit self, office: Office, detail: Detail, to: Pick?, is_retyped: Bo
   reply
 }
 
-fn Form.correct(edit self, office: Office, day: Str) {
+fn Form.correct(edit self, office: Office, asked_id: Int, day: Str) {
   (version, before) = (office.show(@id).int_at("version"), @day())
-  reply = office.correct(@id, day, version)
-  @days[0] = day
+  reply = office.correct(asked_id, day, version)
+  @days[asked_id] = day
   expect reply.int_at("id") == @id and reply.text_at("applied_on") == @day()
   for shown in [reply, office.show(@id)] {
     expect shown.int_at("version") == if @day() == before { version } else { version + 1 }
@@ -306,7 +307,7 @@ fn Form.absorb(
     }
   }
 
-  @days.extend(other.days)
+  for id, day in other.days { @days[id] = day }
   @rejections.extend(other.rejections)
   @remember_details()
   @passed = Set.of(@passed.union(other.passed).keys().filter(review => not @is_rejected(review)))
@@ -581,7 +582,7 @@ pub fn Model.apply(edit self, office: Office, action: Action) {
     :approve_all(slot) => @forms[@homes[slot]].approve(office, Review.all)
     :reject(slot, review) => @forms[@homes[slot]].reject(office, @forms[slot].id, review)
     :resolve(slot, is_first) => @forms[@homes[slot]].resolve(office, is_first)
-    :correct(slot, day) => @forms[@homes[slot]].correct(office, "2027-01-0{day}")
+    :correct(slot, day) => @forms[@homes[slot]].correct(office, @forms[slot].id, "2027-01-0{day}")
     :rule(on, other, verdict) => {
       listed = @shown_duplicates(office)
       @rule(office, @homes[on], @homes[other], verdict)
@@ -638,6 +639,7 @@ fn Form.expect_still_shown(self, office: Office, before: [ShownDuplicate]) {
 pub fn Model.compare(self, office: Office) {
   @expect_none_evades_a_ruling(office)
   @compare_duplicates(office)
+  @compare_dates(office)
   for slot, home in @homes {
     (shown, form) = (office.show(@forms[slot].id), @forms[home])
     expect shown.int_at("id") == form.id and shown.text_at("applied_on") == form.day()
@@ -654,6 +656,19 @@ pub fn Model.compare(self, office: Office) {
     form.compare_checklist(own.checklist, @is_held(home))
 
     if slot == home { form.compare_approvals(office) }
+  }
+}
+
+data ShownSummary is Json { id: Int, applied_on: Text }
+
+// Each form keeps its own date, and the lists show the earliest of an application's.
+fn Model.compare_dates(self, office: Office) {
+  forms = @unmerged().map(home => @forms[home])
+  for form in forms { expect Map.of_pairs(office.form_dates(form.id)) == form.days }
+  for path in ["/applications", "/applications?matches=open"] {
+    for shown in json.decode<List<ShownSummary>>(office.clerk.get(path).json_at("items")) {
+      expect forms.any(form => form.id == shown.id and form.day() == shown.applied_on)
+    }
   }
 }
 
