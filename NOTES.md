@@ -2,18 +2,19 @@
 
 ## Open questions for the owner
 
-- **How should a date be mended once its application has been merged into another?** If it's too early,
-  it can't be yet. Its own id gets 409 `merged`, as in a change of facts, and rule 3 keeps a correction
-  of the combined one from passing it. So clerks should correct dates before they merge. Accepting the
-  merged id wouldn't be enough, since a merge overwrites the later date of the one that keeps its id.
+- **Should a merge's version also pass that of the application that's merged away?** It rises by exactly
+  one, and a correction to a merged id takes the combined version, both as you asked. So if A is at
+  version 2, and merging it takes B from 1 to 2, a correction of A that was written before the merge
+  is the very same request as one written after it. It's accepted, which is a gap in rules 13 and 16.
+  It only sets the date of the form that the clerk meant. One more than the higher of the two versions
+  would close the gap.
 
 ## Rules that must always hold
 
 1. A check counts only while every fact that it relied on is unchanged. Once it has been reopened, it
    takes a new approval.
 2. Nobody repeats a check whose facts still match, unless a reviewer has rejected that check.
-3. Merging keeps the earliest application date. Correcting one application's date never loses the
-   earlier date of another that was merged into it.
+3. An application's date is always the earliest of its forms' dates, each as last corrected.
 4. Nothing hides an unresolved rejection, and nobody who has one is told that they're done.
 5. A shared phone number alone never makes two applicants one or holds anyone back, whatever is ruled.
 6. The checklist is enough for the city's requirements, and no shorter one is.
@@ -66,9 +67,13 @@
   Other spellings are refused.
 - An application date may be in the past, and is today in UTC by default. It can't be a day that
   hasn't begun anywhere. A birth date is from 1900 on, and before the application date.
-- A correction's limits apply to the date that's sent, even if a merged application's earlier date is
+- A correction's limits apply to the date that's sent, even if another form's earlier date is
   the one that's shown. The mistyped date isn't kept. A body that can't be read gets 400 after the id
   has been checked, and before the version is.
+- A correction that leaves the earliest date as it was leaves the version too. So two such corrections
+  of one form can both be accepted, and the later one stands.
+- Where a merge overwrote a form's date before forms kept their own, the form has the date that it was
+  given, until it's corrected too.
 - Where no ruling decides it, two applicants may be merged if they have the same birth date, and either
   a shared identity document, or the same name and phone number with no identity document that differs.
   A merge can't be undone.
@@ -89,7 +94,7 @@
 - `agrees` and `conflicts` go by today's facts alone. So do `is_same_person` and whether two may be
   merged, where no ruling decides it.
 - A merged application's id and token show the combined one, and a rejection or a new token for that
-  id goes to the combined one. Other writes to it get 409.
+  id goes to the combined one. A correction goes to its own form, and other writes to it get 409.
 - A new token for an applicant ends all of their earlier ones.
 - A write that was under way when its token ended can still be saved, for a few seconds.
 - While the database is down, requests that need it get 503, and `/healthz` still gets 200.

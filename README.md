@@ -57,7 +57,7 @@ Each takes a bearer token. "Staff" is clerks, reviewers and the admin. No role i
 | All | `GET /centers`, `/cities`, `/checks` | Lists them |
 | Clerk | `POST /applications` | Records an application |
 | Clerk | `PATCH /applications/:id/facts` | Changes the fields that are sent, at any depth. Null clears a fact |
-| Clerk | `PUT /applications/:id/applied_on` | Corrects the date of its own form to `applied_on`, on the `version` that they looked at. Replies with the `id`, `version` and `applied_on` that are then shown |
+| Clerk | `PUT /applications/:id/applied_on` | Corrects the date of that form, even if it's been merged, to `applied_on`, on the `version` that they looked at. Replies with the `id`, `version` and `applied_on` that are then shown |
 | Clerk | `POST /applications/:id/merge` | Merges `other` into it. Each fact that conflicts goes in `from_this` or `from_other`. A fact that only one has is kept, unless it's listed for the blank side. Its version rises by one |
 | Clerk | `POST /applications/:id/token` | Replaces the applicant's token |
 | Reviewer | `POST /applications/:id/approvals` | Approves a `check` of the `version` that they looked at |
@@ -91,10 +91,10 @@ Two that stand ruled `different` can't be merged. Two that match and have one bi
 A ruling ends for good when either side's name, birth date or identity documents change, when either
 takes part in a merge, or when the two are ruled on again.
 
-A corrected date may be earlier or later, and has the same limits as a recorded one. A combined
-application still shows the earliest date of all its forms, which may not be the one that was sent. The
-version rises only if the date that's shown changes. Correct dates before a merge, since an application
-that has been merged into another can't be corrected.
+A corrected date may be earlier or later, and has the same limits as a recorded one. Each form keeps
+its own date, which `sources` shows, and an application's date is the earliest of them. A correction to
+a merged id takes the combined application's version, and replies with that application's id, version
+and date. The version rises only if that date changes.
 
 An application's facts are `name`, `birth_date` and `city`, and any of `phone`, `address`, `vehicle`
 and six documents: `passport`, `national_id`, `driving_license` (these three are identity documents),
@@ -143,10 +143,10 @@ alternatives, the checks that have `passed`, and the unresolved `rejections`.
   and the merge is refused if it's listed for both. No other fact is lost or made up, and no approval
   that relied on a lost one still counts. A merge has the earlier of the two dates, and all of the
   unresolved rejections of both. A change of facts alters neither of those.
-- **Corrections.** A date is corrected only on the version that the clerk names, and only to a day after
-  the birth date. The reply has the date that was sent, or the earliest date of a merged application if
-  that's earlier. If the reply's date differs from the old one, it's saved and the version rises by
-  one. Otherwise the reply has the old version.
+- **Dates.** The date in an application's own page and in its checklist is the earliest of its forms'.
+  A correction is of the form that the clerk names, only on the version that they name, and only to a
+  day after the birth date. That day is saved, and the reply has the earliest of it and the other
+  forms' dates. The version rises by one if that differs from the old date, and otherwise stays.
 - **Identity.** Without a ruling, two applicants are one just if they have the same birth date, and
   either a shared identity document, or the same name and phone with no identity document that
   differs. Any such two share a fact that the search for duplicates goes by. Two others are merged only
@@ -172,8 +172,8 @@ alternatives, the checks that have `passed`, and the unresolved `rejections`.
 - It's only tested that a correction changes nothing but the date and the version, and that changing
   other facts, such as a phone, ends no ruling.
 - The same version doesn't mean that nothing has happened. No reviewer's decision raises it.
-- Finding matches, holds, standing rulings and merged applications' dates is only tested, and so is
-  that a shared phone alone makes no match.
+- Finding matches, holds, standing rulings and an application's forms is only tested. So are the dates
+  in `GET /applications`, and that a shared phone alone makes no match.
 - Which facts each check relies on is proved to match a second table, in src/terms.stet. That both
   match the table above is only tested.
 - Names, addresses and issuers are compared by a key. That it ignores just case, extra spaces,
@@ -181,9 +181,9 @@ alternatives, the checks that have `passed`, and the unresolved `rejections`.
 
 ### Checked by the database at each commit
 
-- A date only moves later as a correction moves it: on an unmerged application, with a new version and
-  the same facts. A merged application stays merged, and points to an unmerged one whose date is no
-  later.
+- A form's date doesn't change together with its facts, or as it's merged into another. If it's an
+  application's only form, a later date takes a new version.
+- A merged application stays merged, and points to an unmerged one.
 - No approval or rejection is deleted, and none changes once it's reopened or resolved.
 - No ruling is deleted, none changes once it has ended, and at most one stands between any two.
 - No approval is left standing beside an unresolved rejection of that check on the same application.

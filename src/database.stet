@@ -215,5 +215,31 @@ pub Migrations is db.Schema {
       "index_ruling_by_clue",
       "create index ruling_by_clue on ruling (('ruling ' || id::text))",
     ),
+    // From here on, each row has the date of its own form. An older build would show that for a
+    // combined application, and not the earliest.
+    db_rules.always(
+      "merged_into_unmerged",
+      "application",
+      """
+        merged_into is null or exists (
+          select 1 from application target
+          where target.id = application.merged_into and target.merged_into is null)
+        """,
+    ).block_rollback(),
+    db_rules.drop("merged_into_earliest_unmerged"),
+    // A form's date doesn't change with its facts, or as it's merged into another. A later date
+    // raises the version, unless the application has another form that may be the earliest.
+    db_rules.on_update(
+      "new_date_is_a_correction",
+      "application",
+      """
+        new.applied_on = old.applied_on or (
+          new.facts = old.facts and new.merged_into is not distinct from old.merged_into and (
+            new.applied_on < old.applied_on or new.version > old.version
+              or new.merged_into is not null
+              or exists (select 1 from application source where source.merged_into = new.id)))
+        """,
+    ),
+    db_rules.drop("later_date_is_a_correction"),
   ]
 }

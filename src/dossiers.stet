@@ -25,11 +25,25 @@ pub type Dossier {
   pub readonly sources: List<Source>,
   pub readonly application: Application,
 }
+  // Its date is the earliest of its forms'.
+  claim every source in @sources { @application.applied_on <= source.applied_on }
+  claim any source in @sources { @application.applied_on == source.applied_on }
 
-pub data Source { id: Int, center: Text, recorded_by: Int, merged_by: Int?, merged_at: Moment? }
+// One form, with its own date. A combined application's date isn't stored.
+pub data Source {
+  id: Int,
+  center: Text,
+  applied_on: Date,
+  recorded_by: Int,
+  merged_by: Int?,
+  merged_at: Moment?,
+}
+
 pub Source is Row
 
-data Stored is Row { id: Int, version: Int, applied_on: Date, facts: json.AsText<Facts> }
+fn earliest(dates: [Date]) -> Date { dates.min() else panic("an application has its own form") }
+
+data Stored is Row { id: Int, version: Int, facts: json.AsText<Facts> }
 
 // If the application has been merged, this loads the one that it's now part of.
 pub fn load(edit tx: Tx, reader: Reader, id: Int) -> Dossier {
@@ -46,7 +60,8 @@ pub fn load(edit tx: Tx, reader: Reader, id: Int) -> Dossier {
   ids = sources.map(source => source.id)
   approvals = load_approvals(edit tx, reader, ids)
   rejections = load_rejections(edit tx, reader, ids)
-  applied = Application(stored.facts.value, stored.applied_on, approvals, rejections)
+  applied_on = earliest(sources.map(source => source.applied_on))
+  applied = Application(stored.facts.value, applied_on, approvals, rejections)
   Dossier { id: stored.id, version: stored.version, sources, application: applied }
 }
 
@@ -174,55 +189,53 @@ pub fn Dossier.change_facts(self, edit tx: Tx, clerk: Clerk, changed: Facts) -> 
 pub data Dated { id: Int, version: Int, applied_on: Date }
 pub Dated is Json
 
-// Replaces the date of this application's own form. Those that were merged into it keep theirs, and
-// the earliest of them all is still the one that's shown.
-pub fn Dossier.correct_date(self, edit tx: Tx, clerk: Clerk, own_date: Date) -> Dated {
+// Replaces the date of one of its forms, and returns the earliest of them all.
+pub fn Dossier.correct_date(self, edit tx: Tx, clerk: Clerk, source_id: Int, date: Date) -> Dated {
+  require @sources.any(source => source.id == source_id)
+
   // Nobody loses the place in line that one of their forms gives them, or gains one that none does.
   claim if succeeds {
-    any Dossier.load_merged_dates(asked, _, _) returned others {
-      asked.id == @id
-        and result.applied_on <= own_date
-        and (every other in others { result.applied_on <= other })
-        and (result.applied_on == own_date or others.has(result.applied_on))
+    result.applied_on <= date and every source in @sources {
+      source.id == source_id or result.applied_on <= source.applied_on
     }
   }
 
-  // A new date is saved as the reply has it, with the next version. The same date saves nothing.
+  claim if succeeds {
+    result.applied_on == date or any source in @sources {
+      source.id != source_id and result.applied_on == source.applied_on
+    }
+  }
+
+  // The version rises just if the date that's shown changes.
   claim if succeeds {
     result.id == @id
-      and if result.applied_on == @application.applied_on {
-        result.version == @version and Dossier.save_date never called
-      } else {
-        result.version == @version + 1
-          and any Dossier.save_date(saved, _, _, next, date) returned _ {
-            saved.id == @id and next == result.version and date == result.applied_on
-          }
-      }
+      and result.version
+        == if result.applied_on == @application.applied_on { @version } else { @version + 1 }
+  }
+
+  // The form's date is saved even if it isn't the earliest.
+  claim if succeeds {
+    any Dossier.save_date(saved, _, _, next, saved_id, saved_date) returned _ {
+      saved.id == @id and next == result.version and saved_id == source_id and saved_date == date
+    }
   }
 
   // So it calls nothing that saves a fact, an approval, a rejection or a ruling.
   claim never uses Db.write except [Dossier.save_date]
 
-  merged_dates = @load_merged_dates(edit tx, clerk.reader)
-  applied_on = min(own_date, merged_dates.min() else own_date)
-  if applied_on == @application.applied_on {
-    return Dated { id: @id, version: @version, applied_on }
-  }
-
-  version = @version + 1
-  @save_date(edit tx, clerk, version, applied_on)
+  applied_on =
+    earliest(@sources.map(source => if source.id == source_id { date } else { source.applied_on }))
+  version = if applied_on == @application.applied_on { @version } else { @version + 1 }
+  @save_date(edit tx, clerk, version, source_id, date)
   Dated { id: @id, version, applied_on }
 }
 
-fn Dossier.load_merged_dates(self, edit tx: Tx, reader: Reader) -> List<Date> {
-  tx.all<Date>("select applied_on from {access.applications(reader)} where merged_into = {@id}")
-}
-
-// `save` would also respell the clues that an early build stored, which could end a hold.
-fn Dossier.save_date(self, edit tx: Tx, clerk: Clerk, version: Int, applied_on: Date) {
+fn Dossier.save_date(self, edit tx: Tx, clerk: Clerk, version: Int, source_id: Int, date: Date) {
   tx.must_change("""
     update {access.applications_to_change(clerk)}
-    set version = {version}, applied_on = {applied_on} where id = {@id}
+    set version = case when id = {@id} then {version} else version end,
+      applied_on = case when id = {source_id} then {date} else applied_on end
+    where id in ({@id}, {source_id})
     """)
 }
 
@@ -365,8 +378,7 @@ fn Dossier.save(self, edit tx: Tx, clerk: Clerk, version: Int, next: Application
   @keep_former_clues(edit tx, clerk, clues)
   tx.must_change("""
     update {access.applications_to_change(clerk)}
-    set version = {version}, applied_on = {next.applied_on}, facts = {json.AsText(next.facts)},
-      clues = {clues}::text[]
+    set version = {version}, facts = {json.AsText(next.facts)}, clues = {clues}::text[]
     where id = {@id}
     """)
   @reopen_all_but(edit tx, clerk.reader, next)

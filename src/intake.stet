@@ -68,6 +68,16 @@ MatchFilter is http.Query { null_is_none = false }
 
 data Summary is Json, Row { id: Int, center: Text, applied_on: Date, facts: json.AsText<Facts> }
 
+// Each has the earliest of its forms' dates, as it does in a Dossier.
+fn summaries(employee: Employee, rows: sql.Rows<access.Applications>) -> sql.Rows<Summary> {
+  """
+    select listed.id, listed.center, listed.facts, least(listed.applied_on, (
+      select min(source.applied_on) from {access.applications(employee.reader)} source
+      where source.merged_into = listed.id)) as applied_on
+    from {rows} listed
+    """
+}
+
 // A combined application is listed once, and is found by any center where it was begun.
 fn list_applications(
   employee: Employee,
@@ -86,7 +96,7 @@ fn list_applications(
   }
 
   if filter.city is some(city) { rows = rows.where("city = {city}") }
-  kind = wanted.matches else return db.page<Summary>(rows, "id", paging.page())
+  kind = wanted.matches else return db.page<Summary>(summaries(employee, rows), "id", paging.page())
 
   // With `in`, `any` or a plain join, Postgres may go through all of the matches for each row.
   matched: sql.Rows<Summary> = """
@@ -94,7 +104,9 @@ fn list_applications(
     from (
       select id from {matches.all_with(employee, kind)} matched intersect select id from {rows}
       order by id) found,
-      lateral (select * from {applications} where application.id = found.id offset 0) stored
+      lateral (
+        select * from {summaries(employee, applications)} summary
+        where summary.id = found.id offset 0) stored
     """
   db.page<Summary>(matched, "id", paging.page())
 }
@@ -144,25 +156,28 @@ fn change_facts(clerk: Clerk, edit tx: Tx, id: Int, patch: http.Patch<Facts>) ->
   dossier.change_facts(edit tx, clerk, changed)
 }
 
-// `version` is the one that the clerk looked at, and `applied_on` is from that application's form.
+// `applied_on` is from the form in the path, and `version` is that of the application that it's now
+// part of.
 data Correction is Json { version: Int, applied_on: Date }
 
 fn correct_date(clerk: Clerk, edit tx: Tx, id: Int, body: http.Later<Correction>) -> Dated {
   // What's corrected is the very version that the clerk looked at, and to the date that they sent.
-  claim before Dossier.correct_date(corrected, _, _, date) {
-    corrected.id == id and any http.Later<Correction>.read(_) returned sent {
-      corrected.version == sent.version and date == sent.applied_on
-    }
+  claim before Dossier.correct_date(corrected, _, _, source_id, date) {
+    source_id == id
+      and dossiers.load(_, _, id) returned corrected
+      and any http.Later<Correction>.read(_) returned sent {
+        corrected.version == sent.version and date == sent.applied_on
+      }
   }
 
-  claim if succeeds { Dossier.correct_date(_, _, _, _) returned result }
+  claim if succeeds { Dossier.correct_date(_, _, _, _, _) returned result }
 
   // Nobody is corrected to have applied before they were born.
-  claim before Dossier.correct_date(corrected, _, _, date) {
+  claim before Dossier.correct_date(corrected, _, _, _, date) {
     corrected.application.facts.birth_date < date
   }
 
-  dossier = dossiers.load_unmerged(edit tx, clerk.reader, id)
+  dossier = dossiers.load(edit tx, clerk.reader, id)
   correction = body.read()
   dossier.check_version(correction.version)
   check_has_begun(correction.applied_on, Clock.now())
@@ -171,5 +186,5 @@ fn correct_date(clerk: Clerk, edit tx: Tx, id: Int, body: http.Later<Correction>
     "applied_on must be after birth_date",
     code: "bad_date",
   )
-  dossier.correct_date(edit tx, clerk, correction.applied_on)
+  dossier.correct_date(edit tx, clerk, id, correction.applied_on)
 }

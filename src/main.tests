@@ -452,7 +452,7 @@ test "a rejection that's resolved before a merge leaves the other's older approv
   })
 }
 
-test "a merged application takes no change but a rejection, which goes to the combined one" {
+test "a merged application takes no new facts, merge or approval, but passes on a rejection" {
   with_server(() => {
     office = open_office()
     (kept, gone) = (office.record(ann()), office.record(ann()))
@@ -462,7 +462,6 @@ test "a merged application takes no change but a rejection, which goes to the co
       office.merge(kept, gone),
       office.merge(gone, kept),
       office.change(gone, `{}`),
-      office.correct(gone, "2026-11-05"),
       office.approve(gone, "phone", 1),
     ] {
       expect reply.text_at("code") == "merged"
@@ -1846,6 +1845,22 @@ test "when two clerks correct one version at once, only one date is saved" {
   })
 }
 
+test "when two clerks correct two forms of one application at once, the earliest date is shown" {
+  with_server(() => {
+    (office, rival) = (open_office(), open_office())
+    (kept, gone) = (office.record(ann(), on: "2016-11-05"), office.record(ann(), on: "2016-11-05"))
+    expect office.merge(kept, gone).int_at("version") == 2
+
+    // Neither correction changes the date by itself, so only the second raises the version.
+    statuses = at_once(
+      () => office.correct(kept, "2026-12-01", 2),
+      () => rival.correct(gone, "2026-11-05", 2),
+    )
+
+    expect statuses == (200, 200) and is_dated(office.show(kept), 3, "2026-11-05")
+  })
+}
+
 test "of a correction and a merge on one version, only one is saved" {
   with_server(() => {
     (office, rival) = (open_office(), open_office())
@@ -1937,7 +1952,9 @@ test "the database refuses a write that would break a rule" {
       attempt = each(0..15)
       expect db.transaction(tx => match attempt {
         0 => tx.execute("update application set applied_on = '2027-02-01' where id = 3")
-        1 => tx.execute("update application set applied_on = '2026-01-01' where id = 2")
+        1 => tx.execute(
+          "update application set applied_on = '2026-01-01', facts = facts - 'phone' where id = 2"
+        )
         2 => tx.execute(
           "update application set merged_into = 3, merged_by = 1, merged_at = now() where id = 1"
         )
@@ -1957,12 +1974,15 @@ test "the database refuses a write that would break a rule" {
         8 => tx.execute("delete from approval")
         9 => tx.execute("update ruling set ended_at = null")
         10 => tx.execute("delete from ruling")
-        11 => tx.execute(
-          "update application set applied_on = '2027-02-01', version = 9 where id = 1"
-        )
-        12 => tx.execute(
-          "update application set applied_on = '2027-02-01', version = 9 where id = 2"
-        )
+        11 => tx.execute("""
+          update application set applied_on = '2027-02-01', version = 9, facts = facts - 'phone'
+          where id = 1
+          """)
+        12 => tx.execute("""
+          update application
+          set applied_on = '2026-01-01', merged_into = 1, merged_by = 1, merged_at = now()
+          where id = 3
+          """)
         13 => tx.execute("""
           update application set applied_on = '2027-02-01', version = 9, facts = facts - 'phone'
           where id = 3
