@@ -5,6 +5,7 @@ Only the built server has a limit on a request's CPU time.
 """
 import json
 import os
+import random
 import secrets
 import subprocess
 import time
@@ -13,6 +14,7 @@ import urllib.request
 
 ADMIN = secrets.token_hex(16)
 DOCUMENTS = "passport national_id driving_license work_permit registration insurance".split()
+rng = random.Random(1)
 
 
 def call(token, method, path, body=None):
@@ -51,39 +53,60 @@ def facts_with(text):
     }
 
 
-def combine(clerk, reviewer, texts):
+def combine(clerk, reviewer, spell):
+    """`spell` returns the same text each time, as the next clerk types it."""
     checks = [each["check"] for each in call(clerk, "GET", "/checks")]
 
-    def apply(text):
-        id = call(clerk, "POST", "/applications", {"center": "north", "facts": facts_with(text)})["id"]
+    def apply():
+        form = {"center": "north", "facts": facts_with(spell())}
+        id = call(clerk, "POST", "/applications", form)["id"]
         for check in checks:
-            call(reviewer, "POST", f"/applications/{id}/approvals", {"check": check, "version": 1})
-        return id
+            version = call(clerk, "PATCH", f"/applications/{id}/facts", facts_with(spell()))["version"]
+            call(reviewer, "POST", f"/applications/{id}/approvals", {"check": check, "version": version})
+        return {"other": id, "other_version": version}
 
-    first, *others = map(apply, texts)
-    path = f"/applications/{first}"
-    for version, other in enumerate(others, 1):
-        merge = {"version": version, "other": other, "other_version": 1}
-        assert call(clerk, "POST", f"{path}/merge", merge)["kept"] == checks
+    def seen():
+        return {"version": call(clerk, "GET", path)["version"]}
+
+    first, *others, spare = [apply() for _ in range(101)]
+    path = f"/applications/{first['other']}"
+    for page in ["/applications", "/applications?matches=open", f"{path}/duplicates"]:
+        assert len(call(clerk, "GET", page)["items"]) == 100
+
+    for other in others:
+        assert call(clerk, "POST", f"{path}/merge", {**seen(), **other})["kept"] == checks
+
+    history = call(clerk, "GET", f"{path}/approvals")["items"]
+    assert len(history) == 100 and not any("reopened_at" in approval for approval in history)
 
     applicant = call(clerk, "POST", f"{path}/token")["token"]
     for _ in range(10):
         assert len(call(clerk, "GET", path)["sources"]) == 100
         assert call(applicant, "GET", "/checklist")["checklist"]["passed"] == checks
 
-    correction = {"version": 100, "applied_on": "2020-01-01"}
-    assert call(clerk, "PUT", f"{path}/applied_on", correction)["version"] == 101
-    assert call(clerk, "PATCH", f"{path}/facts", {"phone": None})["reopened"] == ["phone"]
+    correction = {**seen(), "applied_on": "2020-01-01"}
+    assert call(clerk, "PUT", f"{path}/applied_on", correction)["applied_on"] == "2020-01-01"
+    assert call(clerk, "PATCH", f"{path}/facts", {"phone": "+351910000002"})["reopened"] == ["phone"]
+    call(reviewer, "POST", f"{path}/approvals", {**seen(), "check": "phone"})
+    call(reviewer, "POST", f"{path}/rulings", {**seen(), **spare, "verdict": "same", "reason": "Met"})
     call(reviewer, "POST", f"{path}/rejections", {"check": "passport", "reason": "Forged"})
     assert call(clerk, "GET", path)["checklist"]["status"] == "rejected"
+
+
+def respelled():
+    """No character costs more to compare. Invisible ones vary it, so no two approvals are alike."""
+    return "\U0001d162" * 197 + "".join(chr(rng.randrange(0xE0100, 0xE01F0)) for _ in range(3))
 
 
 def run():
     clerk, reviewer = hire("clerk"), hire("reviewer")
     call(ADMIN, "PUT", "/centers/north", {"name": "North"})
     call(ADMIN, "PUT", "/cities/porto", {"name": "Porto", "requirements": []})
+
+    # This comes first, so that it fills the first page of each list.
+    combine(clerk, reviewer, respelled)
     for words in ["서울특별시 지방경찰청장 ", "\U0001d160"]:
-        combine(clerk, reviewer, [(words * 200)[:200]] * 100)
+        combine(clerk, reviewer, lambda: (words * 200)[:200])
 
 
 with open("server.log", "w") as log:
