@@ -35,6 +35,7 @@
 15. Nobody is told `ready` while someone they were ruled `same` as has an unresolved rejection, unless
     `different` stands between the two.
 16. No decision that names a version from before a merge is accepted after it.
+17. Whatever the limits allow can be merged, read, changed and reviewed.
 
 ## Other rules that a user would notice
 

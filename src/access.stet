@@ -161,11 +161,14 @@ pub fn approvals(reader: Reader) -> sql.Rows<Approvals> {
 pub fn approvals_to_add(_: Reviewer) -> sql.Writable<Approvals, sql.Everyone> { Approvals.rows() }
 
 // This is all that a clerk's change can do to an approval. It names those to keep, so that one
-// which the caller overlooked is reopened.
+// which the caller overlooked is reopened. Each keeps these applications' others of the same check.
 pub fn reopen_approvals(edit tx: Tx, _: Reader, application_ids: [Int], kept_ids: [Int]) {
+  approvals = Approvals.rows()
   tx.execute("""
-    update {Approvals.rows()} set reopened_at = now()
-    where application_id = any({application_ids}) and reopened_at is null and id <> all({kept_ids})
+    update {approvals} set reopened_at = now()
+    where application_id = any({application_ids}) and reopened_at is null and kind <> all(array(
+      select kept.kind from {approvals.read_only()} kept
+      where kept.id = any({kept_ids}) and kept.application_id = any({application_ids})))
     """)
 }
 

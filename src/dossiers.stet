@@ -79,10 +79,14 @@ pub fn Dossier.source_ids(self) -> List<Int> { @sources.map(source => source.id)
 
 data StoredApproval is Row { id: Int, kind: Check, seen: json.AsText<Facts> }
 
-fn load_approvals(edit tx: Tx, reader: Reader, ids: [Int]) -> List<Approval> {
+// One for each check. Merges can leave 99 more, whose facts are too costly to read in one request.
+// They relied on the same facts as the latest, so they're kept or reopened with it.
+type LatestApprovals = List<Approval> where it.size <= Check.all.size
+
+fn load_approvals(edit tx: Tx, reader: Reader, ids: [Int]) -> LatestApprovals {
   rows = tx.all<StoredApproval>("""
-    select * from {access.approvals(reader)}
-    where application_id = any({ids}) and reopened_at is null order by id
+    select distinct on (kind) * from {access.approvals(reader)}
+    where application_id = any({ids}) and reopened_at is null order by kind, id desc
     """)
   rows.map(stored => Approval { id: stored.id, check: stored.kind, seen: stored.seen.value })
 }
@@ -406,7 +410,7 @@ fn Dossier.reopen_all_but(self, edit tx: Tx, reader: Reader, next: Application) 
   access.reopen_approvals(edit tx, reader, @source_ids(), kept_ids)
 }
 
-// All of the dossier's approvals were reopened but those that count in `next`.
+// All of the dossier's checks were reopened but those whose approvals count in `next`.
 spec fn has_kept_only(dossier: Dossier, next: Application) -> Bool {
   any access.reopen_approvals(_, _, application_ids, kept_ids) returned _ {
     application_ids == dossier.sources.map(source => source.id)

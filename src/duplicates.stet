@@ -68,7 +68,7 @@ fn Candidate.compared_with(self, known: Facts) -> Duplicate {
   }
 }
 
-// This bounds how many approvals and rejections one request has to load.
+// This bounds how many forms and rejections one request has to load.
 const max_sources = 100
 
 // The versions are those that the clerk compared.

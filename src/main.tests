@@ -14,6 +14,7 @@ import ./model { Action, Model }
 import ./samples { ann, ann_with_other, bare_ann, bo, date, van_driver }
 import ./scenes { Office, add_places, admin, correction, form, hire, open_office, put_city }
 import ./identity
+import ./checks
 
 with scenarios
 with Keys, KeyChecks = scenes.server_keys()
@@ -411,6 +412,27 @@ test "a merge keeps the earliest date, and the checks whose facts still match" {
     expect office.change(second, `{"city":"lisbon"}`).json_at("kept") == `["passport","phone"]`
     expect office.passed(second) == `["passport","phone"]`
     expect office.clerk.get("/applications/{second}/approvals").int_at("items.size") == 3
+  })
+}
+
+test "a check that several forms passed is kept for all of them, or reopened for all" {
+  with_server(() => {
+    office = open_office()
+    ids = [ann(), ann(), ann_with_other(["city"])].map(known => office.record(known))
+    for id in ids { office.pass(id, checks.Check.all.map(check => check.name)) }
+    expect office.merge(ids[0], ids[1]).status() == 200
+    path = "/applications/{ids[0]}/approvals"
+    expect office.clerk.get(path).body.count("reopened_at") == 0
+
+    // Two checks rely on the city. The third's approvals of them don't keep the other four.
+    expect office.merge(ids[0], ids[2], from_other: [:city]).json_at("reopened") == "[]"
+    expect office.clerk.get(path).body.count("reopened_at") == 4
+    expect office.change(ids[0], `{"city":"lisbon"}`).json_at("reopened")
+      == `["background","city_permit"]`
+
+    expect office.resolve(office.reject(ids[0], "passport").int_at("id")).status() == 204
+    expect not office.passed(ids[0]).contains("passport")
+    expect office.clerk.get(path).body.count("reopened_at") == 9
   })
 }
 
