@@ -1,5 +1,5 @@
 #!/bin/sh
-# Builds the server, and runs largest.py beside an empty database. The gate doesn't run this.
+# Builds the server, and runs each script beside an empty database. The gate doesn't run this.
 set -e
 cd "$(dirname "$0")/.."
 stet build
@@ -10,5 +10,8 @@ unset DATABASE_URL DATA
 
 scratch=$(mktemp -d)
 trap 'rm -rf "$scratch"' EXIT
-cd "$scratch"
-"$top/kit/bin/with-database" "$top/slow/largest.py"
+for script in largest long_texts; do
+  mkdir "$scratch/$script"
+  cd "$scratch/$script"
+  "$top/kit/bin/with-database" "$top/slow/$script.py"
+done
