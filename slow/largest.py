@@ -135,12 +135,14 @@ def run():
         history = [call(clerk, "GET", f"{path}/{kind}") for kind in ["approvals", "rejections"]]
         assert sum(len(page["items"]) for page in history) == 100
 
-        # Its own date gives way to the earliest of the other 99 once it's later than that.
+        # A form's date gives way to the earliest of the other 99 once it's later than that.
         version = call(clerk, "GET", path)["version"]
-        for sent, shown in [("2001-01-01", "2001-01-01"), ("2025-01-01", "2014-01-01")]:
-            dated = call(clerk, "PUT", f"{path}/applied_on", {"version": version, "applied_on": sent})
-            version += 1
-            assert dated == {"id": combined["id"], "version": version, "applied_on": shown}
+        for id in [combined["id"], sources[0]]:
+            for sent, shown in [("2001-01-01", "2001-01-01"), ("2025-01-01", "2014-01-01")]:
+                correction = {"version": version, "applied_on": sent}
+                dated = call(clerk, "PUT", f"/applications/{id}/applied_on", correction)
+                version += 1
+                assert dated == {"id": combined["id"], "version": version, "applied_on": shown}
 
         seen = call(call(clerk, "POST", f"{path}/token", status=201)["token"], "GET", "/checklist")
         assert seen["applied_on"] == "2014-01-01"
@@ -154,7 +156,8 @@ def run():
     assert [step["check"] for step in approved["remaining"]] == ["background"]
 
     def new_details():
-        documents = {name: {"issuer": longest(200), "number": "N" * 40} for name in DOCUMENTS}
+        number = str(rng.randrange(10**39, 10**40))
+        documents = {name: {"issuer": longest(200), "number": number} for name in DOCUMENTS}
         phone = f"+{rng.randrange(10**14, 10**15)}"
         return {**facts, **documents, "name": longest(200), "phone": phone}
 
