@@ -74,8 +74,9 @@ Each takes a bearer token. "Staff" is clerks, reviewers and the admin. No role i
 pass as `?after=`. A write that's repeated with the same `Idempotency-Key` header is done once, unless
 it issues a token. A refusal has an `error`, and often a `code` or a `field`.
 
-A number counts on the same kind of document, whatever its issuer. The issuer still counts in checks,
-`agrees`, `conflicts`, and who may be merged without a ruling.
+An identity document's number finds duplicates with the same birth date and the same kind of document,
+whatever its issuer. The issuer still counts in checks, `agrees`, `conflicts`, and who may be merged
+without a ruling.
 
 Duplicates are also found by the facts that either side of a merge had, and by all that an application
 has had since a rejection that's still unresolved. Two that have ever been ruled `same` are duplicates
@@ -125,6 +126,20 @@ everyone. A checklist's `status` is `incomplete`, `rejected`, `on_hold` or `read
 `remaining` checks, each with the facts that are `missing` for it, the `unmet` requirements with their
 alternatives, the checks that have `passed`, and the unresolved `rejections`.
 
+## Limits
+
+- Names that differ only as "Çelik" and "ÇELİK" do, or "Νίκος" and "ΝΙΚΟΣ", or half-width and full-width
+  letters, are different names. So a rejected applicant who begins again like that, with a new
+  document, isn't held.
+- No hold passes through a third application, even if both pairs are ruled `same`.
+- A clerk can end a hold that rests on facts alone, by changing or clearing the held application's.
+- A change of facts and a rejection take no version. So a stale form can undo another clerk's change,
+  and a rejection keeps the facts from when it arrives, which its reviewer may not have seen.
+- Stop every older copy before an upgrade, since one that's left running goes by its own rules.
+  Restoring a backup brings back the tokens in it.
+
+REVIEWS.md has examples of these, and some smaller findings.
+
 ## What's proved, and what's tested
 
 ### Proved, for every input
@@ -135,15 +150,14 @@ alternatives, the checks that have `passed`, and the unresolved `rejections`.
 - **Approvals.** One is saved only for the version that the reviewer names, and only if the check's
   facts are recorded and it has no unresolved rejection.
 - **Reopening.** Each change of facts, merge and rejection also tells the database to reopen every
-  approval but those that still count. A route that writes in another way doesn't compile, unless
-  it's added to the list in src/main.stet.
+  check but those whose approvals still count. A route that writes in another way doesn't compile,
+  unless it's added to the list in src/main.stet.
 - **Merges.** A merge is of the versions that the clerk compared, and raises the version of the one
-  that keeps its id by exactly one. Where facts conflict, it has the one
-  that the clerk chose. A fact that only one has is dropped just if it's listed for the blank side,
-  and the merge is refused if it's listed for both. No other fact is lost or made up, and no approval
-  that relied on a lost one still counts. A merge has the earlier of the two dates, and all of the
-  unresolved rejections of both. A change of facts alters neither of those.
-- **Dates.** The date in an application's own page and in its checklist is the earliest of its forms'.
+  that keeps its id by exactly one. Where facts conflict, it has the one that the clerk chose. A fact
+  that only one has is dropped just if it's listed for the blank side, and the merge is refused if it's
+  listed for both. No other fact is lost or made up, and no approval that relied on a lost one still
+  counts. A merge has all of the unresolved rejections of both, and a change of facts loses none.
+- **Dates.** The date in `GET /applications/:id` and `GET /checklist` is the earliest of its forms'.
   A correction is of the form that the clerk names, only on the version that they name, and only to a
   day after the birth date. That day is saved, and the reply has the earliest of it and the other
   forms' dates. The version rises by one if that differs from the old date, and otherwise stays.
@@ -152,6 +166,8 @@ alternatives, the checks that have `passed`, and the unresolved `rejections`.
   differs. Any such two share a fact that the search for duplicates goes by. Two others are merged only
   if they have one birth date, match, and stand ruled `same`. Two aren't merged while they stand ruled
   `different`, though a clerk's merge or change of facts can end that ruling.
+- **Numbers.** Two with one birth date, and one number on the same kind of identity document, share a
+  fact that the search for duplicates goes by, whatever the issuers are.
 - **Rulings.** One is saved only for the versions that the reviewer names, and `same` only for two that
   match and have one birth date. Changing, adding or clearing a name, birth date or identity document
   tells the database to end the application's rulings. A merge tells it to end both sides'.
@@ -171,7 +187,10 @@ alternatives, the checks that have `passed`, and the unresolved `rejections`.
   sent, and that `kept` and `reopened` reach the reply unaltered.
 - It's only tested that a correction changes nothing but the date and the version, and that changing
   other facts, such as a phone, ends no ruling.
-- The same version doesn't mean that nothing has happened. No reviewer's decision raises it.
+- The same version doesn't mean that nothing has happened. No reviewer's decision raises it, and nor
+  does a correction that leaves the earliest date. NOTES.md asks about a merged id's version.
+- Only the latest approval of each check is loaded. That the others which merges brought in are kept
+  or reopened with it is only tested.
 - Finding matches, holds, standing rulings and an application's forms is only tested. So are the dates
   in `GET /applications`, and that a shared phone alone makes no match.
 - Which facts each check relies on is proved to match a second table, in src/terms.stet. That both
@@ -198,7 +217,8 @@ alternatives, the checks that have `passed`, and the unresolved `rejections`.
   and people who mustn't be merged. It's also run with races, lost replies, a restart and an outage.
 - All that the list of duplicates says, including which former facts it goes by, and that no merge,
   ruling or change to a rejected application takes anybody or any rejection off it.
-- Who is held, `open_matches`, both lists of matches and the list of rulings. The model has these too.
+- Who is held, `open_matches`, both lists of matches and the list of rulings, and that two who were
+  ever ruled `same` go on matching. The model has these too.
 - That a valid correction is accepted, and leaves every fact, check, rejection, hold and ruling as it
   was. The model has corrections too.
 - That a valid approval is accepted and a repeated one isn't, and the rules about dates and spellings.
@@ -207,7 +227,7 @@ alternatives, the checks that have `passed`, and the unresolved `rejections`.
   `on_hold`, or with the values of their own personal details, apart from their city, their kind of
   vehicle and that word. Ids are consecutive, so an applicant's own do show how many applications and
   rejections came before.
-- The largest inputs that the limits allow, on the built server. `slow/run` does that, and the gate
-  doesn't.
+- The largest inputs that the limits allow, and the texts that cost most to compare, on the built
+  server. `slow/run` does that, and the gate doesn't.
 - Speed among 200,000 applications. Recording one or reading a checklist takes a few milliseconds. A
-  page of either list of matches reads every application, and takes one to three seconds.
+  page of either list of matches reads every application, and takes two to four seconds.
