@@ -48,11 +48,12 @@
 - A rejection holds an applicant back even if their city doesn't ask for that check.
 - Two rejected applications with an open match hold each other, and both still say `rejected`.
 - A clerk can end a hold by changing the held application's own name and passport, unless it's rejected
-  itself. That's how a mistyped passport gets mended.
+  itself, or the two were ever ruled `same`. That's how a mistyped passport gets mended.
 - `open_matches` counts applications, however many facts or merged sources each shares. `?matches=`
   with an empty value gets 400.
-- A ruling of `different` still stands when its two no longer list each other. If they were once ruled
-  `same`, their match opens again when it ends, and they can be ruled on again.
+- A ruling of `different` still stands when its two no longer list each other.
+- Two that were once ruled `same` can always be ruled on again. If they're then ruled `different`, their
+  match opens again when that ends.
 - A merge that's refused ends no ruling, and one that succeeds ends all of both sides', even if no fact
   changes.
 - A ruling is listed with the two ids that it was made on, even after a merge.
