@@ -1,41 +1,36 @@
 # Notes
 
-## Open questions for the owner
-
-- **Should a merge's version also pass that of the application that's merged away?** It rises by exactly
-  one, and a correction to a merged id takes the combined version, both as you asked. So if A is at
-  version 2, and merging it takes B from 1 to 2, a correction of A that was written before the merge
-  is the very same request as one written after it. It's accepted, which is a gap in rules 13 and 16.
-  It only sets the date of the form that the clerk meant. One more than the higher of the two versions
-  would close the gap.
+README.md explains the words that are used here.
 
 ## Rules that must always hold
 
-1. A check counts only while every fact that it relied on is unchanged. Once it has been reopened, it
-   takes a new approval.
+1. A check counts only while every fact that it relied on is unchanged, whether by a clerk's change or
+   by a merge. Once it has been reopened, it takes a new approval.
 2. Nobody repeats a check whose facts still match, unless a reviewer has rejected that check.
-3. An application's date is always the earliest of its forms' dates, each as last corrected.
-4. Nothing hides an unresolved rejection, and nobody who has one is told that they're done.
-5. A shared phone number alone never makes two applicants one or holds anyone back, whatever is ruled.
-6. The checklist is enough for the city's requirements, and no shorter one is.
-7. Only a reviewer decides a check or makes a ruling, and an applicant sees nobody's checklist but
-   their own. The word `on_hold` is all that they learn about another application.
-8. While an application has an unresolved rejection, no change of its facts and no merge takes it off
-   another's list of duplicates.
-9. A merge loses a fact only where the clerk chose against it, and no check that relied on that fact
-   still counts.
-10. Nobody is told `ready` while they have an open match with an application that has an unresolved
-    rejection.
-11. A ruling counts only while the names, birth dates and identity documents that its reviewer saw are
+3. The checklist is enough for the city's requirements, and no shorter one is.
+4. A merge loses a fact only where the clerk chose against it.
+5. An application's date is always the earliest of its forms' dates, each as last corrected.
+6. Correcting a date changes no fact, reopens or revives no check, and leaves every rejection, hold and
+   ruling as it was.
+7. Nothing hides an unresolved rejection. While an application has one, no change of its facts and no
+   merge takes it off another's list of duplicates. No ruling takes anybody or any rejection off such a
+   list.
+8. Nobody is told `ready` while they have an unresolved rejection, or an open match with an application
+   that has one. Two who were ever ruled `same` have an open match, unless `different` stands between
+   them.
+9. A shared phone number alone never makes two applicants one or holds anyone back, whatever is ruled.
+10. A ruling counts only while the names, birth dates and identity documents that its reviewer saw are
     unchanged. Once it has ended, it takes a new ruling.
-12. No ruling takes anybody or any rejection off a list of duplicates.
-13. Only a clerk corrects a date, and only on the version that they looked at.
-14. Correcting a date changes no fact, reopens or revives no check, and leaves every rejection, hold and
-    ruling as it was.
-15. Nobody is told `ready` while someone they were ruled `same` as has an unresolved rejection, unless
-    `different` stands between the two.
-16. No decision that names a version from before a merge is accepted after it.
-17. Whatever the limits allow can be merged, read, changed and reviewed.
+11. A date is corrected only on the version that the clerk looked at, and no decision that names a
+    version from before a merge is accepted after it. Both have one exception. A merge raises the
+    version by exactly one, and a correction of a merged id takes the combined application's version.
+    So a correction that was written before its id was merged away is accepted if the two versions are
+    equal, as when A is at version 2 and merging it takes B from 1 to 2. It only sets the date of A's
+    own form.
+12. Only a reviewer decides a check or makes a ruling, and only a clerk corrects a date.
+13. An applicant sees nobody's checklist but their own. The word `on_hold` is all that they learn about
+    another application.
+14. Whatever the limits allow can be merged, read, changed and reviewed.
 
 ## Other rules that a user would notice
 
@@ -62,9 +57,9 @@
   has what's asked of everyone. An application has one vehicle, and one document of each kind.
 - Of equally short checklists, the one with the fewest checks that are waiting for a fact is shown.
 - New requirements apply at once to everyone in that city, including those who were ready.
-- A check that was reopened over an apostrophe, before those compared as one, stays reopened.
-- A name, an address, an issuer, a reason or a resolution is refused if it has no visible
-  character.
+- An applicant's name, an address, an issuer, a reason or a resolution is refused if it has only spaces
+  and the invisible characters that Unicode calls default ignorable. Any other name is refused if it
+  has only spaces.
 - A phone is a + and 7 to 15 digits. A document's or a vehicle's number is capital letters and digits.
   Other spellings are refused.
 - An application date may be in the past, and is today in UTC by default. It can't be a day that
