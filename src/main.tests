@@ -1229,6 +1229,93 @@ test "a ruling is refused after a merge that its reviewer never saw, even if no 
   })
 }
 
+test "no hold passes through a third application, until that's merged in" {
+  with_server(() => {
+    office = open_office()
+    national_id = ann().national_id
+    x = office.record(Facts { ..van_driver("Ann Dias"), passport: none, national_id })
+    expect office.reject(x, "background").status() == 201
+    (b, a) = (office.record(Facts { ..van_driver(), national_id }), office.record(van_driver()))
+    for id in [b, a] { office.finish(id) }
+    expect office.rule(a, b, "same").status() == 201 and office.rule(b, x, "same").status() == 201
+    expect office.status(b) == "on_hold"
+    expect office.status(a) == "ready" and office.duplicate_ids(a) == [b]
+
+    expect office.merge(a, b).int_at("open_matches") == 1
+    expect office.status(a) == "on_hold" and office.duplicate_ids(a) == [x]
+  })
+}
+
+test "mending a mistyped passport ends the hold that rested on it" {
+  with_server(() => {
+    office = open_office()
+    (_, a) = record_held(office, van_driver("Bea Dias"))
+    changed = office.change_passport(a, "P2")
+    expect changed.json_at("kept") == `["background"]`
+    expect changed.json_at("reopened") == `["passport"]`
+    expect changed.int_at("open_matches") == 0 and not office.is_held(a)
+  })
+}
+
+test "a hold on someone who was ruled the same comes back when a ruling of `different` ends" {
+  with_server(() => {
+    office = open_office()
+    (x, a) = record_held(office, van_driver("Bea Dias"))
+    expect office.rule(a, x, "same").status() == 201
+    expect office.change_passport(a, "P2").int_at("open_matches") == 1 and office.is_held(a)
+    expect office.rule(a, x, "different").status() == 201 and not office.is_held(a)
+
+    added = office.change(x, `{"national_id":{"issuer":"PT","number":"N1"}}`)
+    expect added.int_at("open_matches") == 1
+    expect office.is_held(a) and office.ended(a) == [true, true]
+  })
+}
+
+test "a ruling of `different` stands when its two no longer list each other" {
+  with_server(() => {
+    office = open_office()
+    a = office.record(Facts { ..van_driver(), phone: ann().phone })
+    b = office.record(Facts { ..van_driver("Bea Dias", "P2"), phone: ann().phone })
+    expect office.rule(a, b, "different").status() == 201
+    expect office.change(b, `{"phone":null}`).status() == 200
+    expect office.duplicate_ids(a) == [] and office.duplicate_ids(b) == []
+    expect office.ended(a) == [false]
+    for verdict in ["same", "different"] {
+      expect is_conflict(office.rule(a, b, verdict), "not_duplicates")
+    }
+  })
+}
+
+test "a merge and a ruling refuse a pair for the same reasons, in the same order" {
+  with_server(() => {
+    office = open_office()
+    (a, b) = (office.record(van_driver()), office.record(van_driver()))
+    expect office.merge(a, b).status() == 200
+    c = office.record(van_driver("Cora Reis", "P3"))
+
+    for (route, with_itself, once_compared) in [
+      ("merge", "it can't be merged with itself", "not_same_person"),
+      ("rulings", "it can't be compared with itself", "not_duplicates"),
+    ] {
+      itself = send_pair(office, route, c, 9, other: c)
+      expect itself.status() == 400 and itself.text_at("code") == "same_application"
+      expect itself.text_at("error") == with_itself
+      expect send_pair(office, route, c, 9, other: 99).status() == 404
+      expect is_conflict(send_pair(office, route, c, 9, other: b), "merged")
+      expect is_conflict(send_pair(office, route, c, 9, other: a), "stale_version")
+      expect is_conflict(send_pair(office, route, c, 1, other: a), once_compared)
+    }
+  })
+}
+
+// Asks for a merge or for a ruling of `different`, with the other at version 2.
+fn send_pair(office: Office, route: Str, id: Int, version: Int, other: Int) -> Reply {
+  path = "/applications/{id}/{route}"
+  pair = json.object().put("version", version).put("other", other).put("other_version", 2)
+  if route == "merge" { return office.clerk.post(path, pair.finish()) }
+  office.reviewer.post(path, pair.put("verdict", "different").put("reason", "I met them").finish())
+}
+
 // ## Lists of matches
 
 test "both lists of matches work with a center, a city and paging" {
@@ -1474,6 +1561,21 @@ test "a date that a stored merge overwrote stays until that form is corrected to
     expect is_dated(office.correct(1, "2026-11-05", 2), 2, "2016-11-05")
     expect office.form_dates(2) == [(1, "2026-11-05"), (2, "2016-11-05")]
     expect is_dated(office.correct(2, "2026-12-01", 2), 3, "2026-11-05")
+  })
+}
+
+// This is the exception that NOTES.md gives to the rule about versions.
+test "a correction from before a merge is accepted if its version is the combined one's too" {
+  with_server(() => {
+    office = open_office()
+    a = office.record(van_driver(), on: "2026-11-05")
+    b = office.record(van_driver(), on: "2026-12-01")
+    expect office.change(a, `{"phone":"+351910000001"}`).int_at("version") == 2
+    expect office.merge(b, a).int_at("version") == 2
+
+    corrected = office.correct(a, "2026-11-06", 2)
+    expect is_dated(corrected, 3, "2026-11-06") and corrected.int_at("id") == b
+    expect is_conflict(office.approve(a, "passport", 3), "merged")
   })
 }
 
@@ -1931,6 +2033,23 @@ test "a merge that's retried after a lost reply happens once, and outlasts a res
     shown = office.show(gone)
     expect shown.int_at("version") == 2 and shown.text_at("applied_on") == "2026-11-05"
     expect shown.int_at("checklist.rejections.size") == 1
+  })
+}
+
+test "a repeated key records one application, but gets a new token" {
+  with_server(() => {
+    office = open_office()
+    recording = office.clerk.with_header("idempotency-key", "form")
+    for _ in 0..2 {
+      recorded = recording.post("/applications", form(van_driver()))
+      expect recorded.status() == 201 and recorded.body == `{"id":1,"open_matches":0}`
+    }
+
+    expect office.clerk.get("/applications").int_at("items.size") == 1
+
+    asking = Office { ..office, clerk: office.clerk.with_header("idempotency-key", "token") }
+    (first, second) = (asking.applicant(1), asking.applicant(1))
+    expect first.get("/checklist").status() == 401 and second.get("/checklist").status() == 200
   })
 }
 
