@@ -12,7 +12,10 @@ import server/two_worlds
 import ./facts { Fact, Facts }
 import ./model { Action, Model }
 import ./samples { ann, ann_with_other, bare_ann, bo, date, van_driver }
-import ./scenes { Office, add_places, admin, correction, form, hire, open_office, put_city }
+import ./scenes {
+  Office, add_places, admin, correction, form, hire, is_bad_date, is_conflict, is_dated,
+  open_office, put_city,
+}
 import ./identity
 import ./checks
 
@@ -95,10 +98,7 @@ test "a clerk records an application, and changes its facts" {
     expect json.decode<Facts>(office.show(id).json_at("facts")) == ann()
     expect office.show(id).int_at("checklist.remaining.size") == 3
 
-    for filter in ["center=south", "city=porto"] {
-      listed = office.clerk.get("/applications?{filter}")
-      expect listed.int_at("items.size") == 1 and listed.int_at("items.0.id") == other
-    }
+    for filter in ["center=south", "city=porto"] { expect office.listed(filter) == [other] }
 
     expect office.change(id, `{"city":"porto","phone":null}`).int_at("version") == 2
     expect office.change(id, `{"city":"porto"}`).int_at("version") == 2
@@ -139,7 +139,7 @@ test "a day may be used once it has begun anywhere, and a birth date from 1900 o
 
     // It's just after 09:00 UTC, and the next day first begins at 10:00.
     move_clock(55m)
-    expect office.clerk.post("/applications", tomorrow).text_at("code") == "bad_date"
+    expect is_bad_date(office.clerk.post("/applications", tomorrow))
     move_clock(5m)
     id = office.clerk.post("/applications", tomorrow).int_at("id")
 
@@ -164,7 +164,7 @@ test "an invisible character reopens no check, and hides no duplicate" {
 
     pasted = office.change(id, `{"name":"Ann\u200b Lee","passport":{"issuer":"\ufeffPT"}}`)
     expect pasted.json_at("kept") == `["passport","background"]`
-    expect office.clerk.get("/applications/{again}/duplicates").int_at("items.0.id") == id
+    expect office.duplicate_ids(again) == [id]
   })
 }
 
@@ -209,7 +209,7 @@ test "facts that were stored with invisible characters can still be found, read 
     office = open_office()
     again = office.record(Facts { ..bare_ann(), name: samples.words("José Lee") })
     expect test_db.rows("select distinct unnest(clues) from application").size == 1
-    expect office.clerk.get("/applications/{again}/duplicates").int_at("items.0.id") == 1
+    expect office.duplicate_ids(again) == [1]
     expect office.show(1).text_at("facts.address") == "\u{200b}"
     expect office.change(1, `{"address":null}`).status() == 200
   })
@@ -326,11 +326,11 @@ test "a reviewer approves only facts that are recorded, and that they've seen" {
   with_server(() => {
     office = open_office()
     id = office.record(bare_ann())
-    expect office.approve(id, "passport", 1).text_at("code") == "missing_facts"
+    expect is_conflict(office.approve(id, "passport", 1), "missing_facts")
     expect office.change(id, `{"name":"Ann Dias"}`).status() == 200
-    expect office.approve(id, "background", 1).text_at("code") == "stale_version"
+    expect is_conflict(office.approve(id, "background", 1), "stale_version")
     expect office.approve(id, "background", 2).status() == 201
-    expect office.approve(id, "background", 2).text_at("code") == "already_approved"
+    expect is_conflict(office.approve(id, "background", 2), "already_approved")
   })
 }
 
@@ -361,11 +361,11 @@ test "a rejection lasts until a reviewer resolves it, and then its check is done
     office.pass(id, ["passport", "national_id", "background"])
     rejection = office.reject(id, "passport").int_at("id")
     expect office.status(id) == "rejected" and office.passed(id) == `["national_id","background"]`
-    expect office.approve(id, "passport", 1).text_at("code") == "rejected"
-    expect office.reject(id, "passport").text_at("code") == "rejected"
+    expect is_conflict(office.approve(id, "passport", 1), "rejected")
+    expect is_conflict(office.reject(id, "passport"), "rejected")
 
     expect office.resolve(rejection).status() == 204
-    expect office.resolve(rejection).text_at("code") == "already_resolved"
+    expect is_conflict(office.resolve(rejection), "already_resolved")
     expect office.status(id) == "ready" and office.passed(id) == `["national_id","background"]`
     office.pass(id, ["passport"])
 
@@ -396,7 +396,7 @@ test "a merge keeps the earliest date, and the checks whose facts still match" {
     office.pass(second, ["phone"])
 
     refused = office.merge(second, first)
-    expect refused.text_at("code") == "undecided" and refused.text_at("field") == "city"
+    expect is_conflict(refused, "undecided") and refused.text_at("field") == "city"
     merged = office.merge(second, first, from_this: [:city])
     expect merged.json_at("kept") == `["passport","phone"]`
     expect merged.json_at("reopened") == `["background"]`
@@ -404,10 +404,7 @@ test "a merge keeps the earliest date, and the checks whose facts still match" {
     shown = office.show(first)
     expect shown.body == office.show(second).body and shown.int_at("id") == second
     expect shown.text_at("applied_on") == "2026-11-05" and shown.int_at("sources.size") == 2
-    for filter in ["", "center=north", "center=south"] {
-      listed = office.clerk.get("/applications?{filter}")
-      expect listed.int_at("items.size") == 1 and listed.int_at("items.0.id") == second
-    }
+    for filter in ["", "center=north", "center=south"] { expect office.listed(filter) == [second] }
 
     expect office.change(second, `{"city":"lisbon"}`).json_at("kept") == `["passport","phone"]`
     expect office.passed(second) == `["passport","phone"]`
@@ -486,7 +483,7 @@ test "a merged application takes no new facts, merge or approval, but passes on 
       office.change(gone, `{}`),
       office.approve(gone, "phone", 1),
     ] {
-      expect reply.text_at("code") == "merged"
+      expect is_conflict(reply, "merged")
     }
 
     expect office.reject(gone, "phone").status() == 201 and office.status(kept) == "rejected"
@@ -498,13 +495,12 @@ test "a merge is refused on a shared phone alone, or if either side has changed"
     office = open_office()
     (id, again) = (office.record(ann()), office.record(ann()))
     housemate = office.record(Facts { ..bo(), phone: ann().phone })
-    expect office.merge(id, housemate, from_this: Fact.all).text_at("code") == "not_same_person"
+    expect is_conflict(office.merge(id, housemate, from_this: Fact.all), "not_same_person")
 
     for changed in [id, again] {
       request = office.merge_request(id, again)
       expect office.change(changed, `{"address":null}`).status() == 200
-      expect office.clerk.post("/applications/{id}/merge", request).text_at("code")
-        == "stale_version"
+      expect is_conflict(office.clerk.post("/applications/{id}/merge", request), "stale_version")
     }
   })
 }
@@ -517,14 +513,14 @@ test "duplicates are listed with what they share, and whether that's enough" {
     expect office.reject(earlier, "passport").status() == 201
     expect office.merge(moved, earlier).status() == 200
 
-    path = "/applications/{id}/duplicates"
-    listed = office.clerk.get(path)
-    expect listed.int_at("items.size") == 1 and listed.int_at("items.0.id") == moved
+    expect office.duplicate_ids(id) == [moved]
+    listed = office.duplicates(id)
     expect listed.json_at("items.0.is_same_person") == "true"
     expect listed.json_at("items.0.conflicts") == `["city","phone"]`
     expect listed.json_at("items.0.has_rejection") == "true"
 
     expect office.change(housemate, `{"phone":"+351910000001"}`).status() == 200
+    path = "/applications/{id}/duplicates"
     next = office.clerk.get("{path}?after={office.clerk.get("{path}?limit=1").text_at("next")}")
     expect next.int_at("items.0.id") == housemate and next.json_at("items.0.agrees") == `["phone"]`
     expect next.json_at("items.0.is_same_person") == "false"
@@ -539,8 +535,7 @@ test "a merge doesn't hide a rejection from a duplicate that has the facts which
     rejected = office.record(ann())
     third = office.record(Facts { ..bare_ann(), passport: ann().passport })
     expect office.reject(rejected, "background").status() == 201
-    path = "/applications/{third}/duplicates"
-    expect office.clerk.get(path).json_at("items.0.has_rejection") == "true"
+    expect office.duplicates(third).json_at("items.0.has_rejection") == "true"
 
     merged = if each(true, false) {
       office.merge(renamed, rejected, from_this: [:name, :passport])
@@ -550,10 +545,9 @@ test "a merge doesn't hide a rejection from a duplicate that has the facts which
 
     combined = merged.int_at("id")
     expect office.change(combined, `{"city":"porto"}`).status() == 200
-    listed = office.clerk.get(path)
-    expect listed.int_at("items.size") == 1 and listed.int_at("items.0.id") == combined
-    expect listed.json_at("items.0.has_rejection") == "true"
-    expect office.clerk.get("/applications/{combined}/duplicates").int_at("items.0.id") == third
+    expect office.duplicate_ids(third) == [combined]
+    expect office.duplicates(third).json_at("items.0.has_rejection") == "true"
+    expect office.duplicate_ids(combined) == [third]
   })
 }
 
@@ -594,8 +588,7 @@ test "a van that only one has is undecided if it's listed for both, and kept if 
     expect office.duplicates(newer).json_at("items.0.conflicts") == "[]"
     before = [older, newer].map(id => office.show(id).body)
     refused = office.merge(newer, older, from_this: [:vehicle], from_other: [:vehicle])
-    expect refused.status() == 409
-    expect refused.text_at("code") == "undecided" and refused.text_at("field") == "vehicle"
+    expect is_conflict(refused, "undecided") and refused.text_at("field") == "vehicle"
     expect [older, newer].map(id => office.show(id).body) == before
 
     merged = office.merge(newer, older)
@@ -645,7 +638,7 @@ test "replacing or clearing a rejected passport doesn't hide the rejection from 
 
     expect office.duplicate_ids(rejected) == [costa, silva]
     refused = office.merge(costa, rejected, from_this: [:name])
-    expect refused.status() == 409 and refused.text_at("code") == "not_same_person"
+    expect is_conflict(refused, "not_same_person")
 
     expect office.resolve(rejection).status() == 204
     for id in [rejected, costa, silva] { expect office.duplicate_ids(id) == [] }
@@ -809,23 +802,13 @@ test "someone who begins again is on hold until their rejection is resolved" {
 test "merging a held application with the rejected one turns its hold into the rejection" {
   with_server(() => {
     office = open_office()
-    (a, b) = record_held(office, van_driver())
+    (a, b) = office.record_held(van_driver())
     merged = office.merge(b, a)
     expect merged.json_at("kept") == `["passport"]` and merged.int_at("open_matches") == 0
     expect merged.json_at("reopened") == `["background"]`
     expect office.status(b) == "rejected" and not office.is_held(b)
     expect office.matched("open") == [] and office.matched("held") == []
   })
-}
-
-// Returns Ann's application, whose background is rejected, and a finished one with these facts.
-fn record_held(office: Office, known: Facts) -> (Int, Int) {
-  rejected = office.record(van_driver())
-  expect office.reject(rejected, "background").status() == 201
-  held = office.record(known)
-  office.finish(held)
-  expect office.status(held) == "on_hold"
-  (rejected, held)
 }
 
 test "applications that were stored before there were holds are held at once" {
@@ -945,10 +928,6 @@ test "each number that a stored merge kept is found under any issuer, even once 
 
 // ## Rulings
 
-fn is_conflict(reply: Reply, code: Str) -> Bool {
-  reply.status() == 409 and reply.text_at("code") == code
-}
-
 test "a ruling is listed once for both sides, with the ids that it was made on" {
   with_server(() => {
     office = open_office()
@@ -1062,7 +1041,7 @@ test "of all the facts, only a name, a birth date or an identity document ends a
 test "a namesake who is ruled different is free, until either one's identity changes" {
   with_server(() => {
     office = open_office()
-    (a, b) = record_held(office, van_driver(passport: "P2"))
+    (a, b) = office.record_held(van_driver(passport: "P2"))
     applicant = office.applicant(b)
     expect office.rule(a, b, "different").status() == 201
     expect office.status(b) == "ready" and office.duplicate_ids(b) == [a]
@@ -1249,7 +1228,7 @@ test "no hold passes through a third application, until that's merged in" {
 test "mending a mistyped passport ends the hold that rested on it" {
   with_server(() => {
     office = open_office()
-    (_, a) = record_held(office, van_driver("Bea Dias"))
+    (_, a) = office.record_held(van_driver("Bea Dias"))
     changed = office.change_passport(a, "P2")
     expect changed.json_at("kept") == `["background"]`
     expect changed.json_at("reopened") == `["passport"]`
@@ -1260,7 +1239,7 @@ test "mending a mistyped passport ends the hold that rested on it" {
 test "a hold on someone who was ruled the same comes back when a ruling of `different` ends" {
   with_server(() => {
     office = open_office()
-    (x, a) = record_held(office, van_driver("Bea Dias"))
+    (x, a) = office.record_held(van_driver("Bea Dias"))
     expect office.rule(a, x, "same").status() == 201
     expect office.change_passport(a, "P2").int_at("open_matches") == 1 and office.is_held(a)
     expect office.rule(a, x, "different").status() == 201 and not office.is_held(a)
@@ -1344,7 +1323,7 @@ test "both lists of matches work with a center, a city and paging" {
 test "a ruling closes the match between its two alone" {
   with_server(() => {
     office = open_office()
-    (a, b) = record_held(office, van_driver())
+    (a, b) = office.record_held(van_driver())
     c = office.record(van_driver())
     expect office.rule(b, c, "different").status() == 201
     expect office.matched("open") == [a, b, c] and office.matched("held") == [b, c]
@@ -1355,16 +1334,6 @@ test "a ruling closes the match between its two alone" {
 }
 
 // ## Corrected dates
-
-fn is_dated(reply: Reply, version: Int, day: Str) -> Bool {
-  reply.status() == 200
-    and reply.int_at("version") == version
-    and reply.text_at("applied_on") == day
-}
-
-fn is_bad_date(reply: Reply) -> Bool {
-  reply.status() == 400 and reply.text_at("code") == "bad_date"
-}
 
 test "a corrected date is shown everywhere at once, and the applicant is still ready" {
   with_server(() => {
@@ -1690,7 +1659,7 @@ test "an applicant who is on hold can't tell anything more about the other appli
   set_time_limit(5m)
   two_worlds.run(with_server, worlds => {
     office = open_office()
-    (rejected, held) = record_held(office, van_driver())
+    (rejected, held) = office.record_held(van_driver())
     applicant = office.applicant(held)
     request = office.merge_request(held, rejected)
     _ = worlds.secretly(owner: office.clerk, outsiders: [applicant], () => {
@@ -1752,58 +1721,58 @@ test "nobody does another role's job, not even the admin" {
 
 type Actions = List<Action> where it.size <= 12
 
-fn compare_with_model(actions: [Action]) {
+// Comparing only duplicates, holds and rulings is quicker, so those histories can be longer.
+type Compared = everything | duplicates
+
+fn compare_with_model(compared: Compared, actions: [Action]) {
   with_server(() => {
     office = open_office()
     var plain = Model(office)
-    for slot in 0..2 { plain.apply(office, :approve_all(slot)) }
+
+    // This gives the first actions some checks to reopen.
+    if compared == :everything {
+      for slot in 0..2 { plain.apply(office, :approve_all(slot)) }
+    }
+
     for action in actions {
       plain.apply(office, action)
-      plain.compare(office)
+      match compared {
+        :everything => plain.compare(office)
+        :duplicates => plain.compare_duplicates(office)
+      }
     }
   })
 }
 
 test "the server agrees with a plain model" (actions: Actions) {
   set_time_limit(5m)
-  compare_with_model(actions)
+  compare_with_model(:everything, actions)
 }
 
 // Each fact and each check has two histories that keep coming back to it.
 test "the server agrees with the plain model over long histories" {
   set_time_limit(5m)
-  compare_with_model(model.long_history(seed: each(0..24)))
+  compare_with_model(:everything, model.long_history(seed: each(0..24)))
 }
 
 test "the server agrees with the plain model as dates are corrected" {
   set_time_limit(5m)
-  compare_with_model(model.history_of_corrections(seed: each(0..8)))
+  compare_with_model(:everything, model.history_of_corrections(seed: each(0..8)))
 }
 
 test "the server agrees with the plain model when only rulings connect applications" {
   set_time_limit(5m)
-  compare_with_model(model.history_of_lost_matches(seed: each(0..8)))
-}
-
-fn compare_duplicates_with_model(actions: [Action]) {
-  with_server(() => {
-    office = open_office()
-    var plain = Model(office)
-    for action in actions {
-      plain.apply(office, action)
-      plain.compare_duplicates(office)
-    }
-  })
+  compare_with_model(:everything, model.history_of_lost_matches(seed: each(0..8)))
 }
 
 test "the server finds the same duplicates as the plain model, as rejections come and go" {
   set_time_limit(5m)
-  compare_duplicates_with_model(model.history_of_duplicates(seed: each(0..12)))
+  compare_with_model(:duplicates, model.history_of_duplicates(seed: each(0..12)))
 }
 
 test "the server holds and merges the same applications as the plain model, as rulings come and go" {
   set_time_limit(5m)
-  compare_duplicates_with_model(model.history_of_rulings(seed: each(0..12)))
+  compare_with_model(:duplicates, model.history_of_rulings(seed: each(0..12)))
 }
 
 // ## Races and failures
@@ -1900,7 +1869,7 @@ test "when two clerks change a rejected application at once, each of its passpor
 test "a ruling that races a change of passport is refused or ended" {
   with_server(() => {
     office = open_office()
-    (rejected, held) = record_held(office, van_driver(passport: "P2"))
+    (rejected, held) = office.record_held(van_driver(passport: "P2"))
     request = office.ruling_request(held, rejected, "different")
     statuses = at_once(
       () => office.reviewer.post("/applications/{held}/rulings", request),
@@ -1915,7 +1884,7 @@ test "a ruling that races a change of passport is refused or ended" {
 test "a ruling that races a merge with a third application is refused or ended" {
   with_server(() => {
     office = open_office()
-    (rejected, held) = record_held(office, van_driver(passport: "P2"))
+    (rejected, held) = office.record_held(van_driver(passport: "P2"))
     merge = office.merge_request(held, office.record(van_driver(passport: "P2")))
     ruling = office.ruling_request(held, rejected, "different")
     statuses = at_once(
@@ -2045,7 +2014,7 @@ test "a repeated key records one application, but gets a new token" {
       expect recorded.status() == 201 and recorded.body == `{"id":1,"open_matches":0}`
     }
 
-    expect office.clerk.get("/applications").int_at("items.size") == 1
+    expect office.listed("") == [1]
 
     asking = Office { ..office, clerk: office.clerk.with_header("idempotency-key", "token") }
     (first, second) = (asking.applicant(1), asking.applicant(1))

@@ -3,6 +3,7 @@ import json
 import keys { FakeKeys }
 import server/scenarios { Reply, TestClient, as_user }
 import ./facts { Fact, Facts }
+import ./samples { van_driver }
 
 const admin_token: Str = "the admin's token for tests"
 
@@ -85,10 +86,10 @@ pub fn Office.duplicates(self, id: Int) -> Reply { @clerk.get("/applications/{id
 
 pub fn Office.duplicate_ids(self, id: Int) -> List<Int> { ids_in(@duplicates(id)) }
 
+pub fn Office.listed(self, query: Str) -> List<Int> { ids_in(@clerk.get("/applications?{query}")) }
+
 // `kind` may have more of the query after it.
-pub fn Office.matched(self, kind: Str) -> List<Int> {
-  ids_in(@clerk.get("/applications?matches={kind}"))
-}
+pub fn Office.matched(self, kind: Str) -> List<Int> { @listed("matches={kind}") }
 
 fn ids_in(listed: Reply) -> List<Int> {
   List.filled_by(listed.int_at("items.size"), at => listed.int_at("items.{at}.id"))
@@ -180,4 +181,30 @@ pub fn Office.ended(self, id: Int) -> List<Bool> {
 
 pub fn Office.applicant(self, id: Int) -> TestClient {
   with_token("applicant {id}", @clerk.post("/applications/{id}/token", "").text_at("token"))
+}
+
+// Returns Ann's application, whose background is rejected, and a finished one with these facts.
+pub fn Office.record_held(self, known: Facts) -> (Int, Int) {
+  rejected = @record(van_driver())
+  expect @reject(rejected, "background").status() == 201
+  held = @record(known)
+  @finish(held)
+  expect @status(held) == "on_hold"
+  (rejected, held)
+}
+
+// ## Replies
+
+pub fn is_conflict(reply: Reply, code: Str) -> Bool {
+  reply.status() == 409 and reply.text_at("code") == code
+}
+
+pub fn is_bad_date(reply: Reply) -> Bool {
+  reply.status() == 400 and reply.text_at("code") == "bad_date"
+}
+
+pub fn is_dated(reply: Reply, version: Int, day: Str) -> Bool {
+  reply.status() == 200
+    and reply.int_at("version") == version
+    and reply.text_at("applied_on") == day
 }
