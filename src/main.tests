@@ -11,47 +11,22 @@ import server/test_db
 import server/two_worlds
 import ./facts { Fact, Facts }
 import ./model { Action, Model }
-import ./samples { ann, ann_with_other, bare_ann, bo, date, van_driver }
+import ./samples { ann, ann_with_other, bare_ann, bo, date, van_driver, with_issuer }
 import ./scenes {
   Office, add_places, admin, correction, form, hire, is_bad_date, is_conflict, is_dated,
   open_office, put_city,
 }
-import ./identity
 import ./checks
 
 with scenarios
 with Keys, KeyChecks = scenes.server_keys()
 
-fn with_server(scene: fn()) { test_db.run(main, database.Migrations.steps, scene) }
+pub fn with_server(scene: fn()) { with_server_on(database.Migrations.steps, [], scene) }
 
-// Starts on a database that an older build left, with its first `steps` migrations and these rows.
-fn with_upgraded_server(steps: Int, rows: [Sql], scene: fn()) {
-  places: List<Sql> = [
-    "insert into account (name, role) values ('Cleo', 'clerk')",
-    "insert into center values ('north', 'North')",
-    "insert into city values ('lisbon', 'Lisbon', '[]'), ('porto', 'Porto', '[]')",
-  ]
-
-  test_db.run(main, database.Migrations.steps[..steps], inserts: places + rows, scene)
+// The database starts with these migrations and rows, and the server runs any later migrations.
+pub fn with_server_on(migrations: [db.Step], rows: [Sql], scene: fn()) {
+  test_db.run(main, migrations, inserts: rows, scene)
 }
-
-fn stored_application(known: Facts, clues: [Text]) -> Sql {
-  """
-    insert into application (center, recorded_by, applied_on, facts, clues)
-    values ('north', 1, '2027-01-10', {json.encode(known)}::text::jsonb, {clues}::text[])
-    """
-}
-
-// The first application's background is rejected, and the second is finished.
-const first_rejected: Sql = """
-  insert into rejection (application_id, kind, reason, rejected_by)
-  values (1, 'background', 'No', 1)
-  """
-
-const second_finished: Sql = """
-  insert into approval (application_id, kind, seen, approved_by)
-  select id, unnest(array['passport', 'background']), facts, 1 from application where id = 2
-  """
 
 // ## Accounts
 
@@ -198,23 +173,6 @@ test "no fact can be recorded or changed to a text that looks blank" {
   })
 }
 
-test "facts that were stored with invisible characters can still be found, read and mended" {
-  (name, address) = (samples.words("Jose\u{ad}\u{301} \u{200b} Lee"), samples.words("\u{200b}"))
-  stored = Facts { ..bare_ann(), name, address }
-
-  // There's a clue for each, to show that the migration's list is complete.
-  clues = samples.invisible_characters().map(c => "born 1990-05-17 jose{c}\u{301} {c} lee {c}")
-  before_clean_clues = 18
-  with_upgraded_server(before_clean_clues, [stored_application(stored, clues)], () => {
-    office = open_office()
-    again = office.record(Facts { ..bare_ann(), name: samples.words("José Lee") })
-    expect test_db.rows("select distinct unnest(clues) from application").size == 1
-    expect office.duplicate_ids(again) == [1]
-    expect office.show(1).text_at("facts.address") == "\u{200b}"
-    expect office.change(1, `{"address":null}`).status() == 200
-  })
-}
-
 // Tablets type a curly one by themselves.
 test "a retyped apostrophe reopens no check, and hides no duplicate" {
   with_server(() => {
@@ -231,51 +189,6 @@ test "a retyped apostrophe reopens no check, and hides no duplicate" {
       == `["name","birth_date","city","vehicle"]`
     expect office.change(id, `{"name":"Ann ONeil"}`).json_at("reopened")
       == `["passport","background"]`
-  })
-}
-
-test "a name that was stored with a curly apostrophe is found, and its checks stay as they were" {
-  known = van_driver("Ann O\u{2019}Neil")
-  (curly, straight) = (json.encode(known), json.encode(van_driver("Ann O'Neil")))
-  rows: [Sql] = [
-    stored_application(known, ["born 1990-05-17 ann o\u{2019}neil", "passport P1 pt"]),
-    """
-      insert into approval (application_id, kind, seen, approved_by, reopened_at) values
-        (1, 'safety_training', {straight}::text::jsonb, 1, now()),
-        (1, 'passport', {curly}::text::jsonb, 1, null),
-        (1, 'background', {curly}::text::jsonb, 1, null)
-      """,
-  ]
-
-  before_former_clues = 19
-  with_upgraded_server(before_former_clues, rows, () => {
-    office = open_office()
-    again = office.record(Facts { ..van_driver("Ann O'Neil"), passport: none })
-    expect office.duplicate_ids(again) == [1] and office.duplicate_ids(1) == [again]
-    expect office.passed(1) == `["passport","background"]`
-  })
-}
-
-test "every kind of stored clue is found, whichever apostrophe it had" {
-  mark = each("\u{2018}", "\u{2019}", "\u{2bc}")
-  rows: [Sql] = [
-    stored_application(bo(), ["passport P2 pt"]),
-    stored_application(bo(), ["passport P2 pt", "passport P7 l{mark}ile d{mark}or"]),
-    "update application set merged_into = 1, merged_by = 1, merged_at = now() where id = 2",
-    "insert into rejection (application_id, kind, reason, rejected_by) values (1, 'phone', 'No', 1)",
-    """
-      insert into former_clue (application_id, clue, rejection_ids)
-      values (1, 'born 1990-05-17 d' || {mark} || 'arcy o' || {mark} || 'neil', array[1])
-      """,
-  ]
-
-  before_straighten_clues = 20
-  with_upgraded_server(before_straighten_clues, rows, () => {
-    office = open_office()
-    passport = facts.Document { issuer: samples.words("L'Ile d'Or"), number: "P7" }
-    for known in [Facts { ..bare_ann(), passport }, van_driver("D'Arcy O'Neil")] {
-      expect office.duplicate_ids(office.record(known)) == [1]
-    }
   })
 }
 
@@ -683,53 +596,6 @@ test "the facts that a rejection keeps follow it through a merge, and end with i
   })
 }
 
-test "a rejection that was stored before the upgrade starts from its application's facts" {
-  born = "born 1990-05-17 ann lee"
-
-  // The first was rejected and merged into the second, whose passport was then changed.
-  rows: [Sql] = [
-    stored_application(van_driver(passport: "P9"), [born, "passport P9 pt"]),
-    stored_application(van_driver(), [born, "passport P1 pt"]),
-    "update application set merged_into = 2, merged_by = 1, merged_at = now() where id = 1",
-    "insert into rejection (application_id, kind, reason, rejected_by) values (1, 'phone', 'No', 1)",
-  ]
-
-  before_former_clues = 19
-  with_upgraded_server(before_former_clues, rows, () => {
-    office = open_office()
-    expect office.change_passport(2, "P2").status() == 200
-    costa = office.record(van_driver("Ann Costa"))
-    expect office.duplicate_ids(costa) == [2]
-    expect office.resolve(1).status() == 204
-    expect office.duplicate_ids(costa) == []
-  })
-}
-
-// An early build took an invisible issuer, and `clean_clues` left a clue that's spelled another
-// way.
-test "neither a change nor a merge loses a rejected application's stored clue" {
-  passport = facts.Document { issuer: samples.words("\u{200b}"), number: "P1" }
-  rows: [Sql] = [
-    stored_application(Facts { ..ann(), passport }, ["passport P1"]),
-    stored_application(Facts { ..bo(), passport }, ["passport P1"]),
-    "insert into rejection (application_id, kind, reason, rejected_by) values (1, 'phone', 'No', 1)",
-  ]
-
-  before_former_clues = 19
-  with_upgraded_server(before_former_clues, rows, () => {
-    office = open_office()
-    again = office.record(ann())
-    expect office.duplicate_ids(2) == [1]
-    changed = match each(0..3) {
-      0 => office.change_passport(1, "P1")
-      1 => office.merge(1, again, from_other: [:passport])
-      else => office.merge(again, 1, from_this: [:passport])
-    }
-
-    expect office.duplicate_ids(2) == [changed.int_at("id")]
-  })
-}
-
 test "a rejection that a merge brings in keeps no fact that the other had lost by then" {
   with_server(() => {
     office = open_office()
@@ -811,29 +677,7 @@ test "merging a held application with the rejected one turns its hold into the r
   })
 }
 
-test "applications that were stored before there were holds are held at once" {
-  known = van_driver()
-  clues: List<Text> = ["born 1990-05-17 ann lee", "passport P1 pt"]
-  expect identity.clues(known) == clues + ["P1 passport 1990-05-17"]
-  rows: [Sql] = [
-    stored_application(known, clues),
-    stored_application(known, clues),
-    first_rejected,
-    second_finished,
-  ]
-
-  before_rulings = 21
-  with_upgraded_server(before_rulings, rows, () => {
-    office = open_office()
-    expect office.status(2) == "on_hold" and office.matched("held") == [2]
-  })
-}
-
 // ## Other spellings of an issuer
-
-fn with_issuer(known: Facts, issuer: Str) -> Facts {
-  json.decode<Facts>(json.encode(known).replace(`"PT"`, json.quote(issuer)))
-}
 
 test "another spelling of an issuer hides no rejection, but takes a ruling to merge" {
   with_server(() => {
@@ -880,49 +724,6 @@ test "a former number goes with its kind of document, and the birth date it was 
 
     expect office.resolve(rejection).status() == 204
     expect office.duplicate_ids(replies[0].int_at("id")) == []
-  })
-}
-
-const before_number_clues = 26
-
-test "an application that was stored with another spelling of the issuer is held at once" {
-  rows: [Sql] = [
-    stored_application(van_driver(), ["born 1990-05-17 ann lee", "passport P1 pt"]),
-    stored_application(with_issuer(van_driver("Ann M Lee"), "Portugal"), [
-      "born 1990-05-17 ann m lee",
-      "passport P1 portugal",
-    ]),
-    first_rejected,
-    second_finished,
-  ]
-
-  with_upgraded_server(before_number_clues, rows, () => {
-    office = open_office()
-    expect office.status(2) == "on_hold" and office.matched("held") == [2]
-  })
-}
-
-test "each number that a stored merge kept is found under any issuer, even once it's changed" {
-  born = "born 1990-05-17 ann lee"
-  clues: List<Text> = [born, "passport P1 pt", "national_id N1 pt", "driving_license D1 pt"]
-  rows: [Sql] = [
-    stored_application(ann(), clues),
-    stored_application(van_driver(passport: "P7"), clues + [born, "passport P7 pt"]),
-    "update application set merged_into = 1, merged_by = 1, merged_at = now() where id = 2",
-  ]
-
-  with_upgraded_server(before_number_clues, rows, () => {
-    office = open_office()
-    expect office.change(1, json.encode(bo())).status() == 200
-    for at, known in [
-      Facts { ..bare_ann(), passport: ann().passport },
-      Facts { ..bare_ann(), passport: samples.document("P7") },
-      Facts { ..bare_ann(), national_id: ann().national_id },
-      Facts { ..bare_ann(), driving_license: ann().driving_license },
-    ] {
-      renamed = Facts { ..with_issuer(known, "Portugal"), name: samples.words("Ann {at}") }
-      expect office.duplicate_ids(office.record(renamed)) == [1]
-    }
   })
 }
 
@@ -1167,27 +968,6 @@ test "two who were ruled the same still match after one is merged into a third" 
     expect office.merge(y, x).int_at("open_matches") == 1
     expect office.status(a) == "on_hold" and office.duplicate_ids(a) == [y]
     expect not office.duplicates(a).contains("verdict")
-  })
-}
-
-test "a stored ruling of `same` holds at once, whether or not it has ended" {
-  rows: [Sql] = [
-    stored_application(van_driver("Bea Dias", "P2"), [
-      "born 1990-05-17 bea dias",
-      "passport P2 pt",
-    ]),
-    stored_application(van_driver(), ["born 1990-05-17 ann lee", "passport P1 pt"]),
-    first_rejected,
-    second_finished,
-    """
-      insert into ruling (application_id, other, verdict, reason, ruled_by, ended_at)
-      values (2, 1, 'same', 'I met them', 1, case when {each(false, true)} then now() end)
-      """,
-  ]
-
-  with_upgraded_server(before_number_clues, rows, () => {
-    office = open_office()
-    expect office.status(2) == "on_hold" and office.matched("held") == [2]
   })
 }
 
@@ -1437,40 +1217,6 @@ test "a birth date is checked against the corrected date" {
   })
 }
 
-test "a date that was stored before there were corrections can be corrected" {
-  rows: [Sql] = [
-    stored_application(van_driver(), identity.clues(van_driver())),
-    "update application set applied_on = '2016-11-05'",
-    """
-      insert into approval (application_id, kind, seen, approved_by)
-      select id, unnest(array['passport', 'background']), facts, 1 from application
-      """,
-  ]
-
-  before_corrections = 24
-  with_upgraded_server(before_corrections, rows, () => {
-    office = open_office()
-    expect is_dated(office.correct(1, "2026-11-05", 1), 2, "2026-11-05")
-    expect is_dated(office.show(1), 2, "2026-11-05") and office.status(1) == "ready"
-  })
-}
-
-// An early build took an invisible issuer, whose stored clue isn't the one that it would get today.
-test "a correction keeps a hold that rests on an early build's clue" {
-  passport = facts.Document { issuer: samples.words("\u{200b}"), number: "P1" }
-  rows: [Sql] = [
-    stored_application(Facts { ..ann(), passport }, ["passport P1"]),
-    stored_application(Facts { ..bo(), passport }, ["passport P1"]),
-    "insert into rejection (application_id, kind, reason, rejected_by) values (1, 'phone', 'No', 1)",
-  ]
-
-  before_former_clues = 19
-  with_upgraded_server(before_former_clues, rows, () => {
-    office = open_office()
-    expect is_dated(office.correct(2, "2027-02-01"), 2, "2027-02-01") and office.is_held(2)
-  })
-}
-
 test "a combined application's corrected date is shown only while it's the earliest" {
   with_server(() => {
     office = open_office()
@@ -1513,23 +1259,6 @@ test "a mistyped date can be corrected once it's merged into another application
     expect is_dated(office.correct(a, "2026-12-10"), 4, "2026-11-20")
     expect office.form_dates(b) == [(a, "2026-12-10"), (b, "2026-11-20")]
     expect office.status(b) == "ready" and is_conflict(office.change(a, `{}`), "merged")
-  })
-}
-
-test "a date that a stored merge overwrote stays until that form is corrected too" {
-  stored = stored_application(van_driver(), ["born 1990-05-17 ann lee", "passport P1 pt"])
-  rows: [Sql] = [
-    stored,
-    stored,
-    "update application set applied_on = '2016-11-05', version = id",
-    "update application set merged_into = 2, merged_by = 1, merged_at = now() where id = 1",
-  ]
-
-  with_upgraded_server(before_number_clues, rows, () => {
-    office = open_office()
-    expect is_dated(office.correct(1, "2026-11-05", 2), 2, "2016-11-05")
-    expect office.form_dates(2) == [(1, "2026-11-05"), (2, "2016-11-05")]
-    expect is_dated(office.correct(2, "2026-12-01", 2), 3, "2026-11-05")
   })
 }
 

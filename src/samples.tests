@@ -85,6 +85,10 @@ pub fn ann_with_other(fields: [Str]) -> Facts {
   json.decode<Facts>(json.encode(mixed))
 }
 
+pub fn with_issuer(known: Facts, issuer: Str) -> Facts {
+  json.decode<Facts>(json.encode(known).replace(`"PT"`, json.quote(issuer)))
+}
+
 pub fn applying(
   known: Facts,
   passed: [Check] = [],
