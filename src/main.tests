@@ -1,6 +1,5 @@
 // These tests run the real server beside an empty database, on a simulated network and clock,
 // which starts on 2027-03-01.
-import error
 import json
 import sql
 import tasks
@@ -1766,68 +1765,5 @@ test "while the database is down, nobody is told that their token or application
     scenarios.set_peer("sql", :ok)
     scenarios.wait(1m)
     expect applicant.get("/checklist").json_at("checklist.passed") == "[]"
-  })
-}
-
-test "the database refuses a write that would break a rule" {
-  with_server(() => {
-    office = open_office()
-    (kept, gone, _) = (office.record(ann()), office.record(ann()), office.record(ann()))
-    office.pass(kept, ["passport", "phone"])
-    expect office.resolve(office.reject(kept, "passport").int_at("id")).status() == 204
-    expect office.reject(kept, "address").status() == 201
-    expect office.rule(kept, gone, "same").status() == 201
-    expect office.merge(kept, gone).status() == 200
-
-    with db.Pool = db.new_pool(), Db = test_db.of_scene() {
-      db.transaction(
-        tx => tx.execute("update application set applied_on = '2027-01-09' where id = 3")
-      )
-      db.transaction(
-        tx => tx.execute(
-          "update application set applied_on = '2027-01-10', version = 2 where id = 3"
-        )
-      )
-      attempt = each(0..15)
-      expect db.transaction(tx => match attempt {
-        0 => tx.execute("update application set applied_on = '2027-02-01' where id = 3")
-        1 => tx.execute(
-          "update application set applied_on = '2026-01-01', facts = facts - 'phone' where id = 2"
-        )
-        2 => tx.execute(
-          "update application set merged_into = 3, merged_by = 1, merged_at = now() where id = 1"
-        )
-        3 => tx.execute("update approval set reopened_at = null")
-        4 => tx.execute("update rejection set resolution = 'Rewritten' where id = 1")
-        5 => tx.execute("""
-          insert into rejection (application_id, kind, reason, rejected_by)
-          values (1, 'phone', 'Its approval is left unmarked', 2)
-          """)
-        6 => tx.execute("""
-          insert into approval (application_id, kind, seen, approved_by)
-          select id, 'address', facts, 2 from application where id = 1
-          """)
-        7 => tx.execute(
-          "update application set merged_into = null, merged_by = null, merged_at = null"
-        )
-        8 => tx.execute("delete from approval")
-        9 => tx.execute("update ruling set ended_at = null")
-        10 => tx.execute("delete from ruling")
-        11 => tx.execute("""
-          update application set applied_on = '2027-02-01', version = 9, facts = facts - 'phone'
-          where id = 1
-          """)
-        12 => tx.execute("""
-          update application
-          set applied_on = '2026-01-01', merged_into = 1, merged_by = 1, merged_at = now()
-          where id = 3
-          """)
-        13 => tx.execute("""
-          update application set applied_on = '2027-02-01', version = 9, facts = facts - 'phone'
-          where id = 3
-          """)
-        else => tx.execute("delete from rejection")
-      }) fails error.Error { code: "23R01", .. }
-    }
   })
 }

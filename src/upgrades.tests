@@ -1,6 +1,6 @@
 // What older builds stored is still found, read and changed after an upgrade.
 import json
-import keys
+import keys { KeyChecks }
 import sql
 import server/db { Schema }
 import server/scenarios
@@ -13,7 +13,7 @@ import ./samples { ann, bare_ann, bo, van_driver, with_issuer }
 import ./scenes { is_dated, open_office }
 
 with scenarios
-with Keys, keys.KeyChecks = scenes.server_keys()
+with Keys, KeyChecks = scenes.server_keys()
 
 // How many migrations each older build had run.
 const before_clean_clues = 18
