@@ -4,6 +4,7 @@
 // - database has the tables, access says who may reach their rows, dossiers loads and saves
 //   applications, and matches finds those that look alike.
 // - terms has the words that the claims are written in.
+// - tests/ has the tests that run the whole server, in a file for each subject.
 
 import cores
 import keys

@@ -5,8 +5,8 @@ import sql
 import server/db { Db }
 import server/scenarios
 import server/test_db
-import ./main { with_server }
-import ./samples { ann }
+import ../main { with_server }
+import ../samples { ann }
 import ./scenes { open_office }
 
 with scenarios

@@ -2,8 +2,8 @@
 import json
 import keys { FakeKeys }
 import server/scenarios { Reply, TestClient, as_user }
-import ./facts { Fact, Facts }
-import ./samples { van_driver }
+import ../facts { Fact, Facts }
+import ../samples { van_driver }
 
 const admin_token: Str = "the admin's token for tests"
 

@@ -5,11 +5,11 @@ import sql
 import server/db { Schema }
 import server/scenarios
 import server/test_db
-import ./database
-import ./facts { Facts }
-import ./identity
-import ./main
-import ./samples { ann, bare_ann, bo, van_driver, with_issuer }
+import ../database
+import ../facts { Facts }
+import ../identity
+import ../main
+import ../samples { ann, bare_ann, bo, van_driver, with_issuer }
 import ./scenes { is_dated, open_office }
 
 with scenarios
