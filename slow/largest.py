@@ -1,53 +1,17 @@
 #!/usr/bin/env python3
 """Runs the built server on the largest inputs that its limits allow, with four callers at once."""
-import json
-import os
 import random
-import secrets
-import subprocess
-import time
-import urllib.error
-import urllib.request
 from concurrent.futures import ThreadPoolExecutor
 
-ADMIN = secrets.token_hex(16)
+from harness import ADMIN, call, hire, running_server
+
 DOCUMENTS = "passport national_id driving_license work_permit registration insurance".split()
 rng = random.Random(1)
-
-
-def call(token, method, path, body=None, status=200):
-    request = urllib.request.Request(
-        os.environ["URL"] + path,
-        method=method,
-        data=None if body is None else json.dumps(body, ensure_ascii=False).encode(),
-        headers={"authorization": f"Bearer {token}", "content-type": "application/json"},
-    )
-    try:
-        reply = urllib.request.urlopen(request, timeout=60)
-    except urllib.error.HTTPError as refusal:
-        reply = refusal
-    text = reply.read()
-    assert reply.status == status, (method, path, reply.status, text[:300])
-    return json.loads(text) if text else None
-
-
-def wait_until_up():
-    for _ in range(600):
-        try:
-            return call(ADMIN, "GET", "/checks")
-        except urllib.error.URLError:
-            time.sleep(0.1)
-    raise AssertionError("the server didn't start")
 
 
 def longest(characters):
     """Four bytes for each character, and too random to compress."""
     return "".join(chr(rng.randrange(0x20000, 0x2A000)) for _ in range(characters))
-
-
-def hire(role):
-    account = call(ADMIN, "POST", "/accounts", {"name": longest(100), "role": role}, 201)
-    return call(ADMIN, "POST", f"/accounts/{account['id']}/token", status=201)["token"]
 
 
 def add_cities(checks):
@@ -64,7 +28,7 @@ def add_cities(checks):
 
 
 def run():
-    clerk, reviewer = hire("clerk"), hire("reviewer")
+    clerk, reviewer = hire("clerk", longest(100)), hire("reviewer", longest(100))
     checks = [each["check"] for each in call(clerk, "GET", "/checks")]
     call(ADMIN, "PUT", "/centers/north", {"name": longest(100)}, 204)
     add_cities(checks)
@@ -174,15 +138,5 @@ def run():
         assert len(call(clerk, "GET", f"/applications?matches={kind}")["items"]) == 4
 
 
-with open("server.log", "w") as log:
-    settings = {**os.environ, "ADMIN_TOKEN": ADMIN}
-    server = subprocess.Popen([os.environ["PROGRAM"]], env=settings, stderr=log)
-    try:
-        wait_until_up()
-        run()
-    except Exception:
-        print(open("server.log").read()[-2000:])
-        raise
-    finally:
-        server.terminate()
-        server.wait()
+with running_server():
+    run()

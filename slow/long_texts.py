@@ -3,42 +3,12 @@
 
 Only the built server has a limit on a request's CPU time.
 """
-import json
-import os
 import random
-import secrets
-import subprocess
-import time
-import urllib.error
-import urllib.request
 
-ADMIN = secrets.token_hex(16)
+from harness import ADMIN, call, hire, running_server
+
 DOCUMENTS = "passport national_id driving_license work_permit registration insurance".split()
 rng = random.Random(1)
-
-
-def call(token, method, path, body=None):
-    request = urllib.request.Request(
-        os.environ["URL"] + path,
-        method=method,
-        data=None if body is None else json.dumps(body, ensure_ascii=False).encode(),
-        headers={"authorization": f"Bearer {token}", "content-type": "application/json"},
-    )
-    return json.loads(urllib.request.urlopen(request, timeout=60).read() or "null")
-
-
-def wait_until_up():
-    for _ in range(600):
-        try:
-            return call(ADMIN, "GET", "/checks")
-        except urllib.error.URLError:
-            time.sleep(0.1)
-    raise AssertionError("the server didn't start")
-
-
-def hire(role):
-    account = call(ADMIN, "POST", "/accounts", {"name": role, "role": role})
-    return call(ADMIN, "POST", f"/accounts/{account['id']}/token")["token"]
 
 
 def facts_with(text):
@@ -59,10 +29,11 @@ def combine(clerk, reviewer, spell):
 
     def apply():
         form = {"center": "north", "facts": facts_with(spell())}
-        id = call(clerk, "POST", "/applications", form)["id"]
+        id = call(clerk, "POST", "/applications", form, 201)["id"]
         for check in checks:
             version = call(clerk, "PATCH", f"/applications/{id}/facts", facts_with(spell()))["version"]
-            call(reviewer, "POST", f"/applications/{id}/approvals", {"check": check, "version": version})
+            approval = {"check": check, "version": version}
+            call(reviewer, "POST", f"/applications/{id}/approvals", approval, 201)
         return {"other": id, "other_version": version}
 
     def seen():
@@ -79,7 +50,7 @@ def combine(clerk, reviewer, spell):
     history = call(clerk, "GET", f"{path}/approvals")["items"]
     assert len(history) == 100 and not any("reopened_at" in approval for approval in history)
 
-    applicant = call(clerk, "POST", f"{path}/token")["token"]
+    applicant = call(clerk, "POST", f"{path}/token", status=201)["token"]
     for _ in range(10):
         assert len(call(clerk, "GET", path)["sources"]) == 100
         assert call(applicant, "GET", "/checklist")["checklist"]["passed"] == checks
@@ -87,9 +58,10 @@ def combine(clerk, reviewer, spell):
     correction = {**seen(), "applied_on": "2020-01-01"}
     assert call(clerk, "PUT", f"{path}/applied_on", correction)["applied_on"] == "2020-01-01"
     assert call(clerk, "PATCH", f"{path}/facts", {"phone": "+351910000002"})["reopened"] == ["phone"]
-    call(reviewer, "POST", f"{path}/approvals", {**seen(), "check": "phone"})
-    call(reviewer, "POST", f"{path}/rulings", {**seen(), **spare, "verdict": "same", "reason": "Met"})
-    call(reviewer, "POST", f"{path}/rejections", {"check": "passport", "reason": "Forged"})
+    call(reviewer, "POST", f"{path}/approvals", {**seen(), "check": "phone"}, 201)
+    ruling = {**seen(), **spare, "verdict": "same", "reason": "Met"}
+    call(reviewer, "POST", f"{path}/rulings", ruling, 201)
+    call(reviewer, "POST", f"{path}/rejections", {"check": "passport", "reason": "Forged"}, 201)
     assert call(clerk, "GET", path)["checklist"]["status"] == "rejected"
 
 
@@ -99,9 +71,9 @@ def respelled():
 
 
 def run():
-    clerk, reviewer = hire("clerk"), hire("reviewer")
-    call(ADMIN, "PUT", "/centers/north", {"name": "North"})
-    call(ADMIN, "PUT", "/cities/porto", {"name": "Porto", "requirements": []})
+    clerk, reviewer = hire("clerk", "Cleo"), hire("reviewer", "Rui")
+    call(ADMIN, "PUT", "/centers/north", {"name": "North"}, 204)
+    call(ADMIN, "PUT", "/cities/porto", {"name": "Porto", "requirements": []}, 204)
 
     # This comes first, so that it fills the first page of each list.
     combine(clerk, reviewer, respelled)
@@ -109,15 +81,5 @@ def run():
         combine(clerk, reviewer, lambda: (words * 200)[:200])
 
 
-with open("server.log", "w") as log:
-    settings = {**os.environ, "ADMIN_TOKEN": ADMIN}
-    server = subprocess.Popen([os.environ["PROGRAM"]], env=settings, stderr=log)
-    try:
-        wait_until_up()
-        run()
-    except Exception:
-        print(open("server.log").read()[-2000:])
-        raise
-    finally:
-        server.terminate()
-        server.wait()
+with running_server():
+    run()

@@ -6,6 +6,7 @@ stet build
 top=$PWD
 export PROGRAM="$top/tmp/main" PORT="${PORT:-8090}"
 export URL="http://127.0.0.1:$PORT"
+export PYTHONPATH="$top/test"  # for harness.py
 unset DATABASE_URL DATA
 
 scratch=$(mktemp -d)

@@ -1,15 +1,11 @@
 #!/usr/bin/env python3
 """Times matches and holds among 200,000 applications, which all have one phone number."""
-import json
 import os
-import secrets
 import statistics
 import subprocess
 import time
-import urllib.error
-import urllib.request
 
-ADMIN = secrets.token_hex(16)
+from harness import ADMIN, call, hire, running_server
 
 # These leave room for a busy machine. A bad query plan is slower still.
 INSTANT, A_FEW_SECONDS = 0.1, 15
@@ -40,16 +36,6 @@ analyze application, rejection, former_clue, ruling;
 """
 
 
-def call(token, method, path, body=None):
-    request = urllib.request.Request(
-        os.environ["URL"] + path,
-        method=method,
-        data=None if body is None else json.dumps(body).encode(),
-        headers={"authorization": f"Bearer {token}", "content-type": "application/json"},
-    )
-    return json.loads(urllib.request.urlopen(request, timeout=60).read() or "null")
-
-
 def timed(limit, tries, *request):
     """Returns the first reply, if the median try took under `limit` seconds."""
     replies, seconds = [], []
@@ -61,20 +47,10 @@ def timed(limit, tries, *request):
     return replies[0]
 
 
-def wait_until_up():
-    for _ in range(600):
-        try:
-            return call(ADMIN, "GET", "/checks")
-        except urllib.error.URLError:
-            time.sleep(0.1)
-    raise AssertionError("the server didn't start")
-
-
 def run():
-    call(ADMIN, "POST", "/accounts", {"name": "Cleo", "role": "clerk"})
-    clerk = call(ADMIN, "POST", "/accounts/1/token")["token"]
-    call(ADMIN, "PUT", "/centers/north", {"name": "North"})
-    call(ADMIN, "PUT", "/cities/porto", {"name": "Porto", "requirements": []})
+    clerk = hire("clerk", "Cleo")
+    call(ADMIN, "PUT", "/centers/north", {"name": "North"}, 204)
+    call(ADMIN, "PUT", "/cities/porto", {"name": "Porto", "requirements": []}, 204)
     subprocess.run(["psql", "-qX", "-d", os.environ["DATABASE_URL"], "-c", ROWS], check=True)
 
     for kind, ids in [
@@ -86,23 +62,13 @@ def run():
         assert [each["id"] for each in page["items"]] == ids[:100]
 
     for id, status in [(5, "ready"), (19, "ready"), (199001, "on_hold"), (199019, "on_hold")]:
-        applicant = call(clerk, "POST", f"/applications/{id}/token")["token"]
+        applicant = call(clerk, "POST", f"/applications/{id}/token", status=201)["token"]
         assert timed(INSTANT, 15, applicant, "GET", "/checklist")["checklist"]["status"] == status
 
     facts = call(clerk, "GET", "/applications/9")["facts"]
     form = {"center": "north", "facts": {**facts, "passport": {"issuer": "PT", "number": "OLD40"}}}
-    assert timed(INSTANT, 15, clerk, "POST", "/applications", form)["open_matches"] == 3
+    assert timed(INSTANT, 15, clerk, "POST", "/applications", form, 201)["open_matches"] == 3
 
 
-with open("server.log", "w") as log:
-    settings = {**os.environ, "ADMIN_TOKEN": ADMIN}
-    server = subprocess.Popen([os.environ["PROGRAM"]], env=settings, stderr=log)
-    try:
-        wait_until_up()
-        run()
-    except Exception:
-        print(open("server.log").read()[-2000:])
-        raise
-    finally:
-        server.terminate()
-        server.wait()
+with running_server():
+    run()
