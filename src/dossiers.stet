@@ -105,6 +105,24 @@ pub fn Dossier.check_version(self, seen: Int) {
   }
 }
 
+// An application as a clerk or a reviewer last read it.
+pub data Seen { id: Int, version: Int }
+
+// For a decision about two applications. An id that's unknown or merged is refused before either
+// version is looked at.
+pub fn load_pair(edit tx: Tx, reader: Reader, this: Seen, other: Seen) -> (Dossier, Dossier) {
+  claim if succeeds { result.0.id == this.id and result.0.version == this.version }
+  claim if succeeds {
+    result.1.id == other.id and result.1.version == other.version
+  }
+
+  ours = load_unmerged(edit tx, reader, this.id)
+  theirs = load_unmerged(edit tx, reader, other.id)
+  ours.check_version(this.version)
+  theirs.check_version(other.version)
+  (ours, theirs)
+}
+
 // Returns the new application's id.
 pub fn add(edit tx: Tx, clerk: Clerk, center: Code, applied_on: Date, known: Facts) -> Int {
   row.required(tx.execute_one<Int>("""

@@ -7,7 +7,7 @@ import server/http
 import server/verbs { Verbs }
 import ./access { Clerk, Employee }
 import ./api { Paging }
-import ./dossiers { Dossier, Outcome }
+import ./dossiers { Dossier, Outcome, Seen }
 import ./facts { Fact, Facts }
 import ./identity { Link, Verdict }
 import ./matches
@@ -95,10 +95,13 @@ fn merge(clerk: Clerk, edit tx: Tx, id: Int, request: MergeRequest) -> Outcome {
   claim if succeeds { result.version == request.version + 1 }
 
   error.check(id != request.other, "it can't be merged with itself", code: "same_application")
-  this = dossiers.load_unmerged(edit tx, clerk.reader, id)
-  other = dossiers.load_unmerged(edit tx, clerk.reader, request.other)
-  this.check_version(request.version)
-  other.check_version(request.other_version)
+  (this, other) = dossiers.load_pair(
+    edit tx,
+    clerk.reader,
+    Seen { id, version: request.version },
+    Seen { id: request.other, version: request.other_version },
+  )
+
   if this.sources.size + other.sources.size > max_sources {
     fail error.conflict("that would combine too many applications", code: "too_many_sources")
   }

@@ -9,6 +9,7 @@ import server/verbs { Verbs }
 import ./access { Clerk, Employee }
 import ./api { Paging }
 import ./checklist { Checklist }
+import ./dates
 import ./dossiers { Dated, Dossier, Outcome, Source }
 import ./facts { Code, Fact, Facts }
 import ./identity
@@ -31,7 +32,7 @@ data Recorded is Json { id: Int, open_matches: Int }
 fn add_application(clerk: Clerk, edit tx: Tx, new: NewApplication) -> Created<Recorded> {
   now = Clock.now()
   applied_on = new.applied_on else time.date(now)
-  check_has_begun(applied_on, now)
+  dates.check_has_begun(applied_on, now)
   places.check_center(edit tx, new.center)
   check_facts(edit tx, new.facts, applied_on)
   id = dossiers.add(edit tx, clerk, new.center, applied_on, new.facts)
@@ -41,22 +42,13 @@ fn add_application(clerk: Clerk, edit tx: Tx, new: NewApplication) -> Created<Re
   Created(Recorded { id, open_matches })
 }
 
-// A center's own date may be up to 14 hours ahead of UTC.
-fn check_has_begun(applied_on: Date, now: Moment) {
-  error.check(applied_on <= time.date(now + 14h), "applied_on is in the future", code: "bad_date")
-}
-
 fn check_facts(edit tx: Tx, known: Facts, applied_on: Date) {
   if Fact.all.first_where(each => known.is_invisible(each)) is some(fact) {
     fail error.with_field(error.bad_request("must have a visible character"), fact.name)
   }
 
   places.check_city(edit tx, known.city)
-  error.check(
-    known.birth_date.year >= 1900 and known.birth_date < applied_on,
-    "birth_date must be from 1900 on, and before applied_on",
-    code: "bad_date",
-  )
+  dates.check_order(known.birth_date, applied_on, sent: :birth_date)
 }
 
 data Filter { center: Code?, city: Code? }
@@ -180,11 +172,7 @@ fn correct_date(clerk: Clerk, edit tx: Tx, id: Int, body: http.Later<Correction>
   dossier = dossiers.load(edit tx, clerk.reader, id)
   correction = body.read()
   dossier.check_version(correction.version)
-  check_has_begun(correction.applied_on, Clock.now())
-  error.check(
-    dossier.application.facts.birth_date < correction.applied_on,
-    "applied_on must be after birth_date",
-    code: "bad_date",
-  )
+  dates.check_has_begun(correction.applied_on, Clock.now())
+  dates.check_order(dossier.application.facts.birth_date, correction.applied_on, sent: :applied_on)
   dossier.correct_date(edit tx, clerk, id, correction.applied_on)
 }

@@ -7,7 +7,7 @@ import server/http { Created }
 import server/verbs { Verbs }
 import ./access { Employee, Reviewer }
 import ./api { Added, Paging }
-import ./dossiers { Dossier }
+import ./dossiers { Dossier, Seen }
 import ./identity { Verdict }
 import ./matches
 import ./reviews { Explanation }
@@ -47,10 +47,12 @@ fn rule(reviewer: Reviewer, edit tx: Tx, id: Int, new: NewRuling) -> Created<Add
   }
 
   error.check(id != new.other, "it can't be compared with itself", code: "same_application")
-  this = dossiers.load_unmerged(edit tx, reviewer.reader, id)
-  other = dossiers.load_unmerged(edit tx, reviewer.reader, new.other)
-  this.check_version(new.version)
-  other.check_version(new.other_version)
+  (this, other) = dossiers.load_pair(
+    edit tx,
+    reviewer.reader,
+    Seen { id, version: new.version },
+    Seen { id: new.other, version: new.other_version },
+  )
 
   in_common = matches.shared_clues(edit tx, reviewer.reader, this.id, other.id)
   if in_common.is_empty() {
