@@ -2,6 +2,7 @@
 import json { Json }
 import time { Date }
 import unicode
+import ./blanks
 import ./terms { is_disputed, is_recorded, is_shared }
 
 // Names a city or a center in paths and records, as in "north-end".
@@ -40,7 +41,7 @@ pub Words is FromText {
 
   fn read(text: Str) -> Words? {
     if text.char_count() > 200 or text.chars.any(c => c.is_unsafe_to_print()) { return none }
-    if unicode.trim(text).is_empty() { return none }
+    if blanks.is_all_spaces(text) { return none }
     visible = unicode.split_where(text, c => unicode.is_default_ignorable(c)).join("")
     folded = unicode.name_key(unicode.words(visible).join(" "))
 
@@ -121,7 +122,8 @@ pub fn Facts.has(self, fact: Fact) -> Bool {
   @value(fact) is not none
 }
 
-// Its words are all invisible. `Words.read` lets those by, since it has to read stored facts too.
+// Its words are all invisible, so their key is empty. blanks.stet says why `Words.read` takes
+// those.
 pub fn Facts.is_invisible(self, fact: Fact) -> Bool {
   @value(fact) is some(:text("") | :document("", _))
 }

@@ -2,12 +2,11 @@
 import error
 import json { Json }
 import sql { Row }
-import unicode
 import server/db { Page, Tx }
 import server/http { Created }
 import server/verbs { Verbs }
 import ./access { Employee, Reviewer }
-import ./api { Added, Paging }
+import ./api { Added, Explanation, Paging }
 import ./checks { Check }
 import ./dossiers { Dossier }
 import ./facts { Facts }
@@ -63,13 +62,6 @@ fn list_approvals(employee: Employee, edit tx: Tx, id: Int, paging: Paging) -> P
   dossier = dossiers.load(edit tx, employee.reader, id)
   rows = access.approvals(employee.reader).where("application_id = any({dossier.source_ids()})")
   tx.page<PastApproval>(rows, "id", paging.page())
-}
-
-pub type Explanation = Text
-  where it.char_count() <= 1000 and not looks_blank(it), "must have 1 to 1000 characters"
-
-fn looks_blank(text: Str) -> Bool {
-  text.chars.all(c => c.is_space() or unicode.is_default_ignorable(c))
 }
 
 data NewRejection is Json { check: Check, reason: Explanation }

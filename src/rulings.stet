@@ -6,11 +6,10 @@ import server/db { Page, Tx }
 import server/http { Created }
 import server/verbs { Verbs }
 import ./access { Employee, Reviewer }
-import ./api { Added, Paging }
+import ./api { Added, Explanation, Paging }
 import ./dossiers { Dossier, Seen }
 import ./identity { Verdict }
 import ./matches
-import ./reviews { Explanation }
 
 pub fn add_routes(edit router: http.Router<Text>) {
   router.change("POST /applications/:id/rulings", rule)
