@@ -155,7 +155,7 @@ Approvals is tables.Shared {
 pub fn approvals(reader: Reader) -> sql.Rows<Approvals> {
   rows = Approvals.rows().read_only()
   if reader.only is none { return rows }
-  rows.where("application_id in (select source.id from {applications(reader)} source)")
+  rows.where("application_id in (select form.id from {applications(reader)} form)")
 }
 
 pub fn approvals_to_add(_: Reviewer) -> sql.Writable<Approvals, sql.Everyone> { Approvals.rows() }
@@ -182,7 +182,7 @@ Rejections is tables.Shared {
 pub fn rejections(reader: Reader) -> sql.Rows<Rejections> {
   rows = Rejections.rows().read_only()
   if reader.only is none { return rows }
-  rows.where("application_id in (select source.id from {applications(reader)} source)")
+  rows.where("application_id in (select form.id from {applications(reader)} form)")
 }
 
 pub fn rejections_to_change(_: Reviewer) -> sql.Writable<Rejections, sql.Everyone> {
@@ -236,7 +236,7 @@ pub fn ruling_clues(reader: Reader) -> sql.Rows<OwnClue> {
     union all select other, 'ruling ' || id::text from {same}
     """
   if reader.only is none { return rows }
-  rows.where("application_id in (select source.id from {applications(reader)} source)")
+  rows.where("application_id in (select form.id from {applications(reader)} form)")
 }
 
 pub fn rulings_to_change(_: Reviewer) -> sql.Writable<Rulings, sql.Everyone> { Rulings.rows() }

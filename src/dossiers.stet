@@ -17,20 +17,20 @@ import ./matches
 import ./merging { Choices }
 import ./terms { depends_on, is_recorded }
 
-// A stored application, with all that have been merged into it. `sources` includes its own, and
+// A stored application, with all that have been merged into it. `forms` includes its own, and
 // `version` rises whenever a clerk changes it.
 pub type Dossier {
   pub readonly id: Int,
   pub readonly version: Int,
-  pub readonly sources: List<Source>,
+  pub readonly forms: List<Form>,
   pub readonly application: Application,
 }
   // Its date is the earliest of its forms'.
-  claim every source in @sources { @application.applied_on <= source.applied_on }
-  claim any source in @sources { @application.applied_on == source.applied_on }
+  claim every form in @forms { @application.applied_on <= form.applied_on }
+  claim any form in @forms { @application.applied_on == form.applied_on }
 
-// One form, with its own date. A combined application's date isn't stored.
-pub data Source {
+// What was handed in at one center, with its own date. A reply lists these as `sources`.
+pub data Form {
   id: Int,
   center: Text,
   applied_on: Date,
@@ -39,7 +39,7 @@ pub data Source {
   merged_at: Moment?,
 }
 
-pub Source is Row
+pub Form is Row
 
 fn earliest(dates: [Date]) -> Date { dates.min() else panic("an application has its own form") }
 
@@ -53,16 +53,16 @@ pub fn load(edit tx: Tx, reader: Reader, id: Int) -> Dossier {
     where id = (
       select coalesce(asked.merged_into, asked.id) from {applications} asked where asked.id = {id})
     """))
-  sources = tx.all<Source>(
+  forms = tx.all<Form>(
     "select * from {applications} where id = {stored.id} or merged_into = {stored.id} order by id"
   )
 
-  ids = sources.map(source => source.id)
+  ids = forms.map(form => form.id)
   approvals = load_approvals(edit tx, reader, ids)
   rejections = load_rejections(edit tx, reader, ids)
-  applied_on = earliest(sources.map(source => source.applied_on))
+  applied_on = earliest(forms.map(form => form.applied_on))
   applied = Application(stored.facts.value, applied_on, approvals, rejections)
-  Dossier { id: stored.id, version: stored.version, sources, application: applied }
+  Dossier { id: stored.id, version: stored.version, forms, application: applied }
 }
 
 // For a change that rests on this application's own facts, which a merge would have replaced.
@@ -75,7 +75,7 @@ pub fn load_unmerged(edit tx: Tx, reader: Reader, id: Int) -> Dossier {
   dossier
 }
 
-pub fn Dossier.source_ids(self) -> List<Int> { @sources.map(source => source.id) }
+pub fn Dossier.form_ids(self) -> List<Int> { @forms.map(form => form.id) }
 
 data StoredApproval is Row { id: Int, kind: Check, seen: json.AsText<Facts> }
 
@@ -138,7 +138,7 @@ pub fn add(edit tx: Tx, clerk: Clerk, center: Code, applied_on: Date, known: Fac
 pub fn Dossier.replace_token(self, edit tx: Tx, clerk: Clerk) -> NewToken {
   applications = access.applications_to_change(clerk)
   token = auth.new_token()
-  tx.must_change("update {applications} set token_hash = null where id = any({@source_ids()})")
+  tx.must_change("update {applications} set token_hash = null where id = any({@form_ids()})")
   tx.must_change("update {applications} set token_hash = {token.hash} where id = {@id}")
   token
 }
@@ -212,20 +212,18 @@ pub data Dated { id: Int, version: Int, applied_on: Date }
 pub Dated is Json
 
 // Replaces the date of one of its forms, and returns the earliest of them all.
-pub fn Dossier.correct_date(self, edit tx: Tx, clerk: Clerk, source_id: Int, date: Date) -> Dated {
-  require @sources.any(source => source.id == source_id)
+pub fn Dossier.correct_date(self, edit tx: Tx, clerk: Clerk, form_id: Int, date: Date) -> Dated {
+  require @forms.any(form => form.id == form_id)
 
   // Nobody loses the place in line that one of their forms gives them, or gains one that none does.
   claim if succeeds {
-    result.applied_on <= date and every source in @sources {
-      source.id == source_id or result.applied_on <= source.applied_on
-    }
+    result.applied_on <= date
+      and every form in @forms { form.id == form_id or result.applied_on <= form.applied_on }
   }
 
   claim if succeeds {
-    result.applied_on == date or any source in @sources {
-      source.id != source_id and result.applied_on == source.applied_on
-    }
+    result.applied_on == date
+      or any form in @forms { form.id != form_id and result.applied_on == form.applied_on }
   }
 
   // The version rises just if the date that's shown changes.
@@ -238,26 +236,25 @@ pub fn Dossier.correct_date(self, edit tx: Tx, clerk: Clerk, source_id: Int, dat
   // The form's date is saved even if it isn't the earliest.
   claim if succeeds {
     any Dossier.save_date(saved, _, _, next, saved_id, saved_date) returned _ {
-      saved.id == @id and next == result.version and saved_id == source_id and saved_date == date
+      saved.id == @id and next == result.version and saved_id == form_id and saved_date == date
     }
   }
 
   // So it calls nothing that saves a fact, an approval, a rejection or a ruling.
   claim never uses Db.write except [Dossier.save_date]
 
-  applied_on =
-    earliest(@sources.map(source => if source.id == source_id { date } else { source.applied_on }))
+  applied_on = earliest(@forms.map(form => if form.id == form_id { date } else { form.applied_on }))
   version = if applied_on == @application.applied_on { @version } else { @version + 1 }
-  @save_date(edit tx, clerk, version, source_id, date)
+  @save_date(edit tx, clerk, version, form_id, date)
   Dated { id: @id, version, applied_on }
 }
 
-fn Dossier.save_date(self, edit tx: Tx, clerk: Clerk, version: Int, source_id: Int, date: Date) {
+fn Dossier.save_date(self, edit tx: Tx, clerk: Clerk, version: Int, form_id: Int, date: Date) {
   tx.must_change("""
     update {access.applications_to_change(clerk)}
     set version = case when id = {@id} then {version} else version end,
-      applied_on = case when id = {source_id} then {date} else applied_on end
-    where id in ({@id}, {source_id})
+      applied_on = case when id = {form_id} then {date} else applied_on end
+    where id in ({@id}, {form_id})
     """)
 }
 
@@ -313,7 +310,7 @@ pub fn Dossier.absorb(
     update {applications}
     set merged_into = {@id},
       merged_by = coalesce(merged_by, {clerk.id}), merged_at = coalesce(merged_at, now())
-    where id = any({other.source_ids()})
+    where id = any({other.form_ids()})
     """)
   open_matches = @count_open_matches(edit tx, clerk.reader)
   Outcome(@id, version, [@application, other.application], merged, open_matches)
@@ -425,13 +422,13 @@ fn Dossier.keep_former_clues(self, edit tx: Tx, clerk: Clerk, next_clues: [Text]
 // Records which approvals `next` has dropped, so that they never count again.
 fn Dossier.reopen_all_but(self, edit tx: Tx, reader: Reader, next: Application) {
   kept_ids = next.approvals.map(approval => approval.id)
-  access.reopen_approvals(edit tx, reader, @source_ids(), kept_ids)
+  access.reopen_approvals(edit tx, reader, @form_ids(), kept_ids)
 }
 
 // All of the dossier's checks were reopened but those whose approvals count in `next`.
 spec fn has_kept_only(dossier: Dossier, next: Application) -> Bool {
   any access.reopen_approvals(_, _, application_ids, kept_ids) returned _ {
-    application_ids == dossier.sources.map(source => source.id)
+    application_ids == dossier.forms.map(form => form.id)
       and kept_ids == next.approvals.map(approval => approval.id)
   }
 }

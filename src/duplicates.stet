@@ -69,7 +69,7 @@ fn Candidate.compared_with(self, known: Facts) -> Duplicate {
 }
 
 // This bounds how many forms and rejections one request has to load.
-const max_sources = 100
+const max_forms = 100
 
 // The versions are those that the clerk compared.
 data MergeRequest is Json {
@@ -102,7 +102,7 @@ fn merge(clerk: Clerk, edit tx: Tx, id: Int, request: MergeRequest) -> Outcome {
     Seen { id: request.other, version: request.other_version },
   )
 
-  if this.sources.size + other.sources.size > max_sources {
+  if this.forms.size + other.forms.size > max_forms {
     fail error.conflict("that would combine too many applications", code: "too_many_sources")
   }
 

@@ -10,7 +10,7 @@ import ./access { Clerk, Employee }
 import ./api { Paging }
 import ./checklist { Checklist }
 import ./dates
-import ./dossiers { Dated, Dossier, Outcome, Source }
+import ./dossiers { Dated, Dossier, Outcome, Form }
 import ./facts { Code, Fact, Facts }
 import ./identity
 import ./matches
@@ -64,8 +64,8 @@ data Summary is Json, Row { id: Int, center: Text, applied_on: Date, facts: json
 fn summaries(employee: Employee, rows: sql.Rows<access.Applications>) -> sql.Rows<Summary> {
   """
     select listed.id, listed.center, listed.facts, least(listed.applied_on, (
-      select min(source.applied_on) from {access.applications(employee.reader)} source
-      where source.merged_into = listed.id)) as applied_on
+      select min(form.applied_on) from {access.applications(employee.reader)} form
+      where form.merged_into = listed.id)) as applied_on
     from {rows} listed
     """
 }
@@ -82,8 +82,8 @@ fn list_applications(
   if filter.center is some(center) {
     rows = rows.where("""
       id in (
-        select coalesce(source.merged_into, source.id) from {applications} source
-        where source.center = {center})
+        select coalesce(form.merged_into, form.id) from {applications} form
+        where form.center = {center})
       """)
   }
 
@@ -107,7 +107,7 @@ data View is Json {
   id: Int,
   version: Int,
   applied_on: Date,
-  sources: List<Source>,
+  sources: List<Form>,
   facts: Facts,
   is_held: Bool,
   checklist: Checklist,
@@ -133,7 +133,7 @@ fn show_application(employee: Employee, edit tx: Tx, id: Int) -> View {
     id: dossier.id,
     version: dossier.version,
     applied_on: applied.applied_on,
-    sources: dossier.sources,
+    sources: dossier.forms,
     facts: applied.facts,
     is_held,
     checklist: places.checklist_for(edit tx, applied, is_held),
@@ -154,8 +154,8 @@ data Correction is Json { version: Int, applied_on: Date }
 
 fn correct_date(clerk: Clerk, edit tx: Tx, id: Int, body: http.Later<Correction>) -> Dated {
   // What's corrected is the very version that the clerk looked at, and to the date that they sent.
-  claim before Dossier.correct_date(corrected, _, _, source_id, date) {
-    source_id == id
+  claim before Dossier.correct_date(corrected, _, _, form_id, date) {
+    form_id == id
       and dossiers.load(_, _, id) returned corrected
       and any http.Later<Correction>.read(_) returned sent {
         corrected.version == sent.version and date == sent.applied_on

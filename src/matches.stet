@@ -15,14 +15,14 @@ fn lasting_clues(reader: Reader) -> sql.Rows<OwnClue> {
     """
 }
 
-// An application goes by the clues of all its sources, so that a merge hides no duplicate.
+// An application goes by the clues of all its forms, so that a merge hides no duplicate.
 pub fn clues_of(edit tx: Tx, reader: Reader, id: Int) -> List<Text> {
-  sources = access.applications(reader).where("id = {id} or merged_into = {id}")
+  forms = access.applications(reader).where("id = {id} or merged_into = {id}")
   tx.all<Text>("""
-    select unnest(clues) from {sources}
+    select unnest(clues) from {forms}
     union
     select clue from {lasting_clues(reader)} lasting
-    where application_id = any(array(select source.id from {sources} source))
+    where application_id = any(array(select form.id from {forms} form))
     """)
 }
 
@@ -65,10 +65,10 @@ pub fn duplicates(reader: Reader, id: Int, clues: [Text]) -> sql.Rows<Alike> {
       select ruled.verdict from {standing_rulings(reader)} ruled
       where ruled.id = {id} and ruled.other = other.id
     ) as verdict, exists (
-      select 1 from {applications} source
-      where (source.id = other.id or source.merged_into = other.id) and exists (
+      select 1 from {applications} form
+      where (form.id = other.id or form.merged_into = other.id) and exists (
         select 1 from {access.rejections(reader)} rejected
-        where rejected.application_id = source.id and rejected.resolved_at is null offset 0)
+        where rejected.application_id = form.id and rejected.resolved_at is null offset 0)
     ) as has_rejection
     from (
       select coalesce(alike.merged_into, alike.id) as id,
@@ -76,8 +76,8 @@ pub fn duplicates(reader: Reader, id: Int, clues: [Text]) -> sql.Rows<Alike> {
       from unnest((select {clues}::text[])) wanted (clue), lateral (
         select id, merged_into from {applications} where clues @> array[wanted.clue]
         union all
-        select source.id, source.merged_into from {lasting_clues(reader)} lasting
-        join {applications} source on source.id = lasting.application_id
+        select form.id, form.merged_into from {lasting_clues(reader)} lasting
+        join {applications} form on form.id = lasting.application_id
         where lasting.clue = wanted.clue
         offset 0) alike
       group by 1) other
@@ -118,15 +118,15 @@ pub fn all_with(employee: Employee, kind: Kind) -> sql.Rows<Matched> {
   applications = access.applications(reader)
   """
     with rejected as (
-      select distinct coalesce(source.merged_into, source.id) as id from {applications} source
-      join {access.rejections(reader)} made on made.application_id = source.id
+      select distinct coalesce(form.merged_into, form.id) as id from {applications} form
+      join {access.rejections(reader)} made on made.application_id = form.id
       where made.resolved_at is null
     ), known as (
       select unnest(clues) collate "C" as clue, coalesce(merged_into, id) as id from {applications}
       union all
-      select lasting.clue, coalesce(source.merged_into, source.id)
+      select lasting.clue, coalesce(form.merged_into, form.id)
       from {lasting_clues(reader)} lasting
-      join {applications} source on source.id = lasting.application_id
+      join {applications} form on form.id = lasting.application_id
     ), counted as (
       select clue, id, sum(counts) over (partition by clue) - counts as others
       from (
@@ -137,11 +137,11 @@ pub fn all_with(employee: Employee, kind: Kind) -> sql.Rows<Matched> {
       select clue, id, others from counted where others > 0
       except
       select theirs.clue, ruled.id, count(*) from {standing_rulings(reader)} ruled, lateral (
-        select distinct unnest(source.clues || array(
+        select distinct unnest(form.clues || array(
           select lasting.clue from {lasting_clues(reader)} lasting
-          where lasting.application_id = source.id)) as clue
-        from {applications} source
-        where source.id = ruled.other or source.merged_into = ruled.other) theirs
+          where lasting.application_id = form.id)) as clue
+        from {applications} form
+        where form.id = ruled.other or form.merged_into = ruled.other) theirs
       where ruled.verdict = 'different'
         and ({kind == :open} or ruled.other in (select id from rejected))
       group by 1, 2) unsettled

@@ -60,7 +60,7 @@ PastApproval is Row { check as "kind" }
 
 fn list_approvals(employee: Employee, edit tx: Tx, id: Int, paging: Paging) -> Page<PastApproval> {
   dossier = dossiers.load(edit tx, employee.reader, id)
-  rows = access.approvals(employee.reader).where("application_id = any({dossier.source_ids()})")
+  rows = access.approvals(employee.reader).where("application_id = any({dossier.form_ids()})")
   tx.page<PastApproval>(rows, "id", paging.page())
 }
 
@@ -97,7 +97,7 @@ fn list_rejections(
   paging: Paging,
 ) -> Page<PastRejection> {
   dossier = dossiers.load(edit tx, employee.reader, id)
-  rows = access.rejections(employee.reader).where("application_id = any({dossier.source_ids()})")
+  rows = access.rejections(employee.reader).where("application_id = any({dossier.form_ids()})")
   tx.page<PastRejection>(rows, "id", paging.page())
 }
 

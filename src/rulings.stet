@@ -79,7 +79,7 @@ data PastRuling is Json, Row {
 }
 
 fn list_rulings(employee: Employee, edit tx: Tx, id: Int, paging: Paging) -> Page<PastRuling> {
-  ids = dossiers.load(edit tx, employee.reader, id).source_ids()
+  ids = dossiers.load(edit tx, employee.reader, id).form_ids()
   rows = access.rulings(employee.reader).where("application_id = any({ids}) or other = any({ids})")
   tx.page<PastRuling>(rows, "id", paging.page())
 }

@@ -105,11 +105,11 @@ fn needs_of(city: Pick) -> List<Need> {
 
 type Details = Map<Detail, Pick>
 
-// `known_as` has the form's details when it was rejected, and after each change since.
+// `known_as` has the application's details when it was rejected, and after each change since.
 type Unresolved { id: Int, review: Review, known_as: List<Details> }
 
-// `days` has the date on this form and on each that was merged into it, by their ids.
-type Form {
+// `days` has the date on its own form and on each that was merged into it, by their ids.
+type Application {
   id: Int,
   days: Map<Int, Text>,
   details: Details,
@@ -118,41 +118,43 @@ type Form {
   rejections: List<Unresolved> = [],
 }
 
-fn Form.new(office: Office, day: Str, first: [Detail], second: [Detail]) -> Form {
+fn Application.new(office: Office, day: Str, first: [Detail], second: [Detail]) -> Application {
   var details = Map.of(first, detail => (detail, Pick.first))
   for detail in second { details[detail] = :second }
   fields = details.map((detail, pick) => "\"{detail.name}\":{detail.json(pick)}").join(",")
   body = `{"center":"north","applied_on":"` + day + `","facts":{` + fields + "}}"
   id = office.clerk.post("/applications", body).int_at("id")
-  Form { id, days: Map.of_pairs([(id, copy day)]), details }
+  Application { id, days: Map.of_pairs([(id, copy day)]), details }
 }
 
-fn Form.day(self) -> Text { @days.values().sorted()[0] }
+fn Application.day(self) -> Text { @days.values().sorted()[0] }
 
-fn Form.is_rejected(self, review: Review) -> Bool { @rejections.any(each => each.review == review) }
+fn Application.is_rejected(self, review: Review) -> Bool {
+  @rejections.any(each => each.review == review)
+}
 
-fn Form.missing(self, review: Review) -> List<Detail> {
+fn Application.missing(self, review: Review) -> List<Detail> {
   review.relies_on.filter(detail => not @details.has(detail))
 }
 
-fn Form.agrees(self, other: Form, detail: Detail) -> Bool {
+fn Application.agrees(self, other: Application, detail: Detail) -> Bool {
   @details.has(detail) and @details.get(detail) == other.details.get(detail)
 }
 
-fn Form.conflicts(self, other: Form, detail: Detail) -> Bool {
+fn Application.conflicts(self, other: Application, detail: Detail) -> Bool {
   @details.has(detail) and other.details.has(detail) and not @agrees(other, detail)
 }
 
-fn Form.known_as(self) -> List<Details> {
+fn Application.known_as(self) -> List<Details> {
   @before_merges + [@details] + @rejections.flat_map(each => each.known_as)
 }
 
-fn Form.remember_details(edit self) {
+fn Application.remember_details(edit self) {
   for edit rejection in @rejections { rejection.known_as.push_unique(@details) }
 }
 
 // Tries each pairing of what the two are known as.
-fn Form.overlaps(self, other: Form, are_alike: fn(Details, Details) -> Bool) -> Bool {
+fn Application.overlaps(self, other: Application, are_alike: fn(Details, Details) -> Bool) -> Bool {
   other.id != @id
     and @known_as().any(ours => other.known_as().any(theirs => are_alike(ours, theirs)))
 }
@@ -174,7 +176,7 @@ fn share_a_phone(ours: Details, theirs: Details) -> Bool {
   ours.has(:phone) and ours.get(:phone) == theirs.get(:phone)
 }
 
-fn Form.is_same_person(self, other: Form, verdict: Verdict?) -> Bool {
+fn Application.is_same_person(self, other: Application, verdict: Verdict?) -> Bool {
   if verdict is some(ruled) { return ruled == :same }
   by_document = identity_documents.any(detail => @agrees(other, detail))
   by_name_and_phone = @agrees(other, :name)
@@ -183,7 +185,7 @@ fn Form.is_same_person(self, other: Form, verdict: Verdict?) -> Bool {
   @agrees(other, :birth_date) and (by_document or by_name_and_phone)
 }
 
-fn Form.change(edit self, detail: Detail, to: Pick?) {
+fn Application.change(edit self, detail: Detail, to: Pick?) {
   if @details.get(detail) == to { return }
   @passed.retain(review => not review.relies_on.has(detail))
   if to is some(pick) { @details[detail] = pick } else { _ = @details.swap_remove(detail) }
@@ -191,14 +193,20 @@ fn Form.change(edit self, detail: Detail, to: Pick?) {
 
 fn in_order(reviews: Set<Review>) -> List<Review> { Review.all.filter(each => reviews.has(each)) }
 
-fn Form.expect_outcome(self, reply: Reply, passed_before: Set<Review>) {
+fn Application.expect_outcome(self, reply: Reply, passed_before: Set<Review>) {
   expect reply.status() == 200 and reply.int_at("id") == @id
   expect reply.json_at("kept") == json.encode(in_order(@passed))
   expect reply.json_at("reopened") == json.encode(in_order(passed_before.difference(@passed)))
 }
 
 // Returns the reply, unless the change was refused.
-fn Form.set(edit self, office: Office, detail: Detail, to: Pick?, is_retyped: Bool) -> Reply? {
+fn Application.set(
+  edit self,
+  office: Office,
+  detail: Detail,
+  to: Pick?,
+  is_retyped: Bool,
+) -> Reply? {
   value = if to is some(pick) { detail.json(pick) } else { "null" }
   typed: Text = if is_retyped { retype(value) } else { value }
   reply = office.change(@id, "\{\"{detail.name}\":{typed}}")
@@ -214,7 +222,7 @@ fn Form.set(edit self, office: Office, detail: Detail, to: Pick?, is_retyped: Bo
   reply
 }
 
-fn Form.correct(edit self, office: Office, asked_id: Int, day: Str) {
+fn Application.correct(edit self, office: Office, asked_id: Int, day: Str) {
   (version, before) = (office.show(@id).int_at("version"), @day())
   reply = office.correct(asked_id, day, version)
   @days[asked_id] = day
@@ -224,7 +232,7 @@ fn Form.correct(edit self, office: Office, asked_id: Int, day: Str) {
   }
 }
 
-fn Form.approve(edit self, office: Office, reviews: [Review]) {
+fn Application.approve(edit self, office: Office, reviews: [Review]) {
   version = office.show(@id).int_at("version")
   for review in reviews {
     reply = office.approve(@id, review.name, version)
@@ -242,7 +250,7 @@ fn Form.approve(edit self, office: Office, reviews: [Review]) {
 }
 
 // `asked_id` may be that of an application that has been merged into this one.
-fn Form.reject(edit self, office: Office, asked_id: Int, review: Review) {
+fn Application.reject(edit self, office: Office, asked_id: Int, review: Review) {
   reply = office.reject(asked_id, review.name)
   if @is_rejected(review) {
     expect reply.text_at("code") == "rejected"
@@ -253,17 +261,17 @@ fn Form.reject(edit self, office: Office, asked_id: Int, review: Review) {
   @passed.retain(each => each != review)
 }
 
-fn Form.resolve(edit self, office: Office, is_first: Bool) {
+fn Application.resolve(edit self, office: Office, is_first: Bool) {
   if @rejections.is_empty() { return }
   resolved = @rejections.remove(if is_first { 0 } else { @rejections.size - 1 })
   expect office.resolve(resolved.id).status() == 204
 }
 
 // Returns the reply, unless the merge was refused.
-fn Form.absorb(
+fn Application.absorb(
   edit self,
   office: Office,
-  take other: Form,
+  take other: Application,
   verdict: Verdict?,
   from_this: [Detail],
   from_other: [Detail],
@@ -332,11 +340,11 @@ fn Model.were_ruled_same(self, one: Slot, other: Slot) -> Bool {
 }
 
 fn Model.is_match(self, one: Slot, other: Slot) -> Bool {
-  @were_ruled_same(one, other) or @forms[one].overlaps(@forms[other], do_match)
+  @were_ruled_same(one, other) or @applications[one].overlaps(@applications[other], do_match)
 }
 
 fn Model.is_duplicate(self, one: Slot, other: Slot) -> Bool {
-  @is_match(one, other) or @forms[one].overlaps(@forms[other], share_a_phone)
+  @is_match(one, other) or @applications[one].overlaps(@applications[other], share_a_phone)
 }
 
 fn Model.verdict(self, one: Slot, other: Slot) -> Verdict? {
@@ -352,7 +360,7 @@ fn Model.end_rulings(edit self, should_end: fn(Ruling) -> Bool) {
 }
 
 fn Model.rule(edit self, office: Office, on: Slot, other: Slot, verdict: Verdict) {
-  (ours, theirs) = (@forms[on], @forms[other])
+  (ours, theirs) = (@applications[on], @applications[other])
   reply = office.rule(ours.id, theirs.id, verdict.name)
   if on == other {
     expect reply.text_at("code") == "same_application"
@@ -392,7 +400,7 @@ pub data Listing {
 }
 
 // Returns `from_this` and `from_other`.
-fn Listing.lists(self, this: Form, other: Form) -> (List<Detail>, List<Detail>) {
+fn Listing.lists(self, this: Application, other: Application) -> (List<Detail>, List<Detail>) {
   listed = Detail.all.filter(detail => {
     @for_neither != detail and (this.conflicts(other, detail) or not @is_only_conflicts)
   })
@@ -528,9 +536,9 @@ pub fn history_of_corrections(seed: Int) -> List<Action> {
   actions
 }
 
-// `homes` says which form each of the four is now part of. Each has an applicant's token.
+// `homes` says which application each of the four is now part of. Each has an applicant's token.
 pub type Model {
-  forms: List<Form>,
+  applications: List<Application>,
   homes: List<Slot>,
   applicants: List<TestClient>,
   rulings: List<Ruling> = [],
@@ -544,18 +552,27 @@ pub fn Model.new(office: Office) -> Model {
 
   // Ann applies in full, again with her passport, and again with just her phone. Her twin shares
   // her phone, her home and her car.
-  forms: List<Form> = [
-    Form(office, "2027-01-02", Detail.all, []),
-    Form(
+  applications: List<Application> = [
+    Application(office, "2027-01-02", Detail.all, []),
+    Application(
       office,
       "2027-01-01",
       [:name, :birth_date, :passport, :insurance],
       [:city, :phone, :vehicle],
     ),
-    Form(office, "2027-01-03", [:name, :birth_date, :city, :phone], [:address, :work_permit]),
-    Form(office, "2027-01-01", [:birth_date, :city, :phone, :address, :vehicle], [:name]),
+    Application(
+      office,
+      "2027-01-03",
+      [:name, :birth_date, :city, :phone],
+      [:address, :work_permit],
+    ),
+    Application(office, "2027-01-01", [:birth_date, :city, :phone, :address, :vehicle], [:name]),
   ]
-  Model { forms, homes: [0, 1, 2, 3], applicants: forms.map(form => office.applicant(form.id)) }
+  Model {
+    applications,
+    homes: [0, 1, 2, 3],
+    applicants: applications.map(application => office.applicant(application.id)),
+  }
 }
 
 // Takes the action on both the server and the model.
@@ -563,26 +580,31 @@ pub fn Model.apply(edit self, office: Office, action: Action) {
   match action {
     :set(slot, detail, to, is_retyped) => {
       home = @homes[slot]
-      listed = if @forms[home].rejections.is_empty() {
+      listed = if @applications[home].rejections.is_empty() {
         none
       } else {
         some(@shown_duplicates(office))
       }
 
-      earlier = copy @forms[home].details
-      reply = @forms[home].set(office, detail, to, is_retyped)
+      earlier = copy @applications[home].details
+      reply = @applications[home].set(office, detail, to, is_retyped)
       is_identity = detail is :name | :birth_date or identity_documents.has(detail)
-      if is_identity and @forms[home].details != earlier { @end_rulings(each => each.names(home)) }
+      if is_identity and @applications[home].details != earlier {
+        @end_rulings(each => each.names(home))
+      }
+
       if listed is some(before) { @expect_still_shown(office, before) }
       if reply is some(changed) {
         expect changed.int_at("open_matches") == @open_matches(home).size
       }
     }
-    :approve(slot, review) => @forms[@homes[slot]].approve(office, [review])
-    :approve_all(slot) => @forms[@homes[slot]].approve(office, Review.all)
-    :reject(slot, review) => @forms[@homes[slot]].reject(office, @forms[slot].id, review)
-    :resolve(slot, is_first) => @forms[@homes[slot]].resolve(office, is_first)
-    :correct(slot, day) => @forms[@homes[slot]].correct(office, @forms[slot].id, "2027-01-0{day}")
+    :approve(slot, review) => @applications[@homes[slot]].approve(office, [review])
+    :approve_all(slot) => @applications[@homes[slot]].approve(office, Review.all)
+    :reject(slot, review) =>
+      @applications[@homes[slot]].reject(office, @applications[slot].id, review)
+    :resolve(slot, is_first) => @applications[@homes[slot]].resolve(office, is_first)
+    :correct(slot, day) =>
+      @applications[@homes[slot]].correct(office, @applications[slot].id, "2027-01-0{day}")
     :rule(on, other, verdict) => {
       listed = @shown_duplicates(office)
       @rule(office, @homes[on], @homes[other], verdict)
@@ -591,10 +613,10 @@ pub fn Model.apply(edit self, office: Office, action: Action) {
     :merge(into, from, listing) => {
       (kept, gone) = (@homes[into], @homes[from])
       if kept == gone { return }
-      (other, verdict) = (copy @forms[gone], @verdict(kept, gone))
-      (from_this, from_other) = listing.lists(@forms[kept], other)
+      (other, verdict) = (copy @applications[gone], @verdict(kept, gone))
+      (from_this, from_other) = listing.lists(@applications[kept], other)
       listed = @shown_duplicates(office)
-      if @forms[kept].absorb(office, other, verdict, from_this, from_other) is some(reply) {
+      if @applications[kept].absorb(office, other, verdict, from_this, from_other) is some(reply) {
         @end_rulings(each => each.names(kept) or each.names(gone))
         @homes = @homes.map(home => if home == gone { kept } else { home })
         expect reply.int_at("open_matches") == @open_matches(kept).size
@@ -611,21 +633,21 @@ fn Model.open_matches(self, home: Slot) -> List<Slot> {
 }
 
 fn Model.is_held(self, home: Slot) -> Bool {
-  @open_matches(home).any(other => not @forms[other].rejections.is_empty())
+  @open_matches(home).any(other => not @applications[other].rejections.is_empty())
 }
 
 fn Model.shown_duplicates(self, office: Office) -> List<List<ShownDuplicate>> {
-  @forms.map(form => form.shown_duplicates(office))
+  @applications.map(application => application.shown_duplicates(office))
 }
 
 // No merge, ruling or change to a rejected application hides a duplicate, or its rejection. This
 // only compares the server with what it said before, so it doesn't rest on the model's rule for
 // finding them.
 fn Model.expect_still_shown(self, office: Office, before: [List<ShownDuplicate>]) {
-  for slot, form in @forms { form.expect_still_shown(office, before[slot]) }
+  for slot, application in @applications { application.expect_still_shown(office, before[slot]) }
 }
 
-fn Form.expect_still_shown(self, office: Office, before: [ShownDuplicate]) {
+fn Application.expect_still_shown(self, office: Office, before: [ShownDuplicate]) {
   (own_id, listed) = (office.show(@id).int_at("id"), @shown_duplicates(office))
   for earlier in before {
     id = office.show(earlier.id).int_at("id")
@@ -641,21 +663,21 @@ pub fn Model.compare(self, office: Office) {
   @compare_duplicates(office)
   @compare_dates(office)
   for slot, home in @homes {
-    (shown, form) = (office.show(@forms[slot].id), @forms[home])
-    expect shown.int_at("id") == form.id and shown.text_at("applied_on") == form.day()
-    form.compare_facts(shown)
-    form.compare_checklist(
+    (shown, application) = (office.show(@applications[slot].id), @applications[home])
+    expect shown.int_at("id") == application.id and shown.text_at("applied_on") == application.day()
+    application.compare_facts(shown)
+    application.compare_checklist(
       json.decode_strict<ShownChecklist>(shown.json_at("checklist")),
       @is_held(home),
     )
 
     // The applicant sees the same checklist, and no personal detail.
     own = json.decode_strict<OwnChecklist>(@applicants[slot].get("/checklist").body)
-    expect own.id == form.id and own.applied_on == form.day()
-    expect json.encode(own.city) == Detail.city.json(form.details[:city])
-    form.compare_checklist(own.checklist, @is_held(home))
+    expect own.id == application.id and own.applied_on == application.day()
+    expect json.encode(own.city) == Detail.city.json(application.details[:city])
+    application.compare_checklist(own.checklist, @is_held(home))
 
-    if slot == home { form.compare_approvals(office) }
+    if slot == home { application.compare_approvals(office) }
   }
 }
 
@@ -663,23 +685,29 @@ data ShownSummary is Json { id: Int, applied_on: Text }
 
 // Each form keeps its own date, and the lists show the earliest of an application's.
 fn Model.compare_dates(self, office: Office) {
-  forms = @unmerged().map(home => @forms[home])
-  for form in forms { expect Map.of_pairs(office.form_dates(form.id)) == form.days }
+  applications = @unmerged().map(home => @applications[home])
+  for application in applications {
+    expect Map.of_pairs(office.form_dates(application.id)) == application.days
+  }
+
   for path in ["/applications", "/applications?matches=open"] {
     for shown in json.decode<List<ShownSummary>>(office.clerk.get(path).json_at("items")) {
-      expect forms.any(form => form.id == shown.id and form.day() == shown.applied_on)
+      expect applications.any(
+        application => application.id == shown.id and application.day() == shown.applied_on
+      )
     }
   }
 }
 
 pub fn Model.compare_duplicates(self, office: Office) {
   open = @unmerged().filter(home => not @open_matches(home).is_empty())
-  expect office.matched("open") == open.map(home => @forms[home].id)
-  expect office.matched("held") == open.filter(home => @is_held(home)).map(home => @forms[home].id)
+  expect office.matched("open") == open.map(home => @applications[home].id)
+  expect office.matched("held")
+    == open.filter(home => @is_held(home)).map(home => @applications[home].id)
   for slot, home in @homes {
     @compare_rulings(office, slot)
-    expect office.is_held(@forms[slot].id) == @is_held(home)
-    expect @forms[slot].shown_duplicates(office)
+    expect office.is_held(@applications[slot].id) == @is_held(home)
+    expect @applications[slot].shown_duplicates(office)
       == @unmerged().filter_map(other => @duplicate(home, other))
   }
 }
@@ -691,8 +719,8 @@ fn Model.expect_none_evades_a_ruling(self, office: Office) {
     (one, other) = (@homes[ruling.on], @homes[ruling.other])
     if one == other or @verdict(one, other) == :different { continue }
     for (rejected, held) in [(one, other), (other, one)] {
-      if @forms[rejected].rejections.is_empty() { continue }
-      expect office.status(@forms[held].id) != "ready"
+      if @applications[rejected].rejections.is_empty() { continue }
+      expect office.status(@applications[held].id) != "ready"
       expect @applicants[held].get("/checklist").text_at("checklist.status") != "ready"
     }
   }
@@ -701,7 +729,7 @@ fn Model.expect_none_evades_a_ruling(self, office: Office) {
 data ShownRuling is Json { id: Int, ended_at: Text? }
 
 fn Model.compare_rulings(self, office: Office, slot: Slot) {
-  shown = json.decode<List<ShownRuling>>(office.rulings(@forms[slot].id).json_at("items"))
+  shown = json.decode<List<ShownRuling>>(office.rulings(@applications[slot].id).json_at("items"))
   own = @rulings.filter(each => [@homes[each.on], @homes[each.other]].has(@homes[slot]))
   expect shown.map(each => (each.id, each.ended_at is not none))
     == own.map(each => (each.id, each.has_ended))
@@ -713,7 +741,7 @@ data ShownApproval { check: Review, reopened_at: Text? }
 data ApprovalPage is Json { items: List<ShownApproval>, next: Text? }
 
 // An approval that's left unmarked would only show in the checklist once its fact changed back.
-fn Form.compare_approvals(self, office: Office) {
+fn Application.compare_approvals(self, office: Office) {
   var unmarked = Set<Review>(), after = ""
   loop {
     page = json.decode<ApprovalPage>(
@@ -736,14 +764,14 @@ data ShownDuplicate is Json {
   verdict: Verdict?,
 }
 
-fn Form.shown_duplicates(self, office: Office) -> List<ShownDuplicate> {
+fn Application.shown_duplicates(self, office: Office) -> List<ShownDuplicate> {
   reply = office.clerk.get("/applications/{@id}/duplicates")
   json.decode<List<ShownDuplicate>>(reply.json_at("items"))
 }
 
 fn Model.duplicate(self, home: Slot, other: Slot) -> ShownDuplicate? {
   if not @is_duplicate(home, other) { return none }
-  (ours, theirs, verdict) = (@forms[home], @forms[other], @verdict(home, other))
+  (ours, theirs, verdict) = (@applications[home], @applications[other], @verdict(home, other))
   ShownDuplicate {
     id: theirs.id,
     is_same_person: ours.is_same_person(theirs, verdict),
@@ -755,7 +783,7 @@ fn Model.duplicate(self, home: Slot, other: Slot) -> ShownDuplicate? {
   }
 }
 
-fn Form.compare_facts(self, shown: Reply) {
+fn Application.compare_facts(self, shown: Reply) {
   expect json.decode<Map<Text, json.RawJson>>(shown.json_at("facts")).size == @details.size
   for detail, pick in @details {
     expect untype(shown.json_at("facts.{detail.name}")) == detail.json(pick)
@@ -774,7 +802,7 @@ data ShownChecklist is Json {
   rejections: List<ShownRejection>,
 }
 
-fn Form.compare_checklist(self, shown: ShownChecklist, is_held: Bool) {
+fn Application.compare_checklist(self, shown: ShownChecklist, is_held: Bool) {
   expect shown.passed == in_order(@passed)
   expect shown.rejections.map(each => (each.id, each.check))
     == @rejections.map(each => (each.id, each.review)).sorted_by(each => each.0)
@@ -791,7 +819,7 @@ fn Form.compare_checklist(self, shown: ShownChecklist, is_held: Bool) {
   expect (shown.status == "on_hold") == (is_finished and is_held)
 }
 
-fn Form.unmet(self) -> List<Need> {
+fn Application.unmet(self) -> List<Need> {
   kind = @details.get(:vehicle).map(pick => if pick == :third { Kind.bicycle } else { Kind.car })
   needs_of(@details[:city]).filter(need => {
     applies = need.vehicles.is_empty() or need.vehicles.any(each => kind == each)

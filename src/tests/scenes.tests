@@ -75,11 +75,11 @@ pub fn Office.correct(self, id: Int, day: Str, version: Int? = none) -> Reply {
   @clerk.put("/applications/{id}/applied_on", correction(seen, day))
 }
 
-data ListedSource is json.Json { id: Int, applied_on: Text }
+data ListedForm is json.Json { id: Int, applied_on: Text }
 
 pub fn Office.form_dates(self, id: Int) -> List<(Int, Text)> {
-  json.decode<List<ListedSource>>(@show(id).json_at("sources"))
-    .map(source => (source.id, source.applied_on))
+  json.decode<List<ListedForm>>(@show(id).json_at("sources"))
+    .map(each => (each.id, each.applied_on))
 }
 
 pub fn Office.duplicates(self, id: Int) -> Reply { @clerk.get("/applications/{id}/duplicates") }
