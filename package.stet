@@ -7,7 +7,7 @@ limits src/main.stet
 
   // One file says which rows a statement can reach. Plain SQL can reach any (stet doc POSTGRES).
   only src/access may use server/tables
-  only src/dossiers may use src/access.applications_to_change, src/access.reopen_approvals
+  only src/dossiers may use src/access.applications_to_change, src/access.reopen_checks_except
   only src/dossiers may use src/access.approvals_to_add, src/access.former_clues_to_add
   only src/dossiers may use src/access.rulings_to_change, src/access.end_rulings
   only src/matches may use src/access.reader_for_holds

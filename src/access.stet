@@ -9,6 +9,7 @@ import server/db { Tx }
 import server/http { SignedIn }
 import server/tables
 import server/verbs { NoDatabase }
+import ./checks { Check }
 
 // ## Callers
 
@@ -160,15 +161,13 @@ pub fn approvals(reader: Reader) -> sql.Rows<Approvals> {
 
 pub fn approvals_to_add(_: Reviewer) -> sql.Writable<Approvals, sql.Everyone> { Approvals.rows() }
 
-// This is all that a clerk's change can do to an approval. It names those to keep, so that one
-// which the caller overlooked is reopened. Each keeps these applications' others of the same check.
-pub fn reopen_approvals(edit tx: Tx, _: Reader, application_ids: [Int], kept_ids: [Int]) {
-  approvals = Approvals.rows()
+// Reopens every approval on these forms, unless its check is in `kept`. This is all that a clerk's
+// change can do to an approval. It names the checks to keep, so that one which the caller
+// overlooked is reopened.
+pub fn reopen_checks_except(edit tx: Tx, _: Reader, form_ids: [Int], kept: [Check]) {
   tx.execute("""
-    update {approvals} set reopened_at = now()
-    where application_id = any({application_ids}) and reopened_at is null and kind <> all(array(
-      select kept.kind from {approvals.read_only()} kept
-      where kept.id = any({kept_ids}) and kept.application_id = any({application_ids})))
+    update {Approvals.rows()} set reopened_at = now()
+    where application_id = any({form_ids}) and reopened_at is null and kind <> all({kept})
     """)
 }
 

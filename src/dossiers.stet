@@ -303,7 +303,7 @@ pub fn Dossier.absorb(
 
   version = @version + 1
   @save(edit tx, clerk, version, merged)
-  other.reopen_all_but(edit tx, clerk.reader, merged)
+  other.reopen_dropped(edit tx, clerk.reader, merged)
   access.end_rulings(edit tx, clerk, @id)
   access.end_rulings(edit tx, clerk, other.id)
   tx.must_change("""
@@ -354,7 +354,7 @@ pub fn Dossier.reject(self, edit tx: Tx, reviewer: Reviewer, check: Check, reaso
     returning id
     """))
   next = @application.with_rejection(Rejection { id, check, reason })
-  @reopen_all_but(edit tx, reviewer.reader, next)
+  @reopen_dropped(edit tx, reviewer.reader, next)
   id
 }
 
@@ -400,7 +400,7 @@ fn Dossier.save(self, edit tx: Tx, clerk: Clerk, version: Int, next: Application
     set version = {version}, facts = {json.AsText(next.facts)}, clues = {clues}::text[]
     where id = {@id}
     """)
-  @reopen_all_but(edit tx, clerk.reader, next)
+  @reopen_dropped(edit tx, clerk.reader, next)
   if identity.has_changed(@application.facts, next.facts) {
     access.end_rulings(edit tx, clerk, @id)
   }
@@ -419,16 +419,25 @@ fn Dossier.keep_former_clues(self, edit tx: Tx, clerk: Clerk, next_clues: [Text]
     """)
 }
 
-// Records which approvals `next` has dropped, so that they never count again.
-fn Dossier.reopen_all_but(self, edit tx: Tx, reader: Reader, next: Application) {
-  kept_ids = next.approvals.map(approval => approval.id)
-  access.reopen_approvals(edit tx, reader, @form_ids(), kept_ids)
+// Records which of the dossier's checks `next` has dropped, so that they never count again. An
+// approval that a merge brings in from the other side keeps none of this side's.
+fn Dossier.reopen_dropped(self, edit tx: Tx, reader: Reader, next: Application) {
+  claim if succeeds { has_kept_only(self, next) }
+
+  kept = Check.all.filter(check => {
+    @application.approvals.any(approval => approval.check == check and next.approvals.has(approval))
+  })
+
+  access.reopen_checks_except(edit tx, reader, @form_ids(), kept)
 }
 
 // All of the dossier's checks were reopened but those whose approvals count in `next`.
 spec fn has_kept_only(dossier: Dossier, next: Application) -> Bool {
-  any access.reopen_approvals(_, _, application_ids, kept_ids) returned _ {
-    application_ids == dossier.forms.map(form => form.id)
-      and kept_ids == next.approvals.map(approval => approval.id)
+  any access.reopen_checks_except(_, _, form_ids, kept) returned _ {
+    form_ids == dossier.forms.map(form => form.id) and every check: Check {
+      kept.has(check) == any approval in dossier.application.approvals {
+        approval.check == check and next.approvals.has(approval)
+      }
+    }
   }
 }
