@@ -12,6 +12,7 @@ import ./access { Clerk, Reader, Reviewer }
 import ./application { Application, Approval, Rejection, is_approved, is_rejected, is_unchanged }
 import ./checks { Check }
 import ./facts { Code, Fact, Facts }
+import ./forms { Form }
 import ./identity { Verdict, is_same_identity }
 import ./matches
 import ./merging { Choices }
@@ -29,40 +30,24 @@ pub type Dossier {
   claim every form in @forms { @application.applied_on <= form.applied_on }
   claim any form in @forms { @application.applied_on == form.applied_on }
 
-// What was handed in at one center, with its own date. A reply lists these as `sources`.
-pub data Form {
-  id: Int,
-  center: Text,
-  applied_on: Date,
-  recorded_by: Int,
-  merged_by: Int?,
-  merged_at: Moment?,
-}
-
-pub Form is Row
-
 fn earliest(dates: [Date]) -> Date { dates.min() else panic("an application has its own form") }
 
 data Stored is Row { id: Int, version: Int, facts: json.AsText<Facts> }
 
 // If the application has been merged, this loads the one that it's now part of.
 pub fn load(edit tx: Tx, reader: Reader, id: Int) -> Dossier {
-  applications = access.applications(reader)
   stored = error.found(tx.one<Stored>("""
-    select * from {applications}
-    where id = (
-      select coalesce(asked.merged_into, asked.id) from {applications} asked where asked.id = {id})
+    select * from {access.applications(reader)}
+    where id = (select asked.part_of from {forms.all(reader)} asked where asked.id = {id})
     """))
-  forms = tx.all<Form>(
-    "select * from {applications} where id = {stored.id} or merged_into = {stored.id} order by id"
-  )
+  own_forms = tx.all<Form>("select * from {forms.of(reader, stored.id)} order by id")
 
-  ids = forms.map(form => form.id)
+  ids = own_forms.map(form => form.id)
   approvals = load_approvals(edit tx, reader, ids)
   rejections = load_rejections(edit tx, reader, ids)
-  applied_on = earliest(forms.map(form => form.applied_on))
+  applied_on = earliest(own_forms.map(form => form.applied_on))
   applied = Application(stored.facts.value, applied_on, approvals, rejections)
-  Dossier { id: stored.id, version: stored.version, forms, application: applied }
+  Dossier { id: stored.id, version: stored.version, forms: own_forms, application: applied }
 }
 
 // For a change that rests on this application's own facts, which a merge would have replaced.

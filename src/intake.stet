@@ -10,8 +10,9 @@ import ./access { Clerk, Employee }
 import ./api { Paging }
 import ./checklist { Checklist }
 import ./dates
-import ./dossiers { Dated, Dossier, Outcome, Form }
+import ./dossiers { Dated, Dossier, Outcome }
 import ./facts { Code, Fact, Facts }
+import ./forms { Form }
 import ./identity
 import ./matches
 import ./places
@@ -81,9 +82,7 @@ fn list_applications(
   var rows = applications.where("merged_into is null")
   if filter.center is some(center) {
     rows = rows.where("""
-      id in (
-        select coalesce(form.merged_into, form.id) from {applications} form
-        where form.center = {center})
+      id in (select form.part_of from {forms.all(employee.reader)} form where form.center = {center})
       """)
   }
 

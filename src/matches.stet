@@ -5,6 +5,7 @@ import sql { Row }
 import server/db { Tx }
 import server/row
 import ./access { Employee, OwnClue, Reader }
+import ./forms
 import ./identity { Link, Verdict }
 
 // The clues that outlast a change of facts, so that none hides a rejection.
@@ -17,12 +18,12 @@ fn lasting_clues(reader: Reader) -> sql.Rows<OwnClue> {
 
 // An application goes by the clues of all its forms, so that a merge hides no duplicate.
 pub fn clues_of(edit tx: Tx, reader: Reader, id: Int) -> List<Text> {
-  forms = access.applications(reader).where("id = {id} or merged_into = {id}")
+  own_forms = forms.of(reader, id)
   tx.all<Text>("""
-    select unnest(clues) from {forms}
+    select unnest(clues) from {own_forms}
     union
     select clue from {lasting_clues(reader)} lasting
-    where application_id = any(array(select form.id from {forms} form))
+    where application_id = any(array(select form.id from {own_forms} form))
     """)
 }
 
@@ -56,8 +57,6 @@ pub Alike is Row
 
 // The duplicates of the unmerged application `id`, which has these clues.
 pub fn duplicates(reader: Reader, id: Int, clues: [Text]) -> sql.Rows<Alike> {
-  applications = access.applications(reader)
-
   // Without `offset 0`, Postgres reads whole tables, and not just their indexes. It would also do
   // that for a long list of clues, so each is looked up by itself.
   """
@@ -65,19 +64,18 @@ pub fn duplicates(reader: Reader, id: Int, clues: [Text]) -> sql.Rows<Alike> {
       select ruled.verdict from {standing_rulings(reader)} ruled
       where ruled.id = {id} and ruled.other = other.id
     ) as verdict, exists (
-      select 1 from {applications} form
-      where (form.id = other.id or form.merged_into = other.id) and exists (
+      select 1 from {forms.by_application(reader)} form where form.part_of = other.id and exists (
         select 1 from {access.rejections(reader)} rejected
         where rejected.application_id = form.id and rejected.resolved_at is null offset 0)
     ) as has_rejection
     from (
-      select coalesce(alike.merged_into, alike.id) as id,
+      select alike.part_of as id,
         bool_or(not starts_with(wanted.clue, {identity.phone_prefix})) is true as is_match
       from unnest((select {clues}::text[])) wanted (clue), lateral (
-        select id, merged_into from {applications} where clues @> array[wanted.clue]
+        select form.part_of from {forms.all(reader)} form where form.clues @> array[wanted.clue]
         union all
-        select form.id, form.merged_into from {lasting_clues(reader)} lasting
-        join {applications} form on form.id = lasting.application_id
+        select form.part_of from {lasting_clues(reader)} lasting
+        join {forms.all(reader)} form on form.id = lasting.application_id
         where lasting.clue = wanted.clue
         offset 0) alike
       group by 1) other
@@ -115,18 +113,17 @@ pub Matched is Row
 // have each of its clues, and leaves a clue out if just that many have been ruled different.
 pub fn all_with(employee: Employee, kind: Kind) -> sql.Rows<Matched> {
   reader = employee.reader
-  applications = access.applications(reader)
   """
     with rejected as (
-      select distinct coalesce(form.merged_into, form.id) as id from {applications} form
+      select distinct form.part_of as id from {forms.all(reader)} form
       join {access.rejections(reader)} made on made.application_id = form.id
       where made.resolved_at is null
     ), known as (
-      select unnest(clues) collate "C" as clue, coalesce(merged_into, id) as id from {applications}
+      select unnest(clues) collate "C" as clue, part_of as id from {forms.all(reader)} form
       union all
-      select lasting.clue, coalesce(form.merged_into, form.id)
+      select lasting.clue, form.part_of
       from {lasting_clues(reader)} lasting
-      join {applications} form on form.id = lasting.application_id
+      join {forms.all(reader)} form on form.id = lasting.application_id
     ), counted as (
       select clue, id, sum(counts) over (partition by clue) - counts as others
       from (
@@ -140,8 +137,7 @@ pub fn all_with(employee: Employee, kind: Kind) -> sql.Rows<Matched> {
         select distinct unnest(form.clues || array(
           select lasting.clue from {lasting_clues(reader)} lasting
           where lasting.application_id = form.id)) as clue
-        from {applications} form
-        where form.id = ruled.other or form.merged_into = ruled.other) theirs
+        from {forms.by_application(reader)} form where form.part_of = ruled.other) theirs
       where ruled.verdict = 'different'
         and ({kind == :open} or ruled.other in (select id from rejected))
       group by 1, 2) unsettled
