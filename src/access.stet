@@ -195,15 +195,10 @@ FormerClues is tables.Shared {
   fixed = ["application_id", "clue", "rejection_ids"]
 }
 
-// Each is forgotten once all of the rejections that it was kept for are resolved. Those are looked
-// up one at a time, since with a join Postgres may compare each clue with every rejection.
 pub fn former_clues(reader: Reader) -> sql.Rows<FormerClues> {
-  FormerClues.rows().read_only().where("""
-    exists (
-      select 1 from unnest(former_clue.rejection_ids) kept (id) where (
-        select rejected.resolved_at is null from {rejections(reader)} rejected
-        where rejected.id = kept.id))
-    """)
+  rows = FormerClues.rows().read_only()
+  if reader.only is none { return rows }
+  rows.where("application_id in (select form.id from {applications(reader)} form)")
 }
 
 pub fn former_clues_to_add(_: Clerk) -> sql.Writable<FormerClues, sql.Everyone> {
@@ -221,21 +216,6 @@ Rulings is tables.Shared {
 pub fn rulings(reader: Reader) -> sql.Rows<Rulings> {
   rows = Rulings.rows().read_only()
   if reader.only is none { rows } else { rows.where("false") }
-}
-
-pub data OwnClue { application_id: Int, clue: Text }
-pub OwnClue is Row
-
-// A ruling of `same` gives its two a clue that nobody else has, and they keep it once it has ended.
-// It names neither of them, so an applicant may read their own. `ruling_by_clue` has its spelling.
-pub fn ruling_clues(reader: Reader) -> sql.Rows<OwnClue> {
-  same = Rulings.rows().read_only().where("verdict = 'same'")
-  rows: sql.Rows<OwnClue> = """
-    select application_id, 'ruling ' || id::text as clue from {same}
-    union all select other, 'ruling ' || id::text from {same}
-    """
-  if reader.only is none { return rows }
-  rows.where("application_id in (select form.id from {applications(reader)} form)")
 }
 
 pub fn rulings_to_change(_: Reviewer) -> sql.Writable<Rulings, sql.Everyone> { Rulings.rows() }

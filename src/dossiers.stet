@@ -11,6 +11,7 @@ import server/row
 import ./access { Clerk, Reader, Reviewer }
 import ./application { Application, Approval, Rejection, is_approved, is_rejected, is_unchanged }
 import ./checks { Check }
+import ./clues
 import ./facts { Code, Fact, Facts }
 import ./forms { Form }
 import ./identity { Verdict, is_same_identity }
@@ -114,7 +115,7 @@ pub fn add(edit tx: Tx, clerk: Clerk, center: Code, applied_on: Date, known: Fac
     insert into {access.applications_to_change(clerk)}
       (center, recorded_by, applied_on, facts, clues)
     values
-      ({center}, {clerk.id}, {applied_on}, {json.AsText(known)}, {identity.clues(known)}::text[])
+      ({center}, {clerk.id}, {applied_on}, {json.AsText(known)}, {clues.from_facts(known)}::text[])
     returning id
     """))
 }
@@ -280,11 +281,7 @@ pub fn Dossier.absorb(
 
   link = matches.link_between(edit tx, clerk.reader, @id, other.id)
   merged = merging.merge(@application, other.application, choices, link)
-  applications = access.applications_to_change(clerk)
-
-  // The other's row is never saved again, so it keeps the clues of the facts that weren't chosen.
-  clues = tx.all<Text>("select unnest(clues) from {applications} where id in ({@id}, {other.id})")
-  tx.must_change("update {applications} set clues = {clues}::text[] where id = {other.id}")
+  clues.keep_through_merge(edit tx, clerk, @id, merged_id: other.id)
 
   version = @version + 1
   @save(edit tx, clerk, version, merged)
@@ -292,7 +289,7 @@ pub fn Dossier.absorb(
   access.end_rulings(edit tx, clerk, @id)
   access.end_rulings(edit tx, clerk, other.id)
   tx.must_change("""
-    update {applications}
+    update {access.applications_to_change(clerk)}
     set merged_into = {@id},
       merged_by = coalesce(merged_by, {clerk.id}), merged_at = coalesce(merged_at, now())
     where id = any({other.form_ids()})
@@ -303,8 +300,8 @@ pub fn Dossier.absorb(
 
 // This goes by what's stored, so call it once all of a change has been saved.
 fn Dossier.count_open_matches(self, edit tx: Tx, reader: Reader) -> Int {
-  clues = matches.clues_of(edit tx, reader, @id)
-  matches.count_open(edit tx, reader, @id, clues)
+  own_clues = clues.load(edit tx, reader, @id)
+  matches.count_open(edit tx, reader, @id, own_clues)
 }
 
 // Returns the new approval's id.
@@ -378,30 +375,17 @@ fn Dossier.save(self, edit tx: Tx, clerk: Clerk, version: Int, next: Application
 
   claim if is_same_identity(@application.facts, next.facts) { access.end_rulings never called }
 
-  clues = identity.clues(next.facts)
-  @keep_former_clues(edit tx, clerk, clues)
+  next_clues = clues.from_facts(next.facts)
+  clues.keep_while_rejected(edit tx, clerk, @id, @application.rejections, next_clues)
   tx.must_change("""
     update {access.applications_to_change(clerk)}
-    set version = {version}, facts = {json.AsText(next.facts)}, clues = {clues}::text[]
+    set version = {version}, facts = {json.AsText(next.facts)}, clues = {next_clues}::text[]
     where id = {@id}
     """)
   @reopen_dropped(edit tx, clerk.reader, next)
   if identity.has_changed(@application.facts, next.facts) {
     access.end_rulings(edit tx, clerk, @id)
   }
-}
-
-// Call this before the stored clues are replaced, so that no change hides a rejection from a
-// duplicate. A later rejection doesn't keep these, nor does one that a merge brings in.
-fn Dossier.keep_former_clues(self, edit tx: Tx, clerk: Clerk, next_clues: [Text]) {
-  rejection_ids = @application.rejections.map(rejection => rejection.id)
-  if rejection_ids.is_empty() { return }
-  tx.execute("""
-    insert into {access.former_clues_to_add(clerk)} (application_id, clue, rejection_ids)
-    select own.id, lost, {rejection_ids}::bigint[]
-    from {access.applications(clerk.reader)} own, unnest(own.clues) lost
-    where own.id = {@id} and lost <> all({next_clues}::text[])
-    """)
 }
 
 // Records which of the dossier's checks `next` has dropped, so that they never count again. An

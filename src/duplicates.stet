@@ -7,6 +7,7 @@ import server/http
 import server/verbs { Verbs }
 import ./access { Clerk, Employee }
 import ./api { Paging }
+import ./clues
 import ./dossiers { Dossier, Outcome, Seen }
 import ./facts { Fact, Facts }
 import ./identity { Link, Verdict }
@@ -41,11 +42,11 @@ data Duplicate is Json {
 fn list_duplicates(employee: Employee, edit tx: Tx, id: Int, paging: Paging) -> Page<Duplicate> {
   this = dossiers.load(edit tx, employee.reader, id)
   known = this.application.facts
-  clues = matches.clues_of(edit tx, employee.reader, this.id)
+  own_clues = clues.load(edit tx, employee.reader, this.id)
 
   // Without `offset 0`, Postgres may read the whole table.
   candidates: sql.Rows<Candidate> = """
-    select alike.*, other.* from {matches.duplicates(employee.reader, this.id, clues)} alike,
+    select alike.*, other.* from {matches.duplicates(employee.reader, this.id, own_clues)} alike,
       lateral (
         select stored.version, stored.facts from {access.applications(employee.reader)} stored
         where stored.id = alike.id offset 0) other

@@ -1,11 +1,10 @@
 // Whether two applications are one person's.
 import json { Json }
 import sql { Row }
-import time { Date }
-import ./facts { Document, Fact, Facts }
+import ./facts { Fact, Facts }
 import ./terms { is_disputed, is_recorded, is_shared }
 
-const identity_documents: [Fact] = [:passport, :national_id, :driving_license]
+pub const identity_documents: [Fact] = [:passport, :national_id, :driving_license]
 
 // A shared document is enough even if the name has changed. Without one, it takes the name and the
 // phone together, and no document that says otherwise. Either way the birth dates have to match.
@@ -78,76 +77,6 @@ pub spec fn is_same_identity(before: Facts, after: Facts) -> Bool {
       is_shared(before, after, fact) or not (is_recorded(before, fact) or is_recorded(after, fact))
     }
   }
-}
-
-// Applications that share one of these are worth comparing. That's all that it shows.
-pub fn clues(known: Facts) -> List<Text> {
-  claim birth_clue(known.birth_date, known.name.key) returns _
-  claim result.has(birth_clue(known.birth_date, known.name.key))
-  claim every document in identity_documents {
-    if known.value(document) is some(:document(issuer, number)) {
-      document_clue(document, issuer, number) returns _
-        and result.has(document_clue(document, issuer, number))
-        and number_clue(known.birth_date, document, number) returns _
-        and result.has(number_clue(known.birth_date, document, number))
-    }
-  }
-
-  var found: List<Text> = [birth_clue(known.birth_date, known.name.key)]
-  if known.phone is some(phone) { found.push("{phone_prefix}{phone}") }
-  for document in identity_documents {
-    if known.value(document) is some(:document(issuer, number)) {
-      found.push(document_clue(document, issuer, number))
-      found.push(number_clue(known.birth_date, document, number))
-    }
-  }
-
-  found
-}
-
-pub const phone_prefix: Str = "phone "
-
-pub fn is_phone_clue(clue: Str) -> Bool { clue.starts_with(phone_prefix) }
-
-pub fn is_match(shared_clues: [Text]) -> Bool { shared_clues.any(clue => not is_phone_clue(clue)) }
-
-fn birth_clue(born: Date, name: Str) -> Text { "born {born} {name}" }
-
-fn document_clue(document: Fact, issuer: Str, number: Str) -> Text {
-  "{document.name} {number} {issuer}"
-}
-
-// This leaves out the issuer, which clerks spell in many ways. Two issuers may use one number, so
-// it has the birth date instead.
-fn number_clue(born: Date, document: Fact, number: Str) -> Text {
-  "{number} {document.name} {born}"
-}
-
-// So whoever may be merged with an applicant can be found among their duplicates.
-pub proof fn same_person_shares_a_clue(a: Facts, b: Facts) {
-  claim if is_same_person(a, b) and clues(a) returns ours and clues(b) returns theirs {
-    any clue in ours { theirs.has(clue) }
-  }
-}
-
-// However a clerk spells the issuer or the name, whoever shows the same document again is found.
-pub proof fn same_number_shares_a_clue(a: Facts, b: Facts) {
-  claim if a.birth_date == b.birth_date
-      and has_shared_number(a, b)
-      and clues(a) returns ours
-      and clues(b) returns theirs {
-    any clue in ours { theirs.has(clue) }
-  }
-}
-
-spec fn has_shared_number(a: Facts, b: Facts) -> Bool {
-  is_same_number(a.passport, b.passport)
-    or is_same_number(a.national_id, b.national_id)
-    or is_same_number(a.driving_license, b.driving_license)
-}
-
-spec fn is_same_number(a: Document?, b: Document?) -> Bool {
-  a is some(one) and b is some(other) and one.number == other.number
 }
 
 spec fn has_shared_document(a: Facts, b: Facts) -> Bool {

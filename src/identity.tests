@@ -26,30 +26,6 @@ test "a shared home, car and insurance policy say nothing of who someone is" {
   expect not is_same_person(ann(), partner)
 }
 
-test "any two that may be merged share a clue" (same: List<Fact>) {
-  other = ann_with_other(Fact.all.filter(fact => not same.has(fact)).map(fact => fact.name))
-  if is_same_person(ann(), other) { expect clues(ann()).any(clue => clues(other).has(clue)) }
-}
-
-test "only a phone makes a phone's clue, whatever the other facts say" {
-  passport = facts.Document { issuer: words("phone +351910000001"), number: "PHONE" }
-  known = Facts { ..ann(), name: passport.issuer, passport }
-  expect clues(known).filter(clue => is_phone_clue(clue)) == ["phone +351910000001"]
-}
-
-test "two match just by an identity document, or by name and birth date" (same: List<Fact>) {
-  other = ann_with_other(Fact.all.filter(fact => not same.has(fact)).map(fact => fact.name))
-  do_match = is_match(clues(ann()).filter(clue => clues(other).has(clue)))
-  expect do_match
-    == (same.any(fact => fact is :passport | :national_id | :driving_license)
-      or (same.has(:name) and same.has(:birth_date)))
-
-  // No others are merged, whatever is ruled.
-  for verdict in [none, some(Verdict.same), some(Verdict.different)] {
-    expect do_match or not may_merge(ann(), other, Link { is_match: false, verdict })
-  }
-}
-
 test "adding or clearing an identity document changes who someone is" {
   for known in [
     Facts { ..ann(), passport: none },

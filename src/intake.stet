@@ -9,11 +9,11 @@ import server/verbs { Verbs }
 import ./access { Clerk, Employee }
 import ./api { Paging }
 import ./checklist { Checklist }
+import ./clues
 import ./dates
 import ./dossiers { Dated, Dossier, Outcome }
 import ./facts { Code, Fact, Facts }
 import ./forms { Form }
-import ./identity
 import ./matches
 import ./places
 
@@ -39,7 +39,7 @@ fn add_application(clerk: Clerk, edit tx: Tx, new: NewApplication) -> Created<Re
   id = dossiers.add(edit tx, clerk, new.center, applied_on, new.facts)
 
   // Reading its clues back by id would conflict with every other clerk who is recording one.
-  open_matches = matches.count_open(edit tx, clerk.reader, id, identity.clues(new.facts))
+  open_matches = matches.count_open(edit tx, clerk.reader, id, clues.from_facts(new.facts))
   Created(Recorded { id, open_matches })
 }
 

@@ -7,6 +7,7 @@ import server/http { Created }
 import server/verbs { Verbs }
 import ./access { Employee, Reviewer }
 import ./api { Added, Explanation, Paging }
+import ./clues
 import ./dossiers { Dossier, Seen }
 import ./identity { Verdict }
 import ./matches
@@ -37,11 +38,11 @@ fn rule(reviewer: Reviewer, edit tx: Tx, id: Int, new: NewRuling) -> Created<Add
 
   // Nobody is ruled to be someone with another birth date, or with whom they only share a phone.
   claim before Dossier.rule(this, _, _, other, verdict, _) {
-    verdict == :different or any matches.shared_clues(_, _, this_id, other_id) returned clues {
+    verdict == :different or any matches.shared_clues(_, _, this_id, other_id) returned found {
       this_id == this.id
         and other_id == other.id
         and this.application.facts.birth_date == other.application.facts.birth_date
-        and any clue in clues { not identity.is_phone_clue(clue) }
+        and any clue in found { not clues.is_phone_clue(clue) }
     }
   }
 
@@ -60,7 +61,7 @@ fn rule(reviewer: Reviewer, edit tx: Tx, id: Int, new: NewRuling) -> Created<Add
 
   (ours, theirs) = (this.application.facts, other.application.facts)
   if new.verdict == :same
-      and not identity.may_be_ruled_same(ours, theirs, identity.is_match(in_common)) {
+      and not identity.may_be_ruled_same(ours, theirs, clues.is_match(in_common)) {
     fail error.conflict("these have to match, and have one birth date", code: "not_same_person")
   }
 

@@ -5,9 +5,9 @@ import sql
 import server/db { Schema }
 import server/scenarios
 import server/test_db
+import ../clues
 import ../database
 import ../facts { Facts }
-import ../identity
 import ../main
 import ../samples { ann, bare_ann, bo, van_driver, with_issuer }
 import ./scenes { is_dated, open_office }
@@ -34,10 +34,10 @@ fn with_upgraded_server(steps: Int, rows: [Sql], scene: fn()) {
   main.with_server_on(database.Migrations.steps[..steps], places + rows, scene)
 }
 
-fn stored_application(known: Facts, clues: [Text]) -> Sql {
+fn stored_application(known: Facts, stored_clues: [Text]) -> Sql {
   """
     insert into application (center, recorded_by, applied_on, facts, clues)
-    values ('north', 1, '2027-01-10', {json.encode(known)}::text::jsonb, {clues}::text[])
+    values ('north', 1, '2027-01-10', {json.encode(known)}::text::jsonb, {stored_clues}::text[])
     """
 }
 
@@ -78,8 +78,9 @@ test "facts that were stored with invisible characters can still be found, read 
   stored = Facts { ..bare_ann(), name, address }
 
   // There's a clue for each, to show that the migration's list is complete.
-  clues = samples.invisible_characters().map(c => "born 1990-05-17 jose{c}\u{301} {c} lee {c}")
-  with_upgraded_server(before_clean_clues, [stored_application(stored, clues)], () => {
+  stored_clues =
+    samples.invisible_characters().map(c => "born 1990-05-17 jose{c}\u{301} {c} lee {c}")
+  with_upgraded_server(before_clean_clues, [stored_application(stored, stored_clues)], () => {
     office = open_office()
     again = office.record(Facts { ..bare_ann(), name: samples.words("José Lee") })
     expect test_db.rows("select distinct unnest(clues) from application").size == 1
@@ -151,10 +152,10 @@ test "an application that was stored with another spelling of the issuer is held
 
 test "each number that a stored merge kept is found under any issuer, even once it's changed" {
   born = "born 1990-05-17 ann lee"
-  clues: List<Text> = [born, "passport P1 pt", "national_id N1 pt", "driving_license D1 pt"]
+  stored_clues: List<Text> = [born, "passport P1 pt", "national_id N1 pt", "driving_license D1 pt"]
   rows: [Sql] = [
-    stored_application(ann(), clues),
-    stored_application(van_driver(passport: "P7"), clues + [born, "passport P7 pt"]),
+    stored_application(ann(), stored_clues),
+    stored_application(van_driver(passport: "P7"), stored_clues + [born, "passport P7 pt"]),
     stored_merge(2, into: 1),
   ]
 
@@ -213,11 +214,11 @@ test "neither a change nor a merge loses a rejected application's stored clue" {
 
 test "applications that were stored before there were holds are held at once" {
   known = van_driver()
-  clues: List<Text> = ["born 1990-05-17 ann lee", "passport P1 pt"]
-  expect identity.clues(known) == clues + ["P1 passport 1990-05-17"]
+  stored_clues: List<Text> = ["born 1990-05-17 ann lee", "passport P1 pt"]
+  expect clues.from_facts(known) == stored_clues + ["P1 passport 1990-05-17"]
   rows: [Sql] = [
-    stored_application(known, clues),
-    stored_application(known, clues),
+    stored_application(known, stored_clues),
+    stored_application(known, stored_clues),
     stored_rejection(1, "background"),
     stored_finish(2),
   ]
@@ -253,7 +254,7 @@ test "a stored ruling of `same` holds at once, whether or not it has ended" {
 
 test "a date that was stored before there were corrections can be corrected" {
   rows: [Sql] = [
-    stored_application(van_driver(), identity.clues(van_driver())),
+    stored_application(van_driver(), clues.from_facts(van_driver())),
     "update application set applied_on = '2016-11-05'",
     stored_finish(1),
   ]
