@@ -4,6 +4,7 @@ import error
 import json { Json }
 import keys
 import sql { Row }
+import client/new_token { NewToken }
 import server/auth
 import server/db { Tx }
 import server/http { SignedIn }
@@ -99,6 +100,15 @@ pub fn sign_in(request: http.SignInRequest, admin_token: keys.Key) -> auth.SignI
       else return :unknown
     :found("{applicant_prefix}{own.id}", Int(Role.applicant))
   })
+}
+
+// The applicant's earlier tokens stop working, whichever of their forms each was issued for.
+pub fn replace_applicant_token(edit tx: Tx, clerk: Clerk, id: Int, form_ids: [Int]) -> NewToken {
+  rows = applications_to_change(clerk)
+  token = auth.new_token()
+  tx.must_change("update {rows} set token_hash = null where id = any({form_ids})")
+  tx.must_change("update {rows} set token_hash = {token.hash} where id = {id}")
+  token
 }
 
 // ## Tables

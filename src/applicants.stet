@@ -16,7 +16,8 @@ pub fn add_routes(edit router: http.Router<Text>) {
 }
 
 fn replace_token(clerk: Clerk, edit tx: Tx, id: Int) -> http.Response {
-  token = dossiers.load(edit tx, clerk.reader, id).replace_token(edit tx, clerk)
+  dossier = dossiers.load(edit tx, clerk.reader, id)
+  token = access.replace_applicant_token(edit tx, clerk, dossier.id, dossier.form_ids())
   http.json_with_token(201, "token", token)
 }
 

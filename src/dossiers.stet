@@ -1,23 +1,21 @@
-// Loads and saves applications. Every approval and ruling is saved here, and so is every change of
-// facts, merge and rejection, together with the approvals and rulings that it ends.
+// Loads and saves applications. Every change of facts and merge is saved here, together with the
+// approvals and rulings that it ends.
 import error
 import json { Json }
 import sql { Row }
 import time { Date }
-import client/new_token { NewToken }
-import server/auth
 import server/db { Db, Tx }
 import server/row
-import ./access { Clerk, Reader, Reviewer }
-import ./application { Application, Approval, Rejection, is_approved, is_rejected, is_unchanged }
+import ./access { Clerk, Reader }
+import ./application { Application, Approval, Rejection, is_approved, is_unchanged }
 import ./checks { Check }
 import ./clues
-import ./facts { Code, Fact, Facts }
+import ./decisions { has_kept_only }
+import ./facts { Code, Facts }
 import ./forms { Form }
-import ./identity { Verdict, is_same_identity }
+import ./identity { is_same_identity }
 import ./matches
 import ./merging { Choices }
-import ./terms { depends_on, is_recorded }
 
 // A stored application, with all that have been merged into it. `forms` includes its own, and
 // `version` rises whenever a clerk changes it.
@@ -118,15 +116,6 @@ pub fn add(edit tx: Tx, clerk: Clerk, center: Code, applied_on: Date, known: Fac
       ({center}, {clerk.id}, {applied_on}, {json.AsText(known)}, {clues.from_facts(known)}::text[])
     returning id
     """))
-}
-
-// The applicant's earlier tokens stop working, including those from applications that were merged.
-pub fn Dossier.replace_token(self, edit tx: Tx, clerk: Clerk) -> NewToken {
-  applications = access.applications_to_change(clerk)
-  token = auth.new_token()
-  tx.must_change("update {applications} set token_hash = null where id = any({@form_ids()})")
-  tx.must_change("update {applications} set token_hash = {token.hash} where id = {@id}")
-  token
 }
 
 // What a clerk's change did to the checks that counted before it, and the matches it left open.
@@ -285,7 +274,7 @@ pub fn Dossier.absorb(
 
   version = @version + 1
   @save(edit tx, clerk, version, merged)
-  other.reopen_dropped(edit tx, clerk.reader, merged)
+  decisions.reopen_dropped(edit tx, clerk.reader, other, merged)
   access.end_rulings(edit tx, clerk, @id)
   access.end_rulings(edit tx, clerk, other.id)
   tx.must_change("""
@@ -302,63 +291,6 @@ pub fn Dossier.absorb(
 fn Dossier.count_open_matches(self, edit tx: Tx, reader: Reader) -> Int {
   own_clues = clues.load(edit tx, reader, @id)
   matches.count_open(edit tx, reader, @id, own_clues)
-}
-
-// Returns the new approval's id.
-pub fn Dossier.approve(self, edit tx: Tx, reviewer: Reviewer, check: Check) -> Int {
-  // It has to count from the start, or it could come to count later, with nobody looking.
-  proved require not is_rejected(check, @application.rejections)
-  proved require every fact: Fact {
-    if depends_on(check, fact) { is_recorded(@application.facts, fact) }
-  }
-
-  row.required(tx.execute_one<Int>("""
-    insert into {access.approvals_to_add(reviewer)} (application_id, kind, seen, approved_by)
-    values ({@id}, {check}, {json.AsText(@application.facts)}, {reviewer.id})
-    returning id
-    """))
-}
-
-// Returns the new rejection's id.
-pub fn Dossier.reject(self, edit tx: Tx, reviewer: Reviewer, check: Check, reason: Str) -> Int {
-  // Every approval of that check is reopened, and no other.
-  claim if succeeds {
-    any Application.with_rejection(_, _) returned next {
-      has_kept_only(self, next) and every approval in @application.approvals {
-        next.approvals.has(approval) == (approval.check != check)
-      }
-    }
-  }
-
-  id = row.required(tx.execute_one<Int>("""
-    insert into {access.rejections_to_change(reviewer)} (application_id, kind, reason, rejected_by)
-    values ({@id}, {check}, {reason}, {reviewer.id})
-    returning id
-    """))
-  next = @application.with_rejection(Rejection { id, check, reason })
-  @reopen_dropped(edit tx, reviewer.reader, next)
-  id
-}
-
-// Ends any ruling that stands between the two, and returns the new one's id.
-pub fn Dossier.rule(
-  self,
-  edit tx: Tx,
-  reviewer: Reviewer,
-  other: Dossier,
-  verdict: Verdict,
-  reason: Str,
-) -> Int {
-  rulings = access.rulings_to_change(reviewer)
-  tx.execute("""
-    update {rulings} set ended_at = now()
-    where (application_id, other) in (({@id}, {other.id}), ({other.id}, {@id})) and ended_at is null
-    """)
-  row.required(tx.execute_one<Int>("""
-    insert into {rulings} (application_id, other, verdict, reason, ruled_by)
-    values ({@id}, {other.id}, {verdict}, {reason}, {reviewer.id})
-    returning id
-    """))
 }
 
 // Replaces the dossier's application with `next`.
@@ -382,31 +314,8 @@ fn Dossier.save(self, edit tx: Tx, clerk: Clerk, version: Int, next: Application
     set version = {version}, facts = {json.AsText(next.facts)}, clues = {next_clues}::text[]
     where id = {@id}
     """)
-  @reopen_dropped(edit tx, clerk.reader, next)
+  decisions.reopen_dropped(edit tx, clerk.reader, self, next)
   if identity.has_changed(@application.facts, next.facts) {
     access.end_rulings(edit tx, clerk, @id)
-  }
-}
-
-// Records which of the dossier's checks `next` has dropped, so that they never count again. An
-// approval that a merge brings in from the other side keeps none of this side's.
-fn Dossier.reopen_dropped(self, edit tx: Tx, reader: Reader, next: Application) {
-  claim if succeeds { has_kept_only(self, next) }
-
-  kept = Check.all.filter(check => {
-    @application.approvals.any(approval => approval.check == check and next.approvals.has(approval))
-  })
-
-  access.reopen_checks_except(edit tx, reader, @form_ids(), kept)
-}
-
-// All of the dossier's checks were reopened but those whose approvals count in `next`.
-spec fn has_kept_only(dossier: Dossier, next: Application) -> Bool {
-  any access.reopen_checks_except(_, _, form_ids, kept) returned _ {
-    form_ids == dossier.forms.map(form => form.id) and every check: Check {
-      kept.has(check) == any approval in dossier.application.approvals {
-        approval.check == check and next.approvals.has(approval)
-      }
-    }
   }
 }

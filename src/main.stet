@@ -17,6 +17,7 @@ import ./access { Role }
 import ./accounts
 import ./applicants
 import ./database
+import ./decisions
 import ./dossiers
 import ./duplicates
 import ./intake
@@ -25,7 +26,8 @@ import ./reviews
 import ./rulings
 
 // Only these functions write to the database. A new route that saves facts, a merge or a rejection
-// has to call dossiers, which ends the approvals and rulings that it undoes. Don't list it here.
+// has to call dossiers or decisions, which end the approvals and rulings that it undoes. Don't list
+// it here.
 claim never uses Db.write except [
   accounts.add_account,
   accounts.replace_token,
@@ -37,10 +39,10 @@ claim never uses Db.write except [
   dossiers.Dossier.change_facts,
   dossiers.Dossier.save_date,
   dossiers.Dossier.absorb,
-  dossiers.Dossier.approve,
-  dossiers.Dossier.reject,
-  dossiers.Dossier.rule,
-  dossiers.Dossier.replace_token,
+  decisions.approve,
+  decisions.reject,
+  decisions.rule,
+  access.replace_applicant_token,
 ]
 
 fn add_routes(edit router: http.Router<Text>) {

@@ -8,7 +8,8 @@ import server/verbs { Verbs }
 import ./access { Employee, Reviewer }
 import ./api { Added, Explanation, Paging }
 import ./checks { Check }
-import ./dossiers { Dossier }
+import ./decisions
+import ./dossiers
 import ./facts { Facts }
 
 pub fn add_routes(edit router: http.Router<Text>) {
@@ -24,7 +25,7 @@ data NewApproval is Json { check: Check, version: Int }
 
 fn approve(reviewer: Reviewer, edit tx: Tx, id: Int, new: NewApproval) -> Created<Added> {
   // What's approved is the reviewer's check, of the very version that they looked at.
-  claim before Dossier.approve(approved, _, _, check) {
+  claim before decisions.approve(_, _, approved, check) {
     approved.id == id and approved.version == new.version and check == new.check
   }
 
@@ -43,7 +44,7 @@ fn approve(reviewer: Reviewer, edit tx: Tx, id: Int, new: NewApproval) -> Create
     fail error.conflict("a fact that the check relies on isn't recorded", code: "missing_facts")
   }
 
-  Created(Added { id: dossier.approve(edit tx, reviewer, new.check) })
+  Created(Added { id: decisions.approve(edit tx, reviewer, dossier, new.check) })
 }
 
 data PastApproval is Json {
@@ -73,7 +74,7 @@ fn reject(reviewer: Reviewer, edit tx: Tx, id: Int, new: NewRejection) -> Create
     fail error.conflict("that check has an unresolved rejection already", code: "rejected")
   }
 
-  Created(Added { id: dossier.reject(edit tx, reviewer, new.check, new.reason) })
+  Created(Added { id: decisions.reject(edit tx, reviewer, dossier, new.check, new.reason) })
 }
 
 data PastRejection is Json {

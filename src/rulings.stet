@@ -8,7 +8,8 @@ import server/verbs { Verbs }
 import ./access { Employee, Reviewer }
 import ./api { Added, Explanation, Paging }
 import ./clues
-import ./dossiers { Dossier, Seen }
+import ./decisions
+import ./dossiers { Seen }
 import ./identity { Verdict }
 import ./matches
 
@@ -28,7 +29,7 @@ data NewRuling is Json {
 
 fn rule(reviewer: Reviewer, edit tx: Tx, id: Int, new: NewRuling) -> Created<Added> {
   // What's saved is the reviewer's verdict, on the very versions that they compared.
-  claim before Dossier.rule(this, _, _, other, verdict, _) {
+  claim before decisions.rule(_, _, this, other, verdict, _) {
     this.id == id
       and this.version == new.version
       and other.id == new.other
@@ -37,7 +38,7 @@ fn rule(reviewer: Reviewer, edit tx: Tx, id: Int, new: NewRuling) -> Created<Add
   }
 
   // Nobody is ruled to be someone with another birth date, or with whom they only share a phone.
-  claim before Dossier.rule(this, _, _, other, verdict, _) {
+  claim before decisions.rule(_, _, this, other, verdict, _) {
     verdict == :different or any matches.shared_clues(_, _, this_id, other_id) returned found {
       this_id == this.id
         and other_id == other.id
@@ -65,7 +66,7 @@ fn rule(reviewer: Reviewer, edit tx: Tx, id: Int, new: NewRuling) -> Created<Add
     fail error.conflict("these have to match, and have one birth date", code: "not_same_person")
   }
 
-  Created(Added { id: this.rule(edit tx, reviewer, other, new.verdict, new.reason) })
+  Created(Added { id: decisions.rule(edit tx, reviewer, this, other, new.verdict, new.reason) })
 }
 
 data PastRuling is Json, Row {
