@@ -7,12 +7,12 @@ limits src/main.stet
 
   // One file says which rows a statement can reach. Plain SQL can reach any (stet doc POSTGRES).
   only src/access may use server/tables
-  only src/clues, src/dossiers may use src/access.applications_to_change
+  only src/changes, src/clues, src/dossiers may use src/access.applications_to_change
   only src/applicants may use src/access.replace_applicant_token
   only src/decisions may use src/access.approvals_to_add, src/access.reopen_checks_except
   only src/decisions may use src/access.rulings_to_change
-  only src/dossiers may use src/access.end_rulings, src/decisions.reopen_dropped
+  only src/changes may use src/access.end_rulings, src/decisions.reopen_dropped
   only src/clues may use src/access.former_clues, src/access.former_clues_to_add
-  only src/dossiers may use src/clues.keep_through_merge, src/clues.keep_while_rejected
+  only src/changes may use src/clues.keep_through_merge, src/clues.keep_while_rejected
   only src/matches may use src/access.reader_for_holds
   nobody may use db.unchecked

@@ -1,21 +1,14 @@
-// Loads and saves applications. Every change of facts and merge is saved here, together with the
-// approvals and rulings that it ends.
+// Loads applications, and corrects their dates.
 import error
 import json { Json }
 import sql { Row }
 import time { Date }
 import server/db { Db, Tx }
-import server/row
 import ./access { Clerk, Reader }
-import ./application { Application, Approval, Rejection, is_approved, is_unchanged }
+import ./application { Application, Approval, Rejection }
 import ./checks { Check }
-import ./clues
-import ./decisions { has_kept_only }
-import ./facts { Code, Facts }
+import ./facts { Facts }
 import ./forms { Form }
-import ./identity { is_same_identity }
-import ./matches
-import ./merging { Choices }
 
 // A stored application, with all that have been merged into it. `forms` includes its own, and
 // `version` rises whenever a clerk changes it.
@@ -107,81 +100,6 @@ pub fn load_pair(edit tx: Tx, reader: Reader, this: Seen, other: Seen) -> (Dossi
   (ours, theirs)
 }
 
-// Returns the new application's id.
-pub fn add(edit tx: Tx, clerk: Clerk, center: Code, applied_on: Date, known: Facts) -> Int {
-  row.required(tx.execute_one<Int>("""
-    insert into {access.applications_to_change(clerk)}
-      (center, recorded_by, applied_on, facts, clues)
-    values
-      ({center}, {clerk.id}, {applied_on}, {json.AsText(known)}, {clues.from_facts(known)}::text[])
-    returning id
-    """))
-}
-
-// What a clerk's change did to the checks that counted before it, and the matches it left open.
-pub data Outcome {
-  id: Int,
-  version: Int,
-  kept: List<Check>,
-  reopened: List<Check>,
-  open_matches: Int,
-}
-
-pub Outcome is Json
-
-fn Outcome.new(
-  id: Int,
-  version: Int,
-  earlier: [Application],
-  now: Application,
-  open_matches: Int,
-) -> Outcome {
-  proved require every approval in now.approvals {
-    earlier.any(each => each.approvals.has(approval))
-  }
-
-  claim result.describes(earlier, now)
-
-  Outcome { id, version, kept: now.passed(), reopened: now.reopened_since(earlier), open_matches }
-}
-
-// Each check that counted in one of `earlier` is in one of the two lists, and no other check is.
-spec fn Outcome.describes(self, earlier: [Application], now: Application) -> Bool {
-  every check: Check {
-    counted = any each in earlier { is_approved(check, each) }
-    @kept.has(check) == is_approved(check, now)
-      and @reopened.has(check) == (counted and not is_approved(check, now))
-      and (counted or not @kept.has(check))
-  }
-}
-
-spec fn still_matches(check: Check, applied: Application, now: Facts) -> Bool {
-  any approval in applied.approvals { approval.check == check and is_unchanged(approval, now) }
-}
-
-pub fn Dossier.change_facts(self, edit tx: Tx, clerk: Clerk, changed: Facts) -> Outcome {
-  claim before Dossier.save(saved, _, _, _, next) {
-    saved.id == @id and next.facts == changed and next.applied_on == @application.applied_on
-  }
-
-  // Each check that counted is kept if its facts still match, and is otherwise reported as
-  // reopened.
-  claim if succeeds {
-    any Dossier.save(_, _, _, _, next) returned _ { result.describes([@application], next) }
-  }
-
-  claim every check: Check {
-    if succeeds {
-      result.kept.has(check) == still_matches(check, @application, changed)
-    }
-  }
-
-  next = @application.with_facts(changed)
-  version = if next == @application { @version } else { @version + 1 }
-  @save(edit tx, clerk, version, next)
-  Outcome(@id, version, [@application], next, @count_open_matches(edit tx, clerk.reader))
-}
-
 // The version and the date that an application is shown with.
 pub data Dated { id: Int, version: Int, applied_on: Date }
 pub Dated is Json
@@ -231,91 +149,4 @@ fn Dossier.save_date(self, edit tx: Tx, clerk: Clerk, version: Int, form_id: Int
       applied_on = case when id = {form_id} then {date} else applied_on end
     where id in ({@id}, {form_id})
     """)
-}
-
-// Replaces both applications with their merge, which takes this one's id.
-pub fn Dossier.absorb(
-  self,
-  edit tx: Tx,
-  clerk: Clerk,
-  other: Dossier,
-  choices: Choices,
-) -> Outcome {
-  // What's saved is the merge of these two, so all of its claims hold of that.
-  claim before Dossier.save(saved, _, _, _, next) {
-    saved.id == @id and any matches.link_between(_, _, id, other_id) returned found {
-      id == @id
-        and other_id == other.id
-        and merging.merge(@application, other.application, choices, found) returned next
-    }
-  }
-
-  claim if succeeds {
-    any Dossier.save(_, _, _, _, merged) returned _ {
-      has_kept_only(self, merged)
-        and has_kept_only(other, merged)
-        and result.describes([@application, other.application], merged)
-    }
-  }
-
-  // Even a merge that changes no fact brings in a form that nobody has seen as part of this one.
-  claim if succeeds {
-    result.version == @version + 1 and Dossier.save(version: result.version) returned _
-  }
-
-  // No ruling on either outlasts it.
-  claim if succeeds {
-    access.end_rulings(id: @id) returned _ and access.end_rulings(id: other.id) returned _
-  }
-
-  link = matches.link_between(edit tx, clerk.reader, @id, other.id)
-  merged = merging.merge(@application, other.application, choices, link)
-  clues.keep_through_merge(edit tx, clerk, @id, merged_id: other.id)
-
-  version = @version + 1
-  @save(edit tx, clerk, version, merged)
-  decisions.reopen_dropped(edit tx, clerk.reader, other, merged)
-  access.end_rulings(edit tx, clerk, @id)
-  access.end_rulings(edit tx, clerk, other.id)
-  tx.must_change("""
-    update {access.applications_to_change(clerk)}
-    set merged_into = {@id},
-      merged_by = coalesce(merged_by, {clerk.id}), merged_at = coalesce(merged_at, now())
-    where id = any({other.form_ids()})
-    """)
-  open_matches = @count_open_matches(edit tx, clerk.reader)
-  Outcome(@id, version, [@application, other.application], merged, open_matches)
-}
-
-// This goes by what's stored, so call it once all of a change has been saved.
-fn Dossier.count_open_matches(self, edit tx: Tx, reader: Reader) -> Int {
-  own_clues = clues.load(edit tx, reader, @id)
-  matches.count_open(edit tx, reader, @id, own_clues)
-}
-
-// Replaces the dossier's application with `next`.
-fn Dossier.save(self, edit tx: Tx, clerk: Clerk, version: Int, next: Application) {
-  // So a decision that was made about the earlier facts is refused.
-  proved require version > @version or (version == @version and next.facts == @application.facts)
-
-  claim if succeeds { has_kept_only(self, next) }
-
-  // Its rulings end just if a fact that their reviewers went by has changed.
-  claim if succeeds and not is_same_identity(@application.facts, next.facts) {
-    access.end_rulings(id: @id) returned _
-  }
-
-  claim if is_same_identity(@application.facts, next.facts) { access.end_rulings never called }
-
-  next_clues = clues.from_facts(next.facts)
-  clues.keep_while_rejected(edit tx, clerk, @id, @application.rejections, next_clues)
-  tx.must_change("""
-    update {access.applications_to_change(clerk)}
-    set version = {version}, facts = {json.AsText(next.facts)}, clues = {next_clues}::text[]
-    where id = {@id}
-    """)
-  decisions.reopen_dropped(edit tx, clerk.reader, self, next)
-  if identity.has_changed(@application.facts, next.facts) {
-    access.end_rulings(edit tx, clerk, @id)
-  }
 }

@@ -7,12 +7,14 @@ import server/http
 import server/verbs { Verbs }
 import ./access { Clerk, Employee }
 import ./api { Paging }
+import ./changes
 import ./clues
-import ./dossiers { Dossier, Outcome, Seen }
+import ./dossiers { Seen }
 import ./facts { Fact, Facts }
 import ./identity { Link, Verdict }
 import ./matches
 import ./merging { Choices }
+import ./outcomes { Outcome }
 
 pub fn add_routes(edit router: http.Router<Text>) {
   router.query("GET /applications/:id/duplicates", list_duplicates)
@@ -83,7 +85,7 @@ data MergeRequest is Json {
 
 fn merge(clerk: Clerk, edit tx: Tx, id: Int, request: MergeRequest) -> Outcome {
   // The clerk's choices are applied to the very versions that they compared.
-  claim before Dossier.absorb(this, _, _, other, choices) {
+  claim before changes.absorb(_, _, this, other, choices) {
     this.id == id
       and this.version == request.version
       and other.id == request.other
@@ -108,7 +110,7 @@ fn merge(clerk: Clerk, edit tx: Tx, id: Int, request: MergeRequest) -> Outcome {
   }
 
   choices = Choices { from_this: request.from_this, from_other: request.from_other }
-  this.absorb(edit tx, clerk, other, choices) catch merging.Refusal(refusal) {
+  changes.absorb(edit tx, clerk, this, other, choices) catch merging.Refusal(refusal) {
     fail explain(refusal)
   }
 }

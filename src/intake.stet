@@ -8,13 +8,15 @@ import server/http { Created }
 import server/verbs { Verbs }
 import ./access { Clerk, Employee }
 import ./api { Paging }
+import ./changes
 import ./checklist { Checklist }
 import ./clues
 import ./dates
-import ./dossiers { Dated, Dossier, Outcome }
+import ./dossiers { Dated, Dossier }
 import ./facts { Code, Fact, Facts }
 import ./forms { Form }
 import ./matches
+import ./outcomes { Outcome }
 import ./places
 
 pub fn add_routes(edit router: http.Router<Text>) {
@@ -36,7 +38,7 @@ fn add_application(clerk: Clerk, edit tx: Tx, new: NewApplication) -> Created<Re
   dates.check_has_begun(applied_on, now)
   places.check_center(edit tx, new.center)
   check_facts(edit tx, new.facts, applied_on)
-  id = dossiers.add(edit tx, clerk, new.center, applied_on, new.facts)
+  id = changes.add(edit tx, clerk, new.center, applied_on, new.facts)
 
   // Reading its clues back by id would conflict with every other clerk who is recording one.
   open_matches = matches.count_open(edit tx, clerk.reader, id, clues.from_facts(new.facts))
@@ -144,7 +146,7 @@ fn change_facts(clerk: Clerk, edit tx: Tx, id: Int, patch: http.Patch<Facts>) ->
   before = dossier.application
   changed = patch.applied_to(before.facts)
   check_facts(edit tx, changed, before.applied_on)
-  dossier.change_facts(edit tx, clerk, changed)
+  changes.change_facts(edit tx, clerk, dossier, changed)
 }
 
 // `applied_on` is from the form in the path, and `version` is that of the application that it's now

@@ -16,6 +16,7 @@ import server/http
 import ./access { Role }
 import ./accounts
 import ./applicants
+import ./changes
 import ./database
 import ./decisions
 import ./dossiers
@@ -26,7 +27,7 @@ import ./reviews
 import ./rulings
 
 // Only these functions write to the database. A new route that saves facts, a merge or a rejection
-// has to call dossiers or decisions, which end the approvals and rulings that it undoes. Don't list
+// has to call changes or decisions, which end the approvals and rulings that it undoes. Don't list
 // it here.
 claim never uses Db.write except [
   accounts.add_account,
@@ -35,10 +36,10 @@ claim never uses Db.write except [
   places.put_center,
   places.put_city,
   reviews.resolve,
-  dossiers.add,
-  dossiers.Dossier.change_facts,
+  changes.add,
+  changes.change_facts,
   dossiers.Dossier.save_date,
-  dossiers.Dossier.absorb,
+  changes.absorb,
   decisions.approve,
   decisions.reject,
   decisions.rule,
