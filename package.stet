@@ -7,7 +7,7 @@ limits src/main.stet
 
   // One file says which rows a statement can reach. Plain SQL can reach any (stet doc POSTGRES).
   only src/access may use server/tables
-  only src/changes, src/clues, src/dossiers may use src/access.applications_to_change
+  only src/changes, src/clues, src/dates may use src/access.applications_to_change
   only src/applicants may use src/access.replace_applicant_token
   only src/decisions may use src/access.approvals_to_add, src/access.reopen_checks_except
   only src/decisions may use src/access.rulings_to_change

@@ -30,7 +30,7 @@ fn show_checklist(applicant: Applicant, edit tx: Tx) -> OwnChecklist {
   claim if succeeds {
     any dossiers.load(_, _, _) returned own {
       result.id == own.id
-        and result.applied_on == own.application.applied_on
+        and result.applied_on == own.applied_on
         and result.checklist.rejections == own.application.rejections
         and any matches.is_held(_, _, held_id) returned held {
           held_id == own.id
@@ -44,7 +44,7 @@ fn show_checklist(applicant: Applicant, edit tx: Tx) -> OwnChecklist {
   is_held = matches.is_held(edit tx, applicant.reader, dossier.id)
   OwnChecklist {
     id: dossier.id,
-    applied_on: applied.applied_on,
+    applied_on: dossier.applied_on,
     city: applied.facts.city,
     checklist: places.checklist_for(edit tx, applied, is_held),
   }

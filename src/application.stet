@@ -1,6 +1,5 @@
 // Which of an application's checks count. Only this module can make or change an Application.
 import sql { Row }
-import time { Date }
 import ./checks { Check }
 import ./facts { Fact, Facts }
 import ./terms { depends_on, is_shared }
@@ -13,7 +12,6 @@ pub Rejection is Row { check as "kind" }
 
 pub type Application {
   pub readonly facts: Facts,
-  pub readonly applied_on: Date,
   pub readonly approvals: List<Approval>,    // those that count
   pub readonly rejections: List<Rejection>,  // those that are unresolved
 }
@@ -42,11 +40,10 @@ pub spec fn is_approved(check: Check, applied: Application) -> Bool {
 // Keeps the approvals that count, and leaves out the rest.
 pub fn Application.new(
   take now: Facts,
-  applied_on: Date,
   approvals: [Approval],
   take rejections: List<Rejection>,
 ) -> Application {
-  claim result.facts == now and result.applied_on == applied_on and result.rejections == rejections
+  claim result.facts == now and result.rejections == rejections
   claim every approval in result.approvals { approvals.has(approval) }
   claim every approval in approvals {
     if is_unchanged(approval, now) and not is_rejected(approval.check, rejections) {
@@ -55,7 +52,7 @@ pub fn Application.new(
   }
 
   counting = approvals.filter(approval => approval.counts(now, rejections))
-  Application { facts: now, applied_on, approvals: counting, rejections }
+  Application { facts: now, approvals: counting, rejections }
 }
 
 fn Approval.counts(self, now: Facts, rejections: [Rejection]) -> Bool {
@@ -66,7 +63,7 @@ fn Approval.counts(self, now: Facts, rejections: [Rejection]) -> Bool {
 }
 
 pub fn Application.with_facts(self, take now: Facts) -> Application {
-  claim result.facts == now and result.applied_on == @applied_on
+  claim result.facts == now
   claim result.rejections == @rejections
 
   // Nobody repeats a check whose facts still match, and nobody gains one.
@@ -76,7 +73,7 @@ pub fn Application.with_facts(self, take now: Facts) -> Application {
 
   claim every approval in result.approvals { @approvals.has(approval) }
 
-  Application(now, @applied_on, @approvals, @rejections)
+  Application(now, @approvals, @rejections)
 }
 
 pub fn Application.with_rejection(self, take rejection: Rejection) -> Application {
@@ -85,7 +82,7 @@ pub fn Application.with_rejection(self, take rejection: Rejection) -> Applicatio
     if approval.check != rejection.check { result.approvals.has(approval) }
   }
 
-  Application(@facts, @applied_on, @approvals, @rejections + [rejection])
+  Application(@facts, @approvals, @rejections + [rejection])
 }
 
 pub fn Application.has_passed(self, check: Check) -> Bool {

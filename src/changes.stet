@@ -8,6 +8,7 @@ import ./access { Clerk, Reader }
 import ./application { Application, is_unchanged }
 import ./checks { Check }
 import ./clues
+import ./dates
 import ./decisions { has_kept_only }
 import ./dossiers { Dossier }
 import ./facts { Code, Facts }
@@ -28,11 +29,9 @@ pub fn add(edit tx: Tx, clerk: Clerk, center: Code, applied_on: Date, known: Fac
 }
 
 pub fn change_facts(edit tx: Tx, clerk: Clerk, dossier: Dossier, changed: Facts) -> Outcome {
-  claim before save_facts(_, _, saved, _, next) {
-    saved.id == dossier.id
-      and next.facts == changed
-      and next.applied_on == dossier.application.applied_on
-  }
+  claim before save_facts(_, _, saved, _, next) { saved.id == dossier.id and next.facts == changed }
+
+  claim never uses dates.save_date
 
   // Each check that counted is kept if its facts still match, and is otherwise reported as
   // reopened.
@@ -49,13 +48,8 @@ pub fn change_facts(edit tx: Tx, clerk: Clerk, dossier: Dossier, changed: Facts)
   next = dossier.application.with_facts(changed)
   version = if next == dossier.application { dossier.version } else { dossier.version + 1 }
   save_facts(edit tx, clerk, dossier, version, next)
-  Outcome(
-    dossier.id,
-    version,
-    [dossier.application],
-    next,
-    count_open_matches(edit tx, clerk.reader, dossier),
-  )
+  open_matches = count_open_matches(edit tx, clerk.reader, dossier.id)
+  Outcome(dossier.id, version, [dossier.application], next, open_matches)
 }
 
 spec fn still_matches(check: Check, applied: Application, now: Facts) -> Bool {
@@ -92,6 +86,10 @@ pub fn absorb(
     result.version == this.version + 1 and save_facts(version: result.version) returned _
   }
 
+  // It gets the other's forms with their own dates, so `dates.merge_keeps_the_earliest` applies.
+  claim if succeeds { move_forms(from: other, into: this) returned _ }
+  claim never uses dates.save_date
+
   // No ruling on either outlasts it.
   claim if succeeds {
     access.end_rulings(id: this.id) returned _ and access.end_rulings(id: other.id) returned _
@@ -106,14 +104,18 @@ pub fn absorb(
   decisions.reopen_dropped(edit tx, clerk.reader, other, merged)
   access.end_rulings(edit tx, clerk, this.id)
   access.end_rulings(edit tx, clerk, other.id)
+  move_forms(edit tx, clerk, from: other, into: this)
+  open_matches = count_open_matches(edit tx, clerk.reader, this.id)
+  Outcome(this.id, version, [this.application, other.application], merged, open_matches)
+}
+
+fn move_forms(edit tx: Tx, clerk: Clerk, from: Dossier, into: Dossier) {
   tx.must_change("""
     update {access.applications_to_change(clerk)}
-    set merged_into = {this.id},
+    set merged_into = {into.id},
       merged_by = coalesce(merged_by, {clerk.id}), merged_at = coalesce(merged_at, now())
-    where id = any({other.form_ids()})
+    where id = any({from.form_ids()})
     """)
-  open_matches = count_open_matches(edit tx, clerk.reader, this)
-  Outcome(this.id, version, [this.application, other.application], merged, open_matches)
 }
 
 // Saves the version and the facts of `next`, with their clues, and ends the approvals and rulings
@@ -148,7 +150,7 @@ fn save_facts(edit tx: Tx, clerk: Clerk, dossier: Dossier, version: Int, next: A
 }
 
 // This goes by what's stored, so call it once all of a change has been saved.
-fn count_open_matches(edit tx: Tx, reader: Reader, dossier: Dossier) -> Int {
-  own_clues = clues.load(edit tx, reader, dossier.id)
-  matches.count_open(edit tx, reader, dossier.id, own_clues)
+fn count_open_matches(edit tx: Tx, reader: Reader, id: Int) -> Int {
+  own_clues = clues.load(edit tx, reader, id)
+  matches.count_open(edit tx, reader, id, own_clues)
 }

@@ -109,7 +109,7 @@ pub Migrations is db.Schema {
     ),
     db.step("add_applicant_token", "alter table application add token_hash bytea unique"),
     // An approval that wasn't marked would count again once the rejection was resolved. Only
-    // dossiers keeps this across a merge, since a rule that followed merged_into would make all
+    // the server keeps this across a merge, since a rule that followed merged_into would make all
     // writers take turns. It alone keeps the same rule for facts too, since SQL can't compare their
     // spellings.
     db_rules.always(

@@ -11,8 +11,8 @@ import ./api { Paging }
 import ./changes
 import ./checklist { Checklist }
 import ./clues
-import ./dates
-import ./dossiers { Dated, Dossier }
+import ./dates { Dated }
+import ./dossiers
 import ./facts { Code, Fact, Facts }
 import ./forms { Form }
 import ./matches
@@ -51,7 +51,7 @@ fn check_facts(edit tx: Tx, known: Facts, applied_on: Date) {
   }
 
   places.check_city(edit tx, known.city)
-  dates.check_order(known.birth_date, applied_on, sent: :birth_date)
+  dates.check_order(known.birth_date, applied_on, blamed: :birth_date)
 }
 
 data Filter { center: Code?, city: Code? }
@@ -63,7 +63,8 @@ MatchFilter is http.Query { null_is_none = false }
 
 data Summary is Json, Row { id: Int, center: Text, applied_on: Date, facts: json.AsText<Facts> }
 
-// Each has the earliest of its forms' dates, as it does in a Dossier.
+// Each has the earliest of its forms' dates, as `dates.earliest` would give. This is in SQL, so
+// that a page takes one statement.
 fn summaries(employee: Employee, rows: sql.Rows<access.Applications>) -> sql.Rows<Summary> {
   """
     select listed.id, listed.center, listed.facts, least(listed.applied_on, (
@@ -121,7 +122,7 @@ fn show_application(employee: Employee, edit tx: Tx, id: Int) -> View {
       asked_id == id
         and result.version == found.version
         and result.facts == found.application.facts
-        and result.applied_on == found.application.applied_on
+        and result.applied_on == found.applied_on
         and matches.is_held(id: found.id) returned result.is_held
         and places.checklist_for(_, found.application, result.is_held) returned result.checklist
     }
@@ -133,7 +134,7 @@ fn show_application(employee: Employee, edit tx: Tx, id: Int) -> View {
   View {
     id: dossier.id,
     version: dossier.version,
-    applied_on: applied.applied_on,
+    applied_on: dossier.applied_on,
     sources: dossier.forms,
     facts: applied.facts,
     is_held,
@@ -143,9 +144,8 @@ fn show_application(employee: Employee, edit tx: Tx, id: Int) -> View {
 
 fn change_facts(clerk: Clerk, edit tx: Tx, id: Int, patch: http.Patch<Facts>) -> Outcome {
   dossier = dossiers.load_unmerged(edit tx, clerk.reader, id)
-  before = dossier.application
-  changed = patch.applied_to(before.facts)
-  check_facts(edit tx, changed, before.applied_on)
+  changed = patch.applied_to(dossier.application.facts)
+  check_facts(edit tx, changed, dossier.applied_on)
   changes.change_facts(edit tx, clerk, dossier, changed)
 }
 
@@ -155,7 +155,7 @@ data Correction is Json { version: Int, applied_on: Date }
 
 fn correct_date(clerk: Clerk, edit tx: Tx, id: Int, body: http.Later<Correction>) -> Dated {
   // What's corrected is the very version that the clerk looked at, and to the date that they sent.
-  claim before Dossier.correct_date(corrected, _, _, form_id, date) {
+  claim before dates.correct(_, _, corrected, form_id, date) {
     form_id == id
       and dossiers.load(_, _, id) returned corrected
       and any http.Later<Correction>.read(_) returned sent {
@@ -163,10 +163,10 @@ fn correct_date(clerk: Clerk, edit tx: Tx, id: Int, body: http.Later<Correction>
       }
   }
 
-  claim if succeeds { Dossier.correct_date(_, _, _, _, _) returned result }
+  claim if succeeds { dates.correct(_, _, _, _, _) returned result }
 
   // Nobody is corrected to have applied before they were born.
-  claim before Dossier.correct_date(corrected, _, _, _, date) {
+  claim before dates.correct(_, _, corrected, _, date) {
     corrected.application.facts.birth_date < date
   }
 
@@ -174,6 +174,10 @@ fn correct_date(clerk: Clerk, edit tx: Tx, id: Int, body: http.Later<Correction>
   correction = body.read()
   dossier.check_version(correction.version)
   dates.check_has_begun(correction.applied_on, Clock.now())
-  dates.check_order(dossier.application.facts.birth_date, correction.applied_on, sent: :applied_on)
-  dossier.correct_date(edit tx, clerk, id, correction.applied_on)
+  dates.check_order(
+    dossier.application.facts.birth_date,
+    correction.applied_on,
+    blamed: :applied_on,
+  )
+  dates.correct(edit tx, clerk, dossier, id, correction.applied_on)
 }

@@ -1,8 +1,13 @@
 // A sign-up service for couriers. Any number of copies can share the database.
-// - The rules use no ports: facts, checks, application, identity, merging, checklist and shortest.
-// - The routes are in accounts, places, intake, reviews, duplicates, rulings and applicants.
-// - database has the tables, access says who may reach their rows, dossiers loads and saves
-//   applications, and matches finds those that look alike.
+// - The rules use no ports: facts, blanks, checks, application, identity, merging, outcomes,
+//   checklist and shortest.
+// - The routes are in accounts, places, intake, reviews, duplicates, rulings and applicants, and
+//   api has what they share.
+// - database has the tables, and access says who may reach their rows.
+// - forms says which rows make up an application, and dossiers loads one.
+// - changes saves what clerks record, change and merge, and decisions saves what reviewers decide.
+// - dates says which date is shown, and corrects one.
+// - clues has what an application is found by, and matches finds those that share a clue.
 // - terms has the words that the claims are written in.
 // - tests/ has the tests that run the whole server, in a file for each subject.
 
@@ -18,8 +23,8 @@ import ./accounts
 import ./applicants
 import ./changes
 import ./database
+import ./dates
 import ./decisions
-import ./dossiers
 import ./duplicates
 import ./intake
 import ./places
@@ -38,8 +43,8 @@ claim never uses Db.write except [
   reviews.resolve,
   changes.add,
   changes.change_facts,
-  dossiers.Dossier.save_date,
   changes.absorb,
+  dates.save_date,
   decisions.approve,
   decisions.reject,
   decisions.rule,

@@ -1,4 +1,5 @@
-// Combines two of one person's applications.
+// Combines the facts, checks and rejections of two of one person's applications. Their forms keep
+// their own dates, as dates.stet says.
 import ./application { Application, is_rejected, is_unchanged }
 import ./facts { Fact, Facts }
 import ./identity { Link, may_merge }
@@ -66,13 +67,6 @@ pub fn merge(this: Application, other: Application, choices: Choices, link: Link
     }
   }
 
-  // Nobody loses their place in line.
-  claim if succeeds {
-    result.applied_on <= this.applied_on
-      and result.applied_on <= other.applied_on
-      and (result.applied_on == this.applied_on or result.applied_on == other.applied_on)
-  }
-
   // No unresolved rejection is lost.
   claim if succeeds { result.rejections == this.rejections + other.rejections }
 
@@ -97,7 +91,6 @@ pub fn merge(this: Application, other: Application, choices: Choices, link: Link
 
   Application(
     combine(this.facts, other.facts, choices),
-    min(this.applied_on, other.applied_on),
     this.approvals + other.approvals,
     this.rejections + other.rejections,
   )

@@ -1,14 +1,7 @@
 import json
-import ./samples { ann, ann_with_other, applying, bare_ann, bo, date }
+import ./samples { ann, ann_with_other, applying, bare_ann, bo }
 
 const unruled: Link = Link { is_match: true, verdict: none }
-
-test "the earlier date is kept, whichever way they're merged" {
-  (early, late) = (applying(ann(), on: "2026-12-31"), applying(ann(), on: "2027-01-01"))
-  expect merge(early, late, Choices {}, unruled).applied_on == date("2026-12-31")
-  expect merge(late, early, Choices {}, unruled).applied_on == date("2026-12-31")
-  expect merge(late, late, Choices {}, unruled).applied_on == date("2027-01-01")
-}
 
 test "each fills the other's blanks, and brings its checks" {
   with_phone = applying(Facts { ..ann(), vehicle: none }, [:phone])

@@ -89,13 +89,8 @@ pub fn with_issuer(known: Facts, issuer: Str) -> Facts {
   json.decode<Facts>(json.encode(known).replace(`"PT"`, json.quote(issuer)))
 }
 
-pub fn applying(
-  known: Facts,
-  passed: [Check] = [],
-  rejected: [Check] = [],
-  on: Str = "2027-01-10",
-) -> Application {
+pub fn applying(known: Facts, passed: [Check] = [], rejected: [Check] = []) -> Application {
   approvals = passed.map(check => Approval { id: Int(check), check, seen: known })
   rejections = rejected.map(check => Rejection { id: Int(check), check, reason: "Forged" })
-  Application(known, date(on), approvals, rejections)
+  Application(known, approvals, rejections)
 }

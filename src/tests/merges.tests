@@ -36,6 +36,21 @@ test "a merge keeps the earliest date, and the checks whose facts still match" {
   })
 }
 
+test "the earlier date is kept, whichever way they're merged" {
+  with_server(() => {
+    office = open_office()
+    for (this_date, other_date, shown) in [
+      ("2026-12-31", "2027-01-01", "2026-12-31"),
+      ("2027-01-01", "2026-12-31", "2026-12-31"),
+      ("2027-01-01", "2027-01-01", "2027-01-01"),
+    ] {
+      (this, other) = (office.record(ann(), on: this_date), office.record(ann(), on: other_date))
+      expect office.merge(this, other).status() == 200
+      expect office.show(this).text_at("applied_on") == shown
+    }
+  })
+}
+
 test "a check that several forms passed is kept for all of them, or reopened for all" {
   with_server(() => {
     office = open_office()
