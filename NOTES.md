@@ -1,6 +1,7 @@
 # Notes
 
-README.md explains the words that are used here.
+README.md explains the words that are used here. Its limits say where one person's two applications
+may not be found to match.
 
 ## Rules that must always hold
 
@@ -38,17 +39,13 @@ README.md explains the words that are used here.
 - A rejection reopens any approval of the same check, even one that a merge brings in while it's
   unresolved. Until it's resolved, that check can't be approved or rejected again. Resolving it
   approves nothing.
-- A rejection that was resolved before a merge plays no part in it. The other application's approval
-  of that check is kept if its facts still match, even if it's older than the rejection.
 - A rejection holds an applicant back even if their city doesn't ask for that check.
 - Two rejected applications with an open match hold each other, and both still say `rejected`.
-- A clerk can end a hold by changing the held application's own name and passport, unless it's rejected
-  itself, or the two were ever ruled `same`. That's how a mistyped passport gets mended.
+- No change to a held application's facts ends its hold while it's rejected itself.
 - `open_matches` counts applications, however many facts or merged sources each shares. `?matches=`
   with an empty value gets 400.
 - A ruling of `different` still stands when its two no longer list each other.
-- Two that were once ruled `same` can always be ruled on again. If they're then ruled `different`, their
-  match opens again when that ends.
+- Two that were once ruled `same` can always be ruled on again.
 - A merge that's refused ends no ruling, and one that succeeds ends all of both sides', even if no fact
   changes.
 - A ruling is listed with the two ids that it was made on, even after a merge.
@@ -67,36 +64,19 @@ README.md explains the words that are used here.
 - A correction's limits apply to the date that's sent, even if another form's earlier date is
   the one that's shown. The mistyped date isn't kept. A body that can't be read gets 400 after the id
   has been checked, and before the version is.
-- A correction that leaves the earliest date as it was leaves the version too. So two such corrections
-  of one form can both be accepted, and the later one stands.
-- Where a merge overwrote a form's date before forms kept their own, the form has the date that it was
-  given, until it's corrected too.
-- Where no ruling decides it, two applicants may be merged if they have the same birth date, and either
-  a shared identity document, or the same name and phone number with no identity document that differs.
-  A merge can't be undone.
-- A merge keeps a fact that only one of the two has, unless it's listed for the blank side. Then it's
-  dropped, and its checks are reopened. If it's listed for both sides, the merge gets 409 `undecided`.
+- Two corrections of one form that both leave the version can both be accepted, and the later one stands.
+- If a fact that only one side of a merge has is listed for both, the merge gets 409 `undecided`.
   `conflicts` only names facts that both have.
 - Listing a fact that both agree on, or that neither has, does nothing. If they typed it differently,
   it's shown as it was in the application that keeps its id.
-- Duplicates are also found by the facts that either side had when it was merged, even if they weren't
-  chosen or have since changed.
-- While a rejection is unresolved, duplicates are also found by the facts that its application had when
-  it was rejected, or has had since. That works in both directions, through merges, and for later
-  applications. A name or a number goes with the birth date that it was recorded with. A rejection that
-  was stored before this rule starts from the facts that its application had at the upgrade.
-- A document that a clerk replaced before numbers were matched is only found under the same issuer.
-- Any other fact that a clerk changes or clears is forgotten, as are those that only resolved
-  rejections kept.
-- `agrees` and `conflicts` go by today's facts alone. So do `is_same_person` and whether two may be
-  merged, where no ruling decides it.
+- The former facts that an unresolved rejection keeps find duplicates in both directions, through
+  merges, and for later applications. A name or a number goes with the birth date that it was recorded
+  with.
+- A fact that a clerk changes or clears is forgotten, unless a merge or an unresolved rejection keeps it.
 - A merged application's id and token show the combined one, and a rejection or a new token for that
   id goes to the combined one. A correction goes to its own form, and other writes to it get 409.
-- A new token for an applicant ends all of their earlier ones.
+- A new token for an applicant ends all of their earlier ones, including those from before a merge.
 - A write that was under way when its token ended can still be saved, for a few seconds.
 - While the database is down, requests that need it get 503, and `/healthz` still gets 200.
 - The twelve checks are fixed. Cities' requirements are data, but a new kind of check takes a new build.
 - Clerks and reviewers work across all centers. Nothing is ever deleted.
-- The limits are 100 applications in one, 100 requirements for a city, and 64 KiB for a request. Codes
-  and numbers have up to 40 characters, an applicant's name, address or issuer 200, other names 100,
-  and reasons and resolutions 1,000.

@@ -79,7 +79,7 @@ test "a name or a reason that's all invisible is refused" {
 }
 
 // This finds the texts by itself, including those of a fact that's added later.
-test "no fact can be recorded or changed to a text that looks blank" {
+test "no fact can be recorded or changed to only spaces and default ignorable characters" {
   with_server(() => {
     office = open_office()
     (id, full) = (office.record(ann()), json.encode(ann()))
