@@ -4,7 +4,8 @@ import ./checks { Check }
 import ./facts { Fact, Facts }
 import ./terms { depends_on, is_shared }
 
-// `seen` is the application's facts as they were when the reviewer approved it.
+// `seen` is the application's facts as they were when the reviewer approved it. In a merge, `id`
+// tells one side's approval from a like one of the other's.
 pub data Approval { id: Int, check: Check, seen: Facts }
 
 pub data Rejection { id: Int, check: Check, reason: Text }

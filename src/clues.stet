@@ -152,6 +152,8 @@ pub fn load(edit tx: Tx, reader: Reader, id: Int) -> List<Text> {
   load_for_forms(edit tx, reader, forms.of(reader, id))
 }
 
+// An applicant's reader reaches no ruling, and so would miss those clues. This lets
+// `matches.is_held` find the forms with theirs, and the clues with another.
 pub fn load_for_forms(
   edit tx: Tx,
   reader: Reader,

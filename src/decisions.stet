@@ -58,7 +58,8 @@ pub fn rule(
   rulings = access.rulings_to_change(reviewer)
   tx.execute("""
     update {rulings} set ended_at = now()
-    where (application_id, other) in (({dossier.id}, {other.id}), ({other.id}, {dossier.id})) and ended_at is null
+    where (application_id, other) in (({dossier.id}, {other.id}), ({other.id}, {dossier.id}))
+      and ended_at is null
     """)
   row.required(tx.execute_one<Int>("""
     insert into {rulings} (application_id, other, verdict, reason, ruled_by)

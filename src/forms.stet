@@ -40,6 +40,7 @@ pub fn by_application(reader: Reader) -> sql.Rows<Part> {
   applications = access.applications(reader)
   """
     select id, id as part_of, center, clues from {applications} where merged_into is null
-    union all select id, merged_into, center, clues from {applications} where merged_into is not null
+    union all
+    select id, merged_into, center, clues from {applications} where merged_into is not null
     """
 }

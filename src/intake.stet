@@ -85,7 +85,8 @@ fn list_applications(
   var rows = applications.where("merged_into is null")
   if filter.center is some(center) {
     rows = rows.where("""
-      id in (select form.part_of from {forms.all(employee.reader)} form where form.center = {center})
+      id in (
+        select form.part_of from {forms.all(employee.reader)} form where form.center = {center})
       """)
   }
 
