@@ -6,7 +6,7 @@ may not be found to match.
 ## Rules that must always hold
 
 1. A check counts only while every fact that it relied on is unchanged, whether by a clerk's change or
-   by a merge. Once it has been reopened, it takes a new approval.
+   by a merge. Once it has been reopened, it takes a new approval, even if the fact changes back.
 2. Nobody repeats a check whose facts still match, unless a reviewer has rejected that check.
 3. The checklist is enough for the city's requirements, and no shorter one is.
 4. A merge loses a fact only where the clerk chose against it.
@@ -35,24 +35,22 @@ may not be found to match.
 
 ## Other rules that a user would notice
 
-- A fact that changes and then changes back revives no approval. Time alone reopens nothing.
+- Time alone reopens no check.
 - A rejection reopens any approval of the same check, even one that a merge brings in while it's
   unresolved. Until it's resolved, that check can't be approved or rejected again. Resolving it
   approves nothing.
 - A rejection holds an applicant back even if their city doesn't ask for that check.
 - Two rejected applications with an open match hold each other, and both still say `rejected`.
 - No change to a held application's facts ends its hold while it's rejected itself.
-- `open_matches` counts applications, however many facts or merged sources each shares. `?matches=`
+- `open_matches` counts applications, however many facts or forms each shares. `?matches=`
   with an empty value gets 400.
 - A ruling of `different` still stands when its two no longer list each other.
 - Two that were once ruled `same` can always be ruled on again.
-- A merge that's refused ends no ruling, and one that succeeds ends all of both sides', even if no fact
-  changes.
+- A merge that's refused ends no ruling.
 - A ruling is listed with the two ids that it was made on, even after a merge.
-- A check can't be approved while it counts, or before all of its facts are recorded.
+- A check can't be approved again while it counts.
 - Nobody is ready until a vehicle is recorded. Till then the checklist says `needs_vehicle`, and only
   has what's asked of everyone. An application has one vehicle, and one document of each kind.
-- Of equally short checklists, the one with the fewest checks that are waiting for a fact is shown.
 - New requirements apply at once to everyone in that city, including those who were ready.
 - An applicant's name, an address, an issuer, a reason or a resolution is refused if it has only spaces
   and the invisible characters that Unicode calls default ignorable. Any other name is refused if it
